@@ -1,0 +1,37 @@
+import ./rates { Action, Term, describe }
+import ./rules { Rule }
+
+fn during(first: Day, last: Day, action: Action) -> SharedRule {
+  Frozen.of(Rule { term: Term { action }, days: Span { first, last } })
+}
+
+fn timeline(rules: [SharedRule], days: Span = Span { first: 1, last: 30 }) -> List<Text> {
+  block = Block { client: 0, matters: [0], seniorities: [0], offices: [0], days }
+  cut_days(rules, block).map(piece => {
+    "{piece.block.days.first} to {piece.block.days.last}: {describe(piece.calculation)}"
+  })
+}
+
+test "an exception cuts a range in three, and includes both of its ends" {
+  expect timeline([during(-5, 99, :set(100)), during(10, 10, :discount(10))])
+    == ["1 to 9: set 100.00", "10 to 10: set 100.00; less 10% = 90.00", "11 to 30: set 100.00"]
+}
+
+test "neighbors with one calculation are joined" {
+  expect timeline([during(16, 30, :set(100)), during(1, 15, :set(100)), during(5, 9, :cap(200))])
+    == ["1 to 30: set 100.00"]
+}
+
+test "a day with no rate is never joined over" {
+  expect timeline([during(1, 14, :set(100)), during(16, 30, :set(100)), during(1, 30, :cap(200))])
+    == ["1 to 14: set 100.00", "15 to 15: ", "16 to 30: set 100.00"]
+}
+
+test "rules outside the period change nothing" {
+  expect timeline([during(-5, 0, :set(100)), during(31, 40, :set(100))]) == ["1 to 30: "]
+}
+
+test "the period may be the whole calendar" {
+  expect timeline([during(0, 2_932_896, :set(1))], Span { first: -719_528, last: 2_932_896 })
+    == ["-719528 to -1: ", "0 to 2932896: set 1.00"]
+}

@@ -1,0 +1,58 @@
+// The work that needs a rate, and blocks of it.
+import time
+
+// A name's position in the catalog. Each client numbers its own matters.
+pub type Id = Size
+pub type Day = time.DayNumber
+
+// A range of days, which includes both ends.
+pub data Span { first: Day, last: Day } where first <= last
+
+pub fn Span.has(self, day: Day) -> Bool { @first <= day <= @last }
+
+// The categories of which a row can list several names.
+pub type Axis = matter | seniority | office
+
+// One combination that the billing system may look up.
+pub data Work { client: Id, matter: Id, seniority: Id, office: Id, day: Day }
+
+pub fn Work.id(self, axis: Axis) -> Id {
+  match axis {
+    :matter => @matter
+    :seniority => @seniority
+    :office => @office
+  }
+}
+
+// Every combination of these matters, seniorities, offices and days, for one client.
+pub data Block {
+  client: Id,
+  matters: List<Id>,
+  seniorities: List<Id>,
+  offices: List<Id>,
+  days: Span,
+}
+
+pub spec fn Block.covers(self, work: Work) -> Bool {
+  @client == work.client
+    and @matters.has(work.matter)
+    and @seniorities.has(work.seniority)
+    and @offices.has(work.office)
+    and @days.first <= work.day <= @days.last
+}
+
+pub fn Block.ids(self, axis: Axis) -> [Id] {
+  match axis {
+    :matter => @matters
+    :seniority => @seniorities
+    :office => @offices
+  }
+}
+
+pub fn Block.with_ids(self, axis: Axis, take ids: List<Id>) -> Block {
+  match axis {
+    :matter => Block { ..self, matters: ids }
+    :seniority => Block { ..self, seniorities: ids }
+    :office => Block { ..self, offices: ids }
+  }
+}
