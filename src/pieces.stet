@@ -1,5 +1,24 @@
 // A block of work that has one calculation throughout.
 import ./rates { Calculation }
-import ./work { Block }
+import ./work { Axis, Block }
 
 pub data Piece { block: Block, calculation: Calculation }
+
+// Joins the pieces that have one calculation, and differ only in their names on this axis.
+// A joined piece takes the place of its first part, and has its names in the catalog's order.
+pub fn join(take pieces: List<Piece>, axis: Axis) -> List<Piece> {
+  var joined = List<Piece>(), places = Map<Piece, Size>()
+  for piece in take pieces {
+    rest = Piece { ..piece, block: piece.block.with_ids(axis, []) }
+    if places.get(rest) is some(place) {
+      joined[place].block.ids(axis).extend(piece.block.ids(axis))
+    } else {
+      places[rest] = joined.size
+      joined.push(piece)
+    }
+  }
+
+  for edit piece in joined { piece.block.ids(axis).sort() }
+
+  joined
+}

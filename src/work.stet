@@ -41,7 +41,7 @@ pub spec fn Block.covers(self, work: Work) -> Bool {
     and @days.first <= work.day <= @days.last
 }
 
-pub fn Block.ids(self, axis: Axis) -> [Id] {
+pub fn Block.ids(self, axis: Axis) -> edit List<Id> {
   match axis {
     :matter => @matters
     :seniority => @seniorities
