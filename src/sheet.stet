@@ -1,0 +1,73 @@
+// Reads a CSV file that people keep in a spreadsheet.
+import csv
+import unicode
+
+// What's wrong with an input file, in words for the person who has to mend it.
+pub data Mistake { line: Size?, message: Text }
+
+pub type Record { pub readonly line: Size, cells: Map<Text, Text> }
+
+// The cell without the spaces around it. A column that the file leaves out is blank.
+pub fn Record.cell(self, column: Str) -> Str { @cells.get(column) else "" }
+
+pub fn Record.mistake(self, take message: Text) -> Mistake { Mistake { line: @line, message } }
+
+// Returns the rows below the header, apart from blank ones.
+//
+// Any other column is refused, since a misspelled "office" would give its rules to every office.
+pub fn read(text: Str, required: [Str], optional: [Str]) -> List<Record> {
+  rows = filled_rows(text) catch e { fail Mistake { line: e.line, message: "{e.kind.message()}" } }
+  [header, ..] = rows else fail Mistake { line: none, message: "the file is empty" }
+  columns = header.cells.map(name => name.lower_ascii())
+  if header_fault(columns, required, optional) is some(message) {
+    fail Mistake { line: header.line, message }
+  }
+
+  rows[1..].map(row => row.record(columns))
+}
+
+type Row { line: Size, cells: List<Text> }
+
+fn filled_rows(text: Str) -> List<Row> {
+  var reader = csv.reader(text, ','), rows = List<Row>()
+  while reader.next() {
+    cells = reader.row.map(cell => Text(unicode.trim(cell)))
+    if cells.any(cell => not cell.is_empty()) { rows.push(Row { line: reader.line, cells }) }
+  }
+
+  rows
+}
+
+fn header_fault(columns: [Text], required: [Str], optional: [Str]) -> Text? {
+  known = required + optional
+  for at, column in columns {
+    if column.is_empty() { continue }  // Spreadsheets often save a few unused columns.
+    if not known.has(column) {
+      return "unknown column \"{column}\": the columns are {known.join(", ")}"
+    }
+
+    if columns[..at].has(column) { return "the column \"{column}\" appears twice" }
+  }
+
+  missing = try required.first_where(name => not columns.any(column => column == name))
+  "the column \"{missing}\" is missing"
+}
+
+fn Row.record(self, columns: [Text]) -> Record {
+  if @cells.size != columns.size {
+    message =
+      "this row has {@cells.size.with_noun("cell", "cells")}, but the header has {columns.size}"
+    fail Mistake { line: @line, message }
+  }
+
+  var cells = Map<Text, Text>()
+  for at, cell in @cells {
+    if columns[at].is_empty() and not cell.is_empty() {
+      fail Mistake { line: @line, message: "\"{cell}\" is in a column that has no heading" }
+    }
+
+    cells[columns[at]] = cell
+  }
+
+  Record { line: @line, cells }
+}
