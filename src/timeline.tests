@@ -1,5 +1,6 @@
 import ./rates { Action, Term, describe }
 import ./rules { Rule }
+import ./work { earliest_day, latest_day }
 
 fn during(first: Day, last: Day, action: Action) -> SharedRule {
   Frozen.of(Rule { term: Term { action }, days: Span { first, last } })
@@ -32,6 +33,6 @@ test "rules outside the period change nothing" {
 }
 
 test "the period may be the whole calendar" {
-  expect timeline([during(0, 2_932_896, :set(1))], Span { first: -719_528, last: 2_932_896 })
+  expect timeline([during(0, latest_day, :set(1))], Span { first: earliest_day, last: latest_day })
     == ["-719528 to -1: ", "0 to 2932896: set 1.00"]
 }

@@ -5,6 +5,9 @@ import time
 pub type Id = Size
 pub type Day = time.DayNumber
 
+pub const earliest_day: Day = -719_528  // 0000-01-01
+pub const latest_day: Day = 2_932_896   // 9999-12-31
+
 // A range of days, which includes both ends.
 pub data Span { first: Day, last: Day } where first <= last
 
