@@ -94,10 +94,16 @@ fn all_work(block: Block) -> List<Work> {
   all
 }
 
+// The rows and the gaps together.
+fn Compiled.pieces(self) -> List<Piece> {
+  @rows.map(row => Piece { block: row.block, calculation: row.calculation })
+    + @gaps.map(block => Piece { block, calculation: [] })
+}
+
 test "each combination is in one piece, which has the model's calculation" (seed: u32) {
   rules = some_rules(seed)
   var unseen = Set.of(all_work(firm))
-  for piece in compile(rules, firm) {
+  for piece in compile(rules, firm).pieces() {
     covered = all_work(piece.block)
     expect not covered.is_empty()
     for work in covered {
@@ -118,10 +124,14 @@ fn could_be_joined(a: Piece, b: Piece) -> Bool {
 }
 
 test "no two pieces are left that could be one" (seed: u32) {
-  pieces = compile(some_rules(seed), firm)
+  pieces = compile(some_rules(seed), firm).pieces()
   for a in pieces { expect not pieces.any(b => could_be_joined(a, b)) }
 }
 
-test "with no rules, the whole block is one piece with no rate" {
-  expect compile([], firm) == [Piece { block: firm, calculation: [] }]
+test "with no rules, the whole block is one gap" {
+  expect compile([], firm) == Compiled { gaps: [firm] }
+}
+
+test "a row's rate is the one that its calculation ends with" (seed: u32) {
+  expect compile(some_rules(seed), firm).rows.all(row => row.calculation.last()?.rate == row.rate)
 }

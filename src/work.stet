@@ -59,3 +59,9 @@ pub fn Block.with_ids(self, axis: Axis, take ids: List<Id>) -> Block {
     :office => Block { ..self, offices: ids }
   }
 }
+
+// Orders one client's blocks as the catalog lists their names, and then by date.
+pub fn Block.comes_before(self, other: Block) -> Bool {
+  (@matters[..], @seniorities[..], @offices[..], @days.first)
+    < (other.matters[..], other.seniorities[..], other.offices[..], other.days.first)
+}
