@@ -1,68 +1,83 @@
-// These tests run the real main on a simulated machine. Add your spec's examples here.
-import server/scenarios { CommandResult, check_concurrent, run_command, start_command }
+// These tests run the real main on a simulated machine.
+import server/scenarios { CommandResult, run_command, start_command, write_file }
 
-// Runs a test's commands on a machine that starts with these files.
-fn with_tool(scene: fn()) {
-  scenarios.run(main, autostart: false, files: [("in", "a\nb\n")], scene)
+const example_catalog: Str = embed "../example/catalog.csv"
+const example_rules: Str = embed "../example/rules.csv"
+const example_table: Str = embed "../example/table.csv"
+const example_gaps: Str = embed "../example/unpriced.csv"
+
+const whole_year = "catalog.csv rules.csv --from 2027-01-01 --to 2027-12-31"
+
+fn with_example(scene: fn()) {
+  files = [("catalog.csv", example_catalog), ("rules.csv", example_rules)]
+  scenarios.run(main, autostart: false, files: files.map(x => (x.0, x.1.bytes)), scene)
 }
 
-// Commands that may run at the same time on the same files. List every command that writes, and one
-// that reads. The test pauses one command at each of its file operations in turn, and runs the
-// other meanwhile. If two runs never share a file, delete this table and its test.
-table Concurrent | arguments: Str {
-  read           | "in"
+fn refused(message: Str) -> CommandResult {
+  CommandResult { exit_code: 2, stderr: "rate-rows: {message}\n" }
 }
 
-test "two commands at once act as if one ran after the other" (
-  first: Concurrent,
-  second: Concurrent,
-) with scenarios {
-  // `busy` lists the messages with which a command refuses to run beside another on purpose.
-  with_tool(() => check_concurrent(first.arguments, second.arguments, busy: ["it's busy"]))
-}
-
-// A test like this one suits a command that writes files. It tries a kill, a power loss and a
-// failing disk at each of the command's file operations, and then runs the command again. `reads`
-// are commands that print the state. Without them, it compares the files.
-//
-//   test "whatever fails, the state is the old one or the new one" with scenarios {
-//     with_tool(() => check_all_or_nothing("append in c", reads: ["show c"]))
-//   }
-
-// The generated input uses only a few words, so that the same word often appears more than once.
-table Word | text: Str {
-  a        | "a"
-  b        | "b"
-  blank    | ""
-}
-
-// Replace this with a model of your spec: work out the answer in a slow and obvious way, and
-// compare the whole output.
-test "matches a simple model" (words: List<Word>, ends_with_newline: Bool) with scenarios {
-  var input = words.map(word => word.text).join("\n")
-  if ends_with_newline { input += "\n" }
-  expected = input  // Compute this from `words`, as the spec describes.
-  with_tool(() => {
-    expect run_command("", input: input) == CommandResult { stdout: expected }
+test "prints the table, and lists the work that has no rate" with scenarios {
+  with_example(() => {
+    stderr = "rate-rows: this work has no rate:\n{example_gaps}"
+    expect run_command(whole_year) == CommandResult { exit_code: 1, stdout: example_table, stderr }
   })
 }
 
-// Write one line for each case. Keep long output in a file:
-// `const expected: [u8] = embed "../test/a.out"`.
-test "the spec's examples, and each exit code" with scenarios {
-  with_tool(() => {
-    expect run_command("in") == CommandResult { stdout: "a\nb\n" }
-    expect run_command("x")
-      == CommandResult { exit_code: 2, stderr: "program: \"x\": no such file or folder\n" }
+test "exits with 0 if all the work has a rate" with scenarios {
+  with_example(() => {
+    write_file("rules.csv", "action,amount\nset,500\n")
+    expect run_command("catalog.csv rules.csv --from 2028-02-29 --to 2028-02-29").stdout == """
+      client,matter,seniority,office,from,to,rate,calculation
+      Acme,Merger|Patents,Partner|Associate,London|Paris,2028-02-29,2028-02-29,500.00,set 500.00
+      "Birch, Inc.",Lease,Partner|Associate,London|Paris,2028-02-29,2028-02-29,500.00,set 500.00
+
+      """
+    result = run_command(whole_year)
+    expect result.exit_code == 0 and result.stderr == ""
+  })
+}
+
+test "a mistake is reported with its file and line, and nothing is printed" with scenarios {
+  with_example(() => {
+    write_file("rules.csv", example_rules + "cap,1,Acne,,,,,,\n")
+    expect run_command(whole_year) == refused(`rules.csv:7: unknown client "Acne"`)
+    write_file("catalog.csv", "")
+    expect run_command(whole_year) == refused("catalog.csv: the file is empty")
+  })
+}
+
+test "a bad command line is refused" with scenarios {
+  with_example(() => {
+    expect run_command("x {whole_year.trim_prefix("catalog.csv ")}")
+      == refused("x: no such file or folder")
+    backwards = run_command("catalog.csv rules.csv --from 2027-01-02 --to 2027-01-01")
+    expect backwards.exit_code == 2 and backwards.stderr.contains("--to is before --from")
+    expect run_command("catalog.csv rules.csv").exit_code == 2
     expect run_command("--help").stdout.contains("usage")
   })
 }
 
-// To choose another code, print with `io.write_stdout`.
 test "a reader that goes away ends the tool with 141" with scenarios {
-  with_tool(() => {
-    process = start_command("in")
+  with_example(() => {
+    process = start_command(whole_year)
     process.close_output()
     expect process.wait_for_exit(1m) == 141
+  })
+}
+
+test "a damaged file is compiled or refused, and never crashes the tool" (
+  is_catalog: Bool,
+  position: u16,
+  new_byte: u8?,
+) with scenarios {
+  var damaged = copy (if is_catalog { example_catalog } else { example_rules }).bytes
+  at = Int(position) % damaged.size
+  if new_byte is some(byte) { damaged[at] = byte } else { damaged.truncate(at) }
+  with_example(() => {
+    write_file(if is_catalog { "catalog.csv" } else { "rules.csv" }, damaged)
+    result = run_command(whole_year)
+    expect result.exit_code <= 2
+    expect result.stdout.is_empty() == (result.exit_code == 2)
   })
 }
