@@ -1,4 +1,4 @@
-// rate-rows CATALOG RULES --from DATE --to DATE
+// rate-rows CATALOG RULES --from DATE --to DATE [--out FILE] [--unpriced FILE]
 //
 // Reads the files and writes the results. It's the only module that does either.
 import cli
@@ -21,6 +21,9 @@ data Options {
   rules: cli.File,    // a CSV of the rules, in the order that they apply
   from: time.Date,    // the first day to price, as YYYY-MM-DD
   to: time.Date,      // the last day to price
+  out: cli.File?,     // save the table here, in place of printing it
+  // save the work that has no rate here, in place of listing it on standard error
+  unpriced: cli.File?,
 } where from <= to, "--to is before --from"
 
 Options is cli.Cli {
@@ -30,7 +33,7 @@ Options is cli.Cli {
 // The ways that a run can fail. Each one holds the message for the user.
 type Failure = bad_input(Text) | write_failed(Text)
 
-fn read_file<T: Owned>(file: cli.File, parse: fn(Str) -> T fails Mistake) -> T {
+fn read_input<T: Owned>(file: cli.File, parse: fn(Str) -> T fails Mistake) -> T {
   text = io.read_text(file.path()) catch e { fail Failure.bad_input("{e.unquoted()}") }
   parse(text) catch mistake {
     place = if mistake.line is some(line) { "{file.text()}:{line}" } else { "{file.text()}" }
@@ -38,11 +41,31 @@ fn read_file<T: Owned>(file: cli.File, parse: fn(Str) -> T fails Mistake) -> T {
   }
 }
 
+fn is_same_file(output: cli.File?, other: cli.File) -> Bool {
+  file = output else return false
+  file.text() == other.text()
+    or (io.is_same_file(file.path(), other.path()) catch e {
+      fail Failure.write_failed("{e.unquoted()}")
+    })
+}
+
+fn refuse_overwriting(options: Options) {
+  if options.out is some(out) and is_same_file(options.unpriced, out) {
+    fail Failure.bad_input("--out and --unpriced are the same file")
+  }
+
+  for input in [options.catalog, options.rules] {
+    if is_same_file(options.out, input) or is_same_file(options.unpriced, input) {
+      fail Failure.bad_input("{input.text()} is an input, so it can't be an output")
+    }
+  }
+}
+
 // Writes one client at a time, so that the table is never all in memory. Returns the gaps.
 fn write_table(options: Options, firm: Catalog, agreed: [SharedRule]) -> List<Block> {
   period = Span { first: options.from.day_number(), last: options.to.day_number() }
   var gaps = List<Block>()
-  io.with_stdout(add => {
+  io.save_or_print(options.out?.path(), add => {
     add(export.table_header)
     for client in 0..firm.clients.spellings.size {
       compiled = compiler.compile(agreed, firm.work_of(client, period))
@@ -56,7 +79,21 @@ fn write_table(options: Options, firm: Catalog, agreed: [SharedRule]) -> List<Bl
   gaps
 }
 
-fn report_gaps(firm: Catalog, gaps: [Block]) {
+// The file is saved even if there are no gaps, so that an earlier run's list isn't left behind.
+fn save_gaps(file: cli.File, firm: Catalog, gaps: [Block]) {
+  io.save_or_print(file.path(), add => {
+    add(export.gaps_header)
+    for gap in gaps { add(export.gap_text(firm, gap)) }
+  }) catch e {
+    fail Failure.write_failed("can't write the unpriced work: {e.unquoted()}")
+  }
+
+  if not gaps.is_empty() {
+    io.print_error("rate-rows: some work has no rate: see {file.text()}")
+  }
+}
+
+fn print_gaps(firm: Catalog, gaps: [Block]) {
   if gaps.is_empty() { return }
   io.print_error("rate-rows: this work has no rate:")
   io.print_error(export.gaps_header.trim_end())
@@ -65,10 +102,17 @@ fn report_gaps(firm: Catalog, gaps: [Block]) {
 
 // Returns true if all the work has a rate.
 fn run(options: Options) -> Bool {
-  firm = read_file(options.catalog, text => catalog.read(text))
-  agreed = read_file(options.rules, text => rule_file.read(text, firm))
+  firm = read_input(options.catalog, text => catalog.read(text))
+  agreed = read_input(options.rules, text => rule_file.read(text, firm))
+  refuse_overwriting(options)
   gaps = write_table(options, firm, agreed)
-  report_gaps(firm, gaps)
+  if options.unpriced is some(file) {
+    refuse_overwriting(options)  // Two paths to a new file only turn out to be one once it exists.
+    save_gaps(file, firm, gaps)
+  } else {
+    print_gaps(firm, gaps)
+  }
+
   gaps.is_empty()
 }
 

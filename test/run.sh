@@ -26,6 +26,14 @@ expect_exit 1 "$PROGRAM" catalog.csv rules.csv $year
 diff "$example/table.csv" out
 tail -n +2 err | diff "$example/unpriced.csv" -
 
+expect_exit 1 "$PROGRAM" catalog.csv rules.csv $year --out table.csv --unpriced unpriced.csv
+diff "$example/table.csv" table.csv
+diff "$example/unpriced.csv" unpriced.csv
+
+ln -s rules.csv link
+expect_exit 2 "$PROGRAM" catalog.csv rules.csv $year --out link
+diff "$example/rules.csv" rules.csv
+
 expect_exit 2 "$PROGRAM" catalog.csv missing $year
 expect_text err 'no such file or folder'
 
