@@ -9,9 +9,25 @@ import ./work { Block, Id }
 pub const gaps_header = "client,matter,seniority,office,from,to\n"
 pub const table_header = "client,matter,seniority,office,from,to,rate,calculation\n"
 
-pub fn row_text(catalog: Catalog, row: Row) -> Text {
-  line(catalog, row.block, ["{row.rate}", describe(row.calculation)])
+pub fn row_text(catalog: Catalog, row: Row) -> Text { line(catalog, row.block, price_cells(row)) }
+
+// Writes the row as one line for each of its matters, seniorities and offices.
+pub fn each_flat_line<E>(catalog: Catalog, row: Row, add: fn(Str) fails E) {
+  price = price_cells(row)
+  var single = Block { ..row.block, matters: [0], seniorities: [0], offices: [0] }
+  for matter in row.block.matters {
+    single.matters[0] = matter
+    for seniority in row.block.seniorities {
+      single.seniorities[0] = seniority
+      for office in row.block.offices {
+        single.offices[0] = office
+        add(line(catalog, single, price))
+      }
+    }
+  }
 }
+
+fn price_cells(row: Row) -> List<Text> { ["{row.rate}", describe(row.calculation)] }
 
 pub fn gap_text(catalog: Catalog, gap: Block) -> Text { line(catalog, gap, []) }
 

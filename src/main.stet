@@ -1,4 +1,4 @@
-// rate-rows CATALOG RULES --from DATE --to DATE [--out FILE] [--unpriced FILE]
+// rate-rows CATALOG RULES --from DATE --to DATE [--out FILE] [--unpriced FILE] [--flat]
 //
 // Reads the files and writes the results. It's the only module that does either.
 import cli
@@ -24,6 +24,7 @@ data Options {
   out: cli.File?,     // save the table here, in place of printing it
   // save the work that has no rate here, in place of listing it on standard error
   unpriced: cli.File?,
+  flat: Bool,  // put just one name in each cell of the table, which takes more rows
 } where from <= to, "--to is before --from"
 
 Options is cli.Cli {
@@ -69,7 +70,14 @@ fn write_table(options: Options, firm: Catalog, agreed: [SharedRule]) -> List<Bl
     add(export.table_header)
     for client in 0..firm.clients.spellings.size {
       compiled = compiler.compile(agreed, firm.work_of(client, period))
-      for row in compiled.rows { add(export.row_text(firm, row)) }
+      for row in compiled.rows {
+        if options.flat {
+          export.each_flat_line(firm, row, line => add(line))
+        } else {
+          add(export.row_text(firm, row))
+        }
+      }
+
       gaps.extend(compiled.gaps)
     }
   }) catch e {

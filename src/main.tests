@@ -41,6 +41,20 @@ test "exits with 0 if all the work has a rate" with scenarios {
   })
 }
 
+test "--flat gives each combination of names its own row" with scenarios {
+  with_example(() => {
+    write_file("rules.csv", "action,amount,client,office\nset,5,Acme,Paris\n")
+    expect run_command("{whole_year} --flat").stdout == """
+      client,matter,seniority,office,from,to,rate,calculation
+      Acme,Merger,Partner,Paris,2027-01-01,2027-12-31,5.00,set 5.00
+      Acme,Merger,Associate,Paris,2027-01-01,2027-12-31,5.00,set 5.00
+      Acme,Patents,Partner,Paris,2027-01-01,2027-12-31,5.00,set 5.00
+      Acme,Patents,Associate,Paris,2027-01-01,2027-12-31,5.00,set 5.00
+
+      """
+  })
+}
+
 test "a mistake is reported with its file and line, and nothing is printed" with scenarios {
   with_example(() => {
     write_file("rules.csv", example_rules + "cap,1,Acne,,,,,,\n")
