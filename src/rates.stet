@@ -33,6 +33,17 @@ pub spec fn cents_after(terms: [Term]) -> Int? {
 // The rate in cents that a calculation ends with.
 pub spec fn final_cents(steps: [Step]) -> Int? { (try steps.last()).rate.units }
 
+// The calculation that these terms give, which ends with the rate that they give.
+pub spec fn steps_after(terms: [Term]) -> [Step] {
+  claim final_cents(result) == cents_after(terms)
+
+  term = terms.last() else return []
+  before = steps_after(terms[..terms.size - 1])
+  rate = term.action.apply(before.last()?.rate) else return before
+  if term.action is :set(_) { return [Step { term, rate }] }
+  if before.last()?.rate == rate { before } else { before + [Step { term, rate }] }
+}
+
 // The rate that this action leaves, if the rate was `before`.
 pub fn Action.apply(self, before: Rate?) -> Rate? {
   // A discount or a cap never invents a rate, loses one or raises one.
@@ -52,11 +63,12 @@ fn discounted(rate: Rate, percent: Discount) -> Rate {
 
 // Applies the terms in order.
 pub fn calculate(terms: [Term]) -> Calculation {
+  claim result == steps_after(terms)
   claim final_cents(result) == cents_after(terms)
 
   var steps = List<Step>()
   for at, term in terms {
-    invariant final_cents(steps) == cents_after(terms[..at])
+    invariant steps == steps_after(terms[..at])
 
     before = steps.last()?.rate
     rate = term.action.apply(before) else continue

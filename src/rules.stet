@@ -1,5 +1,5 @@
 // The source rules, and what they mean for any one piece of work.
-import ./rates { Term, cents_after }
+import ./rates { Step, Term, cents_after, steps_after }
 import ./work { Axis, Id, Span, Work }
 
 pub type Selection = all | only(Set<Id>)
@@ -31,12 +31,15 @@ pub fn Rule.selects(self, axis: Axis, id: Id) -> Bool {
   }
 }
 
-pub spec fn Rule.applies_to(self, work: Work) -> Bool {
+pub spec fn Rule.selects_names(self, work: Work) -> Bool {
   (@clients is not :only(clients) or clients.has(work.client))
     and (@matters is not :only(matters) or matters.has(work.matter))
     and (@seniorities is not :only(seniorities) or seniorities.has(work.seniority))
     and (@offices is not :only(offices) or offices.has(work.office))
-    and @days.first <= work.day <= @days.last
+}
+
+pub spec fn Rule.applies_to(self, work: Work) -> Bool {
+  @selects_names(work) and @days.first <= work.day <= @days.last
 }
 
 // The terms of the rules that apply to this work, in their declared order.
@@ -47,4 +50,9 @@ pub spec fn terms_for(rules: [SharedRule], work: Work) -> [Term] {
 // The rate in cents that the source rules give this work, or none if they give it no rate.
 pub spec fn cents_for(rules: [SharedRule], work: Work) -> Int? {
   cents_after(terms_for(rules, work))
+}
+
+// The calculation that the source rules give this work.
+pub spec fn steps_for(rules: [SharedRule], work: Work) -> [Step] {
+  steps_after(terms_for(rules, work))
 }

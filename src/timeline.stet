@@ -1,15 +1,39 @@
 // Cuts a block's days apart wherever its calculation changes.
-import ./pieces { Piece }
-import ./rates { calculate }
-import ./rules { SharedRule }
-import ./work { Block, Day, Span }
+import ./pieces { Piece, count_covering, follow_rules }
+import ./rates { Calculation, calculate }
+import ./rules { SharedRule, steps_for, terms_for }
+import ./work { Block, Day, Span, Work }
 
-// Returns the pieces in order of date. Each rule has to select all of the block's names.
+// Returns the pieces in order of date.
 pub fn cut_days(rules: [SharedRule], block: Block) -> List<Piece> {
+  claim every work: Work { count_covering(result, work) == Int(block.covers(work)) }
+  claim every work: Work {
+    if every rule in rules { rule.selects_names(work) } { follow_rules(result, rules, work) }
+  }
+
   var pieces = List<Piece>(), first: Int = block.days.first
   while first <= block.days.last {
+    invariant block.days.first <= first <= block.days.last + 1
+    invariant if pieces.last() is some(previous) {
+      previous.block == Block { ..block, days: previous.block.days }
+        and previous.block.days.last == first - 1
+    }
+
+    invariant every work: Work {
+      count_covering(pieces, work) == Int(block.covers(work) and work.day < first)
+    }
+
+    invariant every work: Work {
+      if every rule in rules { rule.selects_names(work) } { follow_rules(pieces, rules, work) }
+    }
+
     last = last_steady_day(rules, Span { first, last: block.days.last })
-    calculation = calculate(rules.filter(rule => rule.days.has(first)).map(rule => rule.term))
+    calculation = calculation_on(rules, first)
+    prove every work: Work {
+      if first <= work.day <= last and every rule in rules { rule.selects_names(work) } {
+        calculation == steps_for(rules, work)
+      }
+    }
 
     // Only neighbors are joined, so days with no rate always keep the priced ones apart.
     if edit pieces.last() is some(previous) and previous.calculation == calculation {
@@ -24,8 +48,23 @@ pub fn cut_days(rules: [SharedRule], block: Block) -> List<Piece> {
   pieces
 }
 
+fn calculation_on(rules: [SharedRule], day: Day) -> Calculation {
+  claim every work: Work {
+    if every rule in rules { rule.applies_to(work) == rule.days.has(day) } {
+      result == steps_for(rules, work)
+    }
+  }
+
+  calculate(rules.filter(rule => rule.days.has(day)).map(rule => rule.term))
+}
+
 // The last of these days on which just the same rules are in force as on the first.
 fn last_steady_day(rules: [SharedRule], days: Span) -> Day {
+  claim days.first <= result <= days.last
+  claim every rule in rules {
+    every day in days.first..=result { rule.days.has(day) == rule.days.has(days.first) }
+  }
+
   var last = days.last
   for rule in rules {
     if rule.days.first > days.first {
