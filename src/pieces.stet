@@ -19,18 +19,60 @@ pub spec fn follow_rules(pieces: [Piece], rules: [SharedRule], work: Work) -> Bo
 // Joins the pieces that have one calculation, and differ only in their names on this axis.
 // A joined piece takes the place of its first part, and has its names in the catalog's order.
 pub fn join(take pieces: List<Piece>, axis: Axis) -> List<Piece> {
+  claim every work: Work { says_the_same(result, old pieces, work) }
+
+  var joined = merge(pieces, axis)
+  spec merged = joined
+  for edit piece in joined { piece.block.ids(axis).sort() }
+
+  prove joined.size == merged.size
+  prove every at, piece in joined { piece.calculation == merged[at].calculation }
+  prove every work: Work {
+    every at, piece in joined { piece.block.covers(work) == merged[at].block.covers(work) }
+  }
+
+  prove every work: Work { count_covering(joined, work) == count_covering(merged, work) }
+  joined
+}
+
+// Joining neither gains nor loses this work, unless it was in two pieces, and keeps its
+// calculation.
+pub spec fn says_the_same(joined: [Piece], parts: [Piece], work: Work) -> Bool {
+  (count_covering(parts, work) > 1 or count_covering(joined, work) == count_covering(parts, work))
+    and every piece in joined {
+      if piece.block.covers(work) {
+        any part in parts {
+          part.block.covers(work) and part.calculation == piece.calculation
+        }
+      }
+    }
+}
+
+fn merge(take pieces: List<Piece>, axis: Axis) -> List<Piece> {
+  claim every work: Work { says_the_same(result, old pieces, work) }
+
   var joined = List<Piece>(), places = Map<Piece, Size>()
-  for piece in take pieces {
-    rest = Piece { ..piece, block: piece.block.with_ids(axis, []) }
+  for at, piece in take pieces {
+    invariant every key, place in places {
+      place < joined.size and key == joined[place].without(axis)
+    }
+
+    invariant every work: Work { says_the_same(joined, (old pieces)[..at], work) }
+
+    rest = piece.without(axis)
     if places.get(rest) is some(place) {
+      spec before = joined[place]
       joined[place].block.ids(axis).extend(piece.block.ids(axis))
+      prove every work: Work {
+        joined[place].block.covers(work) == (before.block.covers(work) or piece.block.covers(work))
+      }
     } else {
       places[rest] = joined.size
       joined.push(piece)
     }
   }
 
-  for edit piece in joined { piece.block.ids(axis).sort() }
-
   joined
 }
+
+fn Piece.without(self, axis: Axis) -> Piece { Piece { ..self, block: @block.with_ids(axis, []) } }
