@@ -3,11 +3,11 @@
 // A client's matters are grouped by the rules that select them, then each group's seniorities, then
 // its offices, and last its days are cut. On the way back, pieces are joined on each axis in turn.
 // Work with no rate is cut and joined like the rest, so the pieces always make up the whole block.
-import ./pieces { Piece, join }
+import ./pieces { Piece, count_covering, follow_rules, join }
 import ./rates { Calculation, Rate }
-import ./rules { SharedRule }
+import ./rules { Rule, SharedRule, cents_for, narrowing_keeps_terms, steps_for, terms_for }
 import ./timeline { cut_days }
-import ./work { Axis, Block, Id }
+import ./work { Axis, Block, Id, Work }
 
 // A row of the import table.
 pub data Row { block: Block, rate: Rate, calculation: Calculation }
@@ -16,13 +16,67 @@ pub data Row { block: Block, rate: Rate, calculation: Calculation }
 pub data Compiled { rows: List<Row> = [], gaps: List<Block> = [] }
 
 pub fn compile(rules: [SharedRule], block: Block) -> Compiled {
+  // Work that has a rate matches exactly one row, and no other work matches any.
+  claim every work: Work {
+    result.rows.count(row => row.block.covers(work))
+      == Int(block.covers(work) and cents_for(rules, work) is not none)
+  }
+
+  // That row has the rate and the calculation that the rules give.
+  claim every work: Work {
+    every row in result.rows {
+      if row.block.covers(work) {
+        cents_for(rules, work) == row.rate.units and row.calculation == steps_for(rules, work)
+      }
+    }
+  }
+
+  // Work that has no rate is in exactly one gap, and no other work is in any.
+  claim every work: Work {
+    result.gaps.count(gap => gap.covers(work))
+      == Int(block.covers(work) and cents_for(rules, work) is none)
+  }
+
+  // Whatever the rules mean, no work is billed twice, or goes missing without being reported.
+  claim every work: Work {
+    result.rows.count(row => row.block.covers(work)) + result.gaps.count(gap => gap.covers(work))
+      == Int(block.covers(work))
+  }
+
+  claim terminates
+
   for_client = rules.filter(rule => rule.clients.has(block.client))
   var pieces = cut(for_client, block, [:matter, :seniority, :office])
+  prove every work: Work {
+    if work.client == block.client { terms_for(for_client, work) == terms_for(rules, work) }
+  } by {
+    narrowing_keeps_terms(rules, rule => rule.clients.has(block.client), work)
+  }
+
+  prove every work: Work { follow_rules(pieces, rules, work) }
   pieces.sort_with((a, b) => a.block.comes_before(b.block))
+  prove every work: Work { follow_rules(pieces, rules, work) }
+  prove every work: Work { count_covering(pieces, work) == Int(block.covers(work)) }
   set_gaps_apart(pieces)
 }
 
 fn set_gaps_apart(pieces: [Piece]) -> Compiled {
+  claim every work: Work {
+    result.rows.count(row => row.block.covers(work))
+      == pieces.count(piece => piece.block.covers(work) and piece.calculation.size > 0)
+  }
+
+  claim every work: Work {
+    result.gaps.count(gap => gap.covers(work))
+      == pieces.count(piece => piece.block.covers(work) and piece.calculation.size == 0)
+  }
+
+  claim every row in result.rows {
+    row.calculation.last()?.rate == row.rate and any piece in pieces {
+      piece.block == row.block and piece.calculation == row.calculation
+    }
+  }
+
   var compiled = Compiled {}
   for piece in pieces {
     if piece.calculation.last() is some(step) {
@@ -39,13 +93,52 @@ fn set_gaps_apart(pieces: [Piece]) -> Compiled {
   compiled
 }
 
-// Each rule has to select the client, and all of the block's names on the axes that aren't listed.
+// The rule selects this work's client, and its names on every axis but these.
+spec fn selects_except(rule: Rule, axes: [Axis], work: Work) -> Bool {
+  rule.clients.has(work.client)
+    and (axes.has(:matter) or rule.matters.has(work.matter))
+    and (axes.has(:seniority) or rule.seniorities.has(work.seniority))
+    and (axes.has(:office) or rule.offices.has(work.office))
+}
+
+// Cuts the block on each of these axes, and then by date.
 fn cut(rules: [SharedRule], block: Block, axes: [Axis]) -> List<Piece> {
+  claim every work: Work { count_covering(result, work) == Int(block.covers(work)) }
+  claim every work: Work {
+    if every rule in rules { selects_except(rule.value, axes, work) } {
+      follow_rules(result, rules, work)
+    }
+  }
+
   [axis, ..] = axes else return cut_days(rules, block)
   var pieces = List<Piece>()
-  for group in groups_treated_alike(rules, axis, block.ids(axis)) {
-    selecting = rules.filter(rule => rule.selects(axis, group[0]))
-    pieces.append(cut(selecting, block.with_ids(axis, group), axes[1..]))
+  groups = groups_treated_alike(rules, axis, block.ids(axis))
+  for at, group in groups {
+    invariant every work: Work {
+      count_covering(pieces, work)
+        == if block.covers(work) { groups[..at].count(done => done.has(work.id(axis))) } else { 0 }
+    }
+
+    invariant every work: Work {
+      if every rule in rules { selects_except(rule.value, axes, work) } {
+        follow_rules(pieces, rules, work)
+      }
+    }
+
+    sample = group[0]
+    selecting = rules.filter(rule => rule.selects(axis, sample))
+    part = block.with_ids(axis, group)
+    prove every work: Work {
+      part.covers(work) == (block.covers(work) and group.has(work.id(axis)))
+    }
+
+    prove every work: Work {
+      if group.has(work.id(axis)) { terms_for(selecting, work) == terms_for(rules, work) }
+    } by {
+      narrowing_keeps_terms(rules, rule => rule.selects(axis, sample), work)
+    }
+
+    pieces.append(cut(selecting, part, axes[1..]))
   }
 
   join(pieces, axis)
@@ -53,5 +146,12 @@ fn cut(rules: [SharedRule], block: Block, axes: [Axis]) -> List<Piece> {
 
 // Groups the names so that each rule selects all of a group, or none of it.
 fn groups_treated_alike(rules: [SharedRule], axis: Axis, ids: [Id]) -> List<List<Id>> {
+  claim every id: Id { result.count(group => group.has(id)) == Int(ids.has(id)) }
+  claim every group in result {
+    group.size > 0 and every id in group {
+      every rule in rules { rule.selects(axis, id) == rule.selects(axis, group[0]) }
+    }
+  }
+
   ids.group_by(id => rules.map(rule => rule.selects(axis, id))).values()
 }

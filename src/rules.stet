@@ -56,3 +56,12 @@ pub spec fn cents_for(rules: [SharedRule], work: Work) -> Int? {
 pub spec fn steps_for(rules: [SharedRule], work: Work) -> [Step] {
   steps_after(terms_for(rules, work))
 }
+
+// Leaving out rules that don't apply to some work doesn't change its terms.
+pub proof fn narrowing_keeps_terms(rules: [SharedRule], keep: fn(SharedRule) -> Bool, work: Work) {
+  claim if every rule in rules { keep(rule) or not rule.applies_to(work) } {
+    terms_for(rules.filter(keep), work) == terms_for(rules, work)
+  }
+
+  if rules.size > 0 { narrowing_keeps_terms(rules[..rules.size - 1], keep, work) }
+}
