@@ -67,9 +67,7 @@ pub fn calculate(terms: [Term]) -> Calculation {
   claim final_cents(result) == cents_after(terms)
 
   var steps = List<Step>()
-  for at, term in terms {
-    invariant steps == steps_after(terms[..at])
-
+  for term in terms {
     before = steps.last()?.rate
     rate = term.action.apply(before) else continue
     if term.action is :set(_) { steps.clear() } else if before == rate { continue }

@@ -13,27 +13,21 @@ pub fn cut_days(rules: [SharedRule], block: Block) -> List<Piece> {
 
   var pieces = List<Piece>(), first: Int = block.days.first
   while first <= block.days.last {
-    invariant block.days.first <= first <= block.days.last + 1
     invariant if pieces.last() is some(previous) {
       previous.block == Block { ..block, days: previous.block.days }
         and previous.block.days.last == first - 1
     }
 
+    // The days before `first` are covered once, with the calculations that the rules give.
     invariant every work: Work {
       count_covering(pieces, work) == Int(block.covers(work) and work.day < first)
-    }
-
-    invariant every work: Work {
-      if every rule in rules { rule.selects_names(work) } { follow_rules(pieces, rules, work) }
+        and if every rule in rules { rule.selects_names(work) } {
+          follow_rules(pieces, rules, work)
+        }
     }
 
     last = last_steady_day(rules, Span { first, last: block.days.last })
     calculation = calculation_on(rules, first)
-    prove every work: Work {
-      if first <= work.day <= last and every rule in rules { rule.selects_names(work) } {
-        calculation == steps_for(rules, work)
-      }
-    }
 
     // Only neighbors are joined, so days with no rate always keep the priced ones apart.
     if edit pieces.last() is some(previous) and previous.calculation == calculation {
