@@ -15,3 +15,18 @@
 5. A row's calculation is true of all the work that the row covers.
 6. A discount or a cap never raises a rate, takes it below zero, or gives a rate to work that had none.
 7. A mistake in the input is refused, with its line, and nothing is written. It never widens or drops a rule.
+
+## Other rules
+- Names match whatever their case and the spaces around them, but accents count. The results spell them as the catalog does. A name can't contain `|`, and `*` is just a name.
+- Two clients may each have a matter of the same name.
+- A catalog is refused if it lists a name twice, has no client, seniority or office, or has a client with no matter.
+- An unknown column is refused, and blank rows are skipped. Only the first mistake is reported.
+- A rate has at most two decimal places, and no sign, currency or thousands separator. A discount is from 0% to 100%, with at most four places, and needs its `%`.
+- A rate of 0.00 is a rate, so free work gets a row.
+- A calculation begins at the last `set`, and leaves out any discount or cap that didn't change the rate.
+- A rule that applies to no work in the period, or that a later `set` overrides, isn't a mistake, and isn't reported.
+- Rows are joined by date, then office, seniority and matter, and never across clients. No two that are left could be joined, but another way of cutting might give fewer.
+- Rows are in the catalog's order of client, matter, seniority and office, and then by date. `--flat` expands each row where it stands, and doesn't change the list of unpriced work.
+- Cells are written as they are, for a program to import, so a spreadsheet may read a name such as `001` or `=A1` as a number or a formula.
+- Each file is saved whole or not at all, the table first. After an exit with 3, the list of unpriced work may be an earlier run's. If all the work has a rate, that file is saved with just its header.
+- An output can't be one of the inputs, or the other output. If two different paths lead to one new file, that's only refused once the table has been saved there.
