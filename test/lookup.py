@@ -1,6 +1,7 @@
 #!/usr/bin/env python3
 """Looks work up in the built program's files, as a billing system would, and compares what it
-finds with the rules. It tries all the work of many small firms, and samples a large one."""
+finds with the rules: the rate, and the calculation word for word. It tries all the work of many
+small firms, with and without --flat, and samples a large one."""
 import csv
 import itertools
 import math
@@ -13,6 +14,11 @@ from fractions import Fraction
 
 CATEGORIES = ["client", "matter", "seniority", "office"]
 RULE_COLUMNS = ["action", "amount", *CATEGORIES, "from", "to", "source"]
+
+# There are few of these, so that pieces often can be joined, or differ in their source alone.
+RATES = ["0", "333.33", "450.5", "500"]
+DISCOUNTS = ["0%", "10%", "12.5%", "33.3333%", "50.00%", "100%"]
+SOURCES = ["", "", "Standard", 'Letter, "§ 2"', "A|B\npage 2"]
 
 
 class Firm:
@@ -43,7 +49,7 @@ def some_rule(rng, firm, client):
         return "|".join(rng.choices(names, k=rng.choice([0, 0, 1, 2])))
 
     action = rng.choice(["set", "set", "discount", "cap"])
-    amounts = ["10%", "12.5%", "33.3333%"] if action == "discount" else ["0", "333.33", "500"]
+    amounts = DISCOUNTS if action == "discount" else RATES
     first, last = sorted(rng.choices(firm.days, k=2))
     return {
         "action": action,
@@ -54,6 +60,7 @@ def some_rule(rng, firm, client):
         "office": some(firm.offices),
         "from": rng.choice(["", first]),
         "to": rng.choice(["", last]),
+        "source": rng.choice(SOURCES),
     }
 
 
@@ -66,28 +73,48 @@ def matches(row, work):
     )
 
 
-def expected_rate(rules, work):
-    cents = None
+def money(cents):
+    return f"{cents // 100}.{cents % 100:02}"
+
+
+def expected_price(rules, work):
+    """The rate and the calculation, as the table should have them, or None if there's no rate."""
+    cents, steps = None, []
     for rule in rules:
         if not matches(rule, work):
             continue
         amount = Fraction(rule["amount"].rstrip("%"))
+        source = f" ({rule['source']})" if rule.get("source") else ""
         if rule["action"] == "set":
             cents = int(amount * 100)
+            steps = [f"set {money(cents)}{source}"]
         elif cents is not None and rule["action"] == "cap":
-            cents = min(cents, int(amount * 100))
+            if amount * 100 < cents:
+                cents = int(amount * 100)
+                steps.append(f"capped at {money(cents)}{source}")
         elif cents is not None:
-            cents = math.floor(cents * (100 - amount) / 100 + Fraction(1, 2))
-    return None if cents is None else f"{cents // 100}.{cents % 100:02}"
+            lowered = math.floor(cents * (100 - amount) / 100 + Fraction(1, 2))
+            if lowered < cents:
+                cents = lowered
+                steps.append(f"less {float(amount):g}% = {money(cents)}{source}")
+    return None if cents is None else (money(cents), "; ".join(steps))
 
 
-def read_by_client(path, clients):
+def read_by_client(path, firm, clients, is_flat=False):
+    """These clients' rows. No row may list a name twice, or a name or a day that isn't work."""
     rows = defaultdict(list)
     with open(path, newline="", encoding="utf-8") as file:
         for row in csv.DictReader(file):
             assert all(row.values()), row
-            if row["client"] in clients:
-                rows[row["client"]].append(row)
+            assert row["client"] in firm.matters, row
+            assert firm.days[0] <= row["from"] <= row["to"] <= firm.days[-1], row
+            if row["client"] not in clients:
+                continue
+            for category, known in zip(CATEGORIES, firm.choices(row["client"])):
+                names = row[category].split("|")
+                assert len(names) == len(set(names).intersection(known)), row
+                assert len(names) == 1 or not is_flat, row
+            rows[row["client"]].append(row)
     return rows
 
 
@@ -108,11 +135,12 @@ def check(firm, rules, works, options=()):
         assert run.returncode == (len(file.readlines()) > 1)
 
     clients = {work[0] for work in works}
-    table, gaps = read_by_client("table.csv", clients), read_by_client("gaps.csv", clients)
+    table = read_by_client("table.csv", firm, clients, is_flat="--flat" in options)
+    gaps = read_by_client("gaps.csv", firm, clients)
     for work in works:
-        found = [row["rate"] for row in table[work[0]] if matches(row, work)]
+        found = [(row["rate"], row["calculation"]) for row in table[work[0]] if matches(row, work)]
         found += [None for gap in gaps[work[0]] if matches(gap, work)]
-        assert found == [expected_rate(rules, work)], (work, found)
+        assert found == [expected_price(rules, work)], (work, found)
 
 
 def small_firm(seed):
@@ -120,7 +148,8 @@ def small_firm(seed):
     clients = rng.choices([None, None, *firm.clients], k=rng.randrange(16))
     works = [work for client in firm.clients for work in itertools.product(*firm.choices(client))]
     rules = [some_rule(rng, firm, client) for client in clients]
-    check(firm, rules, works, ["--flat"] if seed % 2 else [])
+    check(firm, rules, works)
+    check(firm, rules, works, ["--flat"])
 
 
 def large_firm(clients):
