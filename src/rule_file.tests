@@ -1,3 +1,5 @@
+import random
+
 const firm = """
   kind,name,client
   client,Acme,
@@ -72,4 +74,147 @@ test "bad dates are refused" {
   expect refusal("set,1,,,,,2027-02-29,,") == `2: "2027-02-29" isn't a date such as 2027-03-31`
   expect refusal("set,1,,,,,,3/4/2027,") == `2: "3/4/2027" isn't a date such as 2027-03-31`
   expect refusal("set,1,,,,,2027-03-02,2027-03-01,") == "2: the rule ends before it begins"
+}
+
+// The tests below draw rules, type each one out as a person might, and read the file back.
+
+// A rule, and the cells that say it, in the order of `columns`.
+data Draft { rule: Rule, cells: List<Text> }
+
+const columns: List<Text> = [
+  "action", "amount", "client", "matter", "seniority", "office", "from", "to", "source",
+]
+
+const actions: List<(Action, Text, Text)> = [
+  (:set(450), "set", "450"),
+  (:set(0.05), "set", "0.05"),
+  (:cap(450), "cap", "450.0"),
+  (:discount(12.5), "discount", "12.5%"),
+  (:discount(100), "discount", "100 %"),
+]
+
+const dates: List<(Day, Text)> = [(-1, "1969-12-31"), (0, "1970-01-01"), (21_243, "2028-02-29")]
+const sources: List<Text> = ["", "", "Letter", "Birch, \"§ 2\" | 3", "page 1\npage 2"]
+const matters_by_client: List<List<Text>> = [["Merger"], ["Lease", "Merger"]]
+
+fn typed(word: Str, edit rng: random.Rng) -> Text {
+  match rng.below(4) {
+    0 => word.upper_ascii()
+    1 => " {word}\u{a0}"
+    else => word
+  }
+}
+
+// Up to three of these names, with repeats.
+fn some_names(names: [Text], edit rng: random.Rng) -> (Selection, Text) {
+  var ids = Set<Id>(), words = List<Text>()
+  for _ in 0..rng.below(4) {
+    id = rng.below(names.size)
+    ids.add(id)
+    words.push(typed(names[id], edit rng))
+  }
+
+  (if ids.is_empty() { :all } else { :only(ids) }, words.join("|"))
+}
+
+fn some_draft(edit rng: random.Rng) -> Draft {
+  (action, word, amount) = actions[rng.below(actions.size)]
+  (clients, client) = some_names(["Acme", "Birch"], edit rng)
+  (matters, matter) = if clients is :only(ids) and ids.keys() is [id] {
+    some_names(matters_by_client[id], edit rng)
+  } else {
+    (Selection.all, Text(""))
+  }
+
+  (seniorities, seniority) = some_names(["Partner", "Associate"], edit rng)
+  (offices, office) = some_names(["London", "Paris"], edit rng)
+  ends = [rng.below(dates.size), rng.below(dates.size)].sorted()
+  (first, from) = if rng.below(2) == 0 { dates[ends[0]] } else { (Day(-719_528), Text("")) }
+  (last, to) = if rng.below(2) == 0 { dates[ends[1]] } else { (Day(2_932_896), Text("")) }
+  source = sources[rng.below(sources.size)]
+  Draft {
+    rule: Rule {
+      term: Term { action, source },
+      clients,
+      matters,
+      seniorities,
+      offices,
+      days: Span { first, last },
+    },
+    cells: [typed(word, edit rng), amount, client, matter, seniority, office, from, to, source],
+  }
+}
+
+// Some rows repeat the one before, since two equal discounts aren't the same as one.
+fn some_drafts(edit rng: random.Rng) -> List<Draft> {
+  var drafts: List<Draft> = [some_draft(edit rng)]
+  for at in 0..rng.below(8) {
+    drafts.push(if rng.below(4) == 0 { drafts[at] } else { some_draft(edit rng) })
+  }
+
+  drafts
+}
+
+fn quoted(cell: Str) -> Text {
+  if cell.bytes.any(byte => byte is ',' | '"' | '\n') {
+    "\"{cell.replace("\"", "\"\"")}\""
+  } else {
+    cell
+  }
+}
+
+// Returns the file, and each draft's line. The columns are shuffled, an unused one may be left out,
+// and there may be blank rows.
+fn file_of(drafts: [Draft], edit rng: random.Rng) -> (Text, List<Int>) {
+  var order = List<Size>(), lines = List<Int>()
+  for at in 0..columns.size {
+    if at < 2 or drafts.any(draft => draft.cells[at] != "") or rng.below(2) == 0 { order.push(at) }
+  }
+
+  rng.shuffle(edit order)
+  ending = ["\n", "\r\n"][rng.below(2)]
+  var text = order.map(at => columns[at]).join(",") + ending
+  for draft in drafts {
+    if rng.below(4) == 0 { text.add(" ,".repeat(rng.below(columns.size)) + ending) }
+    lines.push(text.count("\n") + 1)
+    text.add(order.map(at => quoted(draft.cells[at])).join(",") + ending)
+  }
+
+  (if rng.below(2) == 0 { text } else { text.trim_suffix(ending) }, lines)
+}
+
+test "each row becomes one rule, in its place, with just what it lists" (seed: u32) {
+  var rng = random.new(seed)
+  drafts = some_drafts(edit rng)
+  (text, _) = file_of(drafts, edit rng)
+  expect read(text, catalog.read(firm)).map(each => each.value) == drafts.map(draft => draft.rule)
+}
+
+// For each column but the source, cells that are mistakes whatever the rest of the row says.
+const slips: List<List<Text>> = [
+  ["", "sett", "set|cap", "#set"],
+  ["", "4 50", "5%%", "-5", "450|500"],
+  ["Acm", "Acme|", "|", "Acme|Birc", "Acme,Birch", "*", "\u{200b}", "London"],
+  ["Merge", "|Merger", "Merger|Tax", "-"],
+  ["Partners", "Partner||Associate", "all", "Paris"],
+  ["Lyon", "Lyon|Paris", "London Paris", "Partner"],
+  ["2027", "2027-02-29", "1970-1-1", "?"],
+  ["2028-02-30", "2028-02-29 17:00", "never"],
+]
+
+test "a slip in any cell is refused, with its line" (seed: u32) {
+  var rng = random.new(seed)
+  drafts = some_drafts(edit rng)
+  for column, cells in slips {
+    var spoiled = copy drafts
+    row = rng.below(drafts.size)
+    spoiled[row].cells[column] = cells[rng.below(cells.size)]
+    (text, lines) = file_of(spoiled, edit rng)
+    expect refused_line(text) == lines[row]
+  }
+}
+
+fn refused_line(text: Str) -> Size? {
+  _ = read(text, catalog.read(firm)) catch e { return e.line }
+  none
 }
