@@ -15,7 +15,7 @@ pub fn read(text: Str, catalog: Catalog) -> List<SharedRule> {
 }
 
 fn read_rule(record: Record, catalog: Catalog) -> Rule {
-  term = Term { action: read_action(record), source: record.cell("source") }
+  term = Term { action: read_action(record), source: read_source(record) }
   clients = read_selection(record, "client", catalog.clients)
   Rule {
     term,
@@ -35,6 +35,22 @@ fn read_action(record: Record) -> Action {
     "cap" => :cap(read_rate(record))
     else => fail record.mistake("the action \"{word}\" isn't set, discount or cap")
   }
+}
+
+// Two stray quotes, such as ditto marks, make one cell of all the rows between them. Any other
+// column would refuse that cell, but a source can be any text.
+fn read_source(record: Record) -> Str {
+  source = record.cell("source")
+  if record.has_line_break and source.lines().any(line => looks_like_rule(line)) {
+    fail record.mistake("the source has another rule inside it: look for a stray \"")
+  }
+
+  source
+}
+
+fn looks_like_rule(line: Str) -> Bool {
+  line.has(',')
+    and line.split(',').any(cell => unicode.trim(cell).lower_ascii() is "set" | "discount" | "cap")
 }
 
 fn read_rate(record: Record) -> Rate {

@@ -76,6 +76,16 @@ test "bad dates are refused" {
   expect refusal("set,1,,,,,2027-03-02,2027-03-01,") == "2: the rule ends before it begins"
 }
 
+test "ditto marks don't hide a rule in the source above it" {
+  expect refusal("discount,10%,,,,,,,\"\ncap,700,,,,,,,\"")
+    == "2: the source has another rule inside it: look for a stray \""
+}
+
+test "a source may have commas, line breaks and the name of an action" {
+  source = each("Discount, 10%", "Letter, 3 May, 2027\nthe cap, page 2", "Cap")
+  expect rule("cap,1,,,,,,,\"{source}\"").term.source == source
+}
+
 // The tests below draw rules, type each one out as a person might, and read the file back.
 
 // A rule, and the cells that say it, in the order of `columns`.
@@ -211,6 +221,22 @@ test "a slip in any cell is refused, with its line" (seed: u32) {
     spoiled[row].cells[column] = cells[rng.below(cells.size)]
     (text, lines) = file_of(spoiled, edit rng)
     expect refused_line(text) == lines[row]
+  }
+}
+
+test "two stray quotes never drop a rule" (seed: u32) {
+  var rng = random.new(seed)
+  var drafts = some_drafts(edit rng) + some_drafts(edit rng)
+  for edit draft in drafts { draft.cells[columns.size - 1] = "" }
+  column = rng.below(columns.size)
+  first = rng.below(drafts.size - 1)
+  last = first + 1 + rng.below(drafts.size - 1 - first)
+  for at in [column, columns.size - 1] {
+    var spoiled = copy drafts
+    spoiled[first].cells[at] = "<quote>{drafts[first].cells[at]}"
+    spoiled[last].cells[at] = "{drafts[last].cells[at]}<quote>"
+    (text, lines) = file_of(spoiled, edit rng)
+    expect refused_line(text.replace("<quote>", "\"")) == lines[first]
   }
 }
 

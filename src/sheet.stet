@@ -5,7 +5,11 @@ import unicode
 // What's wrong with an input file, in words for the person who has to mend it.
 pub data Mistake { line: Size?, message: Text }
 
-pub type Record { pub readonly line: Size, cells: Map<Text, Text> }
+pub type Record {
+  pub readonly line: Size,
+  pub readonly has_line_break: Bool,  // Inside quotes, even at a cell's edge.
+  cells: Map<Text, Text>,
+}
 
 // The cell without the spaces around it. A column that the file leaves out is blank.
 pub fn Record.cell(self, column: Str) -> Str { @cells.get(column) else "" }
@@ -26,13 +30,16 @@ pub fn read(text: Str, required: [Str], optional: [Str]) -> List<Record> {
   rows[1..].map(row => row.record(columns))
 }
 
-type Row { line: Size, cells: List<Text> }
+type Row { line: Size, has_line_break: Bool, cells: List<Text> }
 
 fn filled_rows(text: Str) -> List<Row> {
   var reader = csv.reader(text, ','), rows = List<Row>()
   while reader.next() {
     cells = reader.row.map(cell => Text(unicode.trim(cell)))
-    if cells.any(cell => not cell.is_empty()) { rows.push(Row { line: reader.line, cells }) }
+    if cells.any(cell => not cell.is_empty()) {
+      has_line_break = reader.row.any(cell => cell.has('\n'))
+      rows.push(Row { line: reader.line, has_line_break, cells })
+    }
   }
 
   rows
@@ -69,5 +76,5 @@ fn Row.record(self, columns: [Text]) -> Record {
     cells[columns[at]] = cell
   }
 
-  Record { line: @line, cells }
+  Record { line: @line, has_line_break: @has_line_break, cells }
 }
