@@ -29,6 +29,7 @@ pub spec fn Names.is_named(self, id: Id, name: Str) -> Bool {
 
 fn Names.all(self) -> List<Id> {
   claim every id: Id { result.has(id) == (id < @spellings.size) }
+  claim every id: Id { result.count_of(id) <= 1 }
 
   List.filled_by(@spellings.size, id => id)
 }
@@ -68,6 +69,8 @@ pub fn Catalog.work_of(self, client: Id, days: Span) -> Block {
   claim every work: Work {
     result.covers(work) == (work.client == client and @has_work(work, days))
   }
+
+  claim every work: Work { not result.repeats(work) }
 
   Block {
     client,

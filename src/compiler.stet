@@ -3,7 +3,7 @@
 // A client's matters are grouped by the rules that select them, then each group's seniorities, then
 // its offices, and last its days are cut. On the way back, pieces are joined on each axis in turn.
 // Work with no rate is cut and joined like the rest, so the pieces always make up the whole block.
-import ./pieces { Piece, count_covering, follow_rules, join }
+import ./pieces { Piece, count_covering, follow_rules, join, none_repeats }
 import ./rates { Calculation, Rate }
 import ./rules { Rule, SharedRule, cents_for, narrowing_keeps_terms, steps_for, terms_for }
 import ./timeline { cut_days }
@@ -43,6 +43,11 @@ pub fn compile(rules: [SharedRule], block: Block) -> Compiled {
       == Int(block.covers(work))
   }
 
+  // No row lists a name twice, unless the block did.
+  claim every work: Work {
+    block.repeats(work) or every row in result.rows { not row.block.repeats(work) }
+  }
+
   claim terminates
 
   for_client = rules.filter(rule => rule.clients.has(block.client))
@@ -57,6 +62,7 @@ pub fn compile(rules: [SharedRule], block: Block) -> Compiled {
   pieces.sort_with((a, b) => a.block.comes_before(b.block))
   prove every work: Work { follow_rules(pieces, rules, work) }
   prove every work: Work { count_covering(pieces, work) == Int(block.covers(work)) }
+  prove every work: Work { block.repeats(work) or none_repeats(pieces, work) }
   set_gaps_apart(pieces)
 }
 
@@ -110,6 +116,8 @@ fn cut(rules: [SharedRule], block: Block, axes: [Axis]) -> List<Piece> {
     }
   }
 
+  claim every work: Work { block.repeats(work) or none_repeats(result, work) }
+
   [axis, ..] = axes else return cut_days(rules, block)
   var pieces = List<Piece>()
   groups = groups_treated_alike(rules, axis, block.ids(axis))
@@ -125,6 +133,8 @@ fn cut(rules: [SharedRule], block: Block, axes: [Axis]) -> List<Piece> {
       }
     }
 
+    invariant every work: Work { block.repeats(work) or none_repeats(pieces, work) }
+
     sample = group[0]
     selecting = rules.filter(rule => rule.selects(axis, sample))
     part = block.with_ids(axis, group)
@@ -138,6 +148,7 @@ fn cut(rules: [SharedRule], block: Block, axes: [Axis]) -> List<Piece> {
       narrowing_keeps_terms(rules, rule => rule.selects(axis, sample), work)
     }
 
+    prove every work: Work { block.repeats(work) or not part.repeats(work) }
     pieces.append(cut(selecting, part, axes[1..]))
   }
 
@@ -147,6 +158,10 @@ fn cut(rules: [SharedRule], block: Block, axes: [Axis]) -> List<Piece> {
 // Groups the names so that each rule selects all of a group, or none of it.
 fn groups_treated_alike(rules: [SharedRule], axis: Axis, ids: [Id]) -> List<List<Id>> {
   claim every id: Id { result.count(group => group.has(id)) == Int(ids.has(id)) }
+  claim every group in result {
+    every id: Id { group.count_of(id) <= ids.count_of(id) }
+  }
+
   claim every group in result {
     group.size > 0 and every id in group {
       every rule in rules { rule.selects(axis, id) == rule.selects(axis, group[0]) }

@@ -2,29 +2,153 @@
 import csv
 import time
 import ./catalog { Catalog, Names, separator }
-import ./compiler { Row }
+import ./compiler { Row, compile }
 import ./rates { describe }
-import ./work { Block, Id }
+import ./rules { SharedRule, cents_for, steps_for }
+import ./work { Block, Id, Span, Work }
 
 pub const gaps_header = "client,matter,seniority,office,from,to\n"
-pub const table_header = "client,matter,seniority,office,from,to,rate,calculation\n"
+const table_header = "client,matter,seniority,office,from,to,rate,calculation\n"
 
-pub fn row_text(catalog: Catalog, row: Row) -> Text { line(catalog, row.block, price_cells(row)) }
+// How many lines of the table have matched this work so far.
+pub spec fn rows_written(work: Work) -> Int {
+  write_row.calls.count(call => call.result is some(block) and block.covers(work))
+}
 
-// Writes the row as one line for each of its matters, seniorities and offices.
-pub fn each_flat_line<E>(catalog: Catalog, row: Row, add: fn(Str) fails E) {
-  price = price_cells(row)
-  var single = Block { ..row.block, matters: [0], seniorities: [0], offices: [0] }
-  for matter in row.block.matters {
-    single.matters[0] = matter
-    for seniority in row.block.seniorities {
-      single.seniorities[0] = seniority
-      for office in row.block.offices {
-        single.offices[0] = office
-        add(line(catalog, single, price))
+// Writes one client at a time, so that the table is never all in memory. Returns the gaps.
+pub fn write_table<E>(
+  catalog: Catalog,
+  rules: [SharedRule],
+  period: Span,
+  is_flat: Bool,
+  add: fn(Str) fails E,
+) -> List<Block> {
+  // The catalog's work matches exactly one line if it has a rate, and no other work matches any.
+  claim if succeeds {
+    every work: Work {
+      rows_written(work)
+        == Int(catalog.has_work(work, period) and cents_for(rules, work) is not none)
+    }
+  }
+
+  // That line has the rate and the calculation that the rules give.
+  claim before write_row(_, row, _, _) {
+    every work: Work {
+      if row.block.covers(work) {
+        cents_for(rules, work) == row.rate.units and row.calculation == steps_for(rules, work)
       }
     }
   }
+
+  // The rest of the catalog's work is in exactly one gap, and no other work is in any.
+  claim if succeeds {
+    every work: Work {
+      result.count(gap => gap.covers(work))
+        == Int(catalog.has_work(work, period) and cents_for(rules, work) is none)
+    }
+  }
+
+  add(table_header)
+  var gaps = List<Block>()
+  for client in 0..catalog.clients.spellings.size {
+    invariant every work: Work {
+      is_done = work.client < client and catalog.has_work(work, period)
+      rows_written(work) == Int(is_done and cents_for(rules, work) is not none)
+    }
+
+    invariant every work: Work {
+      is_done = work.client < client and catalog.has_work(work, period)
+      gaps.count(gap => gap.covers(work)) == Int(is_done and cents_for(rules, work) is none)
+    }
+
+    compiled = compile(rules, catalog.work_of(client, period))
+    write_rows(catalog, compiled.rows, is_flat, add)
+    gaps.extend(compiled.gaps)
+  }
+
+  gaps
+}
+
+fn write_rows<E>(catalog: Catalog, rows: [Row], is_flat: Bool, add: fn(Str) fails E) {
+  claim if succeeds {
+    every work: Work {
+      if every row in rows { not row.block.repeats(work) } {
+        rows_written(work) == rows.count(row => row.block.covers(work))
+      }
+    }
+  }
+
+  for at, row in rows {
+    invariant every work: Work {
+      if every each in rows { not each.block.repeats(work) } {
+        rows_written(work) == rows[..at].count(done => done.block.covers(work))
+      }
+    }
+
+    if is_flat {
+      write_flat(catalog, row, add)
+    } else {
+      _ = write_row(catalog, row, price_cells(row), add)
+    }
+  }
+}
+
+// Writes the row as one line for each of its matters, seniorities and offices.
+fn write_flat<E>(catalog: Catalog, row: Row, add: fn(Str) fails E) {
+  claim if succeeds {
+    every work: Work {
+      row.block.repeats(work) or rows_written(work) == Int(row.block.covers(work))
+    }
+  }
+
+  price = price_cells(row)
+  var single = Row {
+    ..row,
+    block: Block { ..row.block, matters: [0], seniorities: [0], offices: [0] },
+  }
+
+  for matter_at, matter in row.block.matters {
+    invariant is_written_before(row.block, matter_at, 0, 0)
+
+    single.block.matters[0] = matter
+    for seniority_at, seniority in row.block.seniorities {
+      invariant is_written_before(row.block, matter_at, seniority_at, 0)
+
+      single.block.seniorities[0] = seniority
+      for office_at, office in row.block.offices {
+        invariant is_written_before(row.block, matter_at, seniority_at, office_at)
+
+        single.block.offices[0] = office
+        _ = write_row(catalog, single, price, add)
+      }
+    }
+  }
+}
+
+// The block's combinations before these positions have been written once, and no other work has.
+spec fn is_written_before(block: Block, matter_at: Int, seniority_at: Int, office_at: Int) -> Bool {
+  every work: Work {
+    is_office_done = block.offices[..office_at].has(work.office)
+    is_seniority_done = block.seniorities[..seniority_at].has(work.seniority)
+      or (block.seniorities.get(seniority_at) == work.seniority and is_office_done)
+    is_done = block.matters[..matter_at].has(work.matter)
+      or (block.matters.get(matter_at) == work.matter and is_seniority_done)
+    block.repeats(work) or rows_written(work) == Int(block.covers(work) and is_done)
+  }
+}
+
+// Every line of the table has to be written here, since the claims count these calls. The result
+// tells them what the line covers.
+fn write_row<E>(
+  catalog: Catalog,
+  row: Row,
+  price: [Text],
+  add: fn(Str) fails E,
+) -> ProofOnly<Block> {
+  proved require price == price_cells(row)
+
+  add(line(catalog, row.block, price))
+  proof_only(row.block)
 }
 
 fn price_cells(row: Row) -> List<Text> { ["{row.rate}", describe(row.calculation)] }

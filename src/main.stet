@@ -6,7 +6,6 @@ import io
 import system
 import time
 import ./catalog { Catalog }
-import ./compiler
 import ./export
 import ./rule_file
 import ./rules { SharedRule }
@@ -62,24 +61,12 @@ fn refuse_overwriting(options: Options) {
   }
 }
 
-// Writes one client at a time, so that the table is never all in memory. Returns the gaps.
+// Returns the gaps.
 fn write_table(options: Options, firm: Catalog, agreed: [SharedRule]) -> List<Block> {
   period = Span { first: options.from.day_number(), last: options.to.day_number() }
   var gaps = List<Block>()
   io.save_or_print(options.out?.path(), add => {
-    add(export.table_header)
-    for client in 0..firm.clients.spellings.size {
-      compiled = compiler.compile(agreed, firm.work_of(client, period))
-      for row in compiled.rows {
-        if options.flat {
-          export.each_flat_line(firm, row, line => add(line))
-        } else {
-          add(export.row_text(firm, row))
-        }
-      }
-
-      gaps.extend(compiled.gaps)
-    }
+    gaps = export.write_table(firm, agreed, period, options.flat, line => add(line))
   }) catch e {
     fail Failure.write_failed("can't write the table: {e.unquoted()}")
   }

@@ -9,6 +9,10 @@ pub spec fn count_covering(pieces: [Piece], work: Work) -> Int {
   pieces.count(piece => piece.block.covers(work))
 }
 
+pub spec fn none_repeats(pieces: [Piece], work: Work) -> Bool {
+  every piece in pieces { not piece.block.repeats(work) }
+}
+
 // Any piece that covers this work has the calculation that the rules give it.
 pub spec fn follow_rules(pieces: [Piece], rules: [SharedRule], work: Work) -> Bool {
   every piece in pieces {
@@ -20,6 +24,7 @@ pub spec fn follow_rules(pieces: [Piece], rules: [SharedRule], work: Work) -> Bo
 // A joined piece takes the place of its first part, and has its names in the catalog's order.
 pub fn join(take pieces: List<Piece>, axis: Axis) -> List<Piece> {
   claim every work: Work { says_the_same(result, old pieces, work) }
+  claim every work: Work { adds_no_repeat(result, old pieces, work) }
 
   var joined = merge(pieces, axis)
   spec merged = joined
@@ -29,7 +34,20 @@ pub fn join(take pieces: List<Piece>, axis: Axis) -> List<Piece> {
     every at, piece in joined { piece.block.covers(work) == merged[at].block.covers(work) }
   }
 
+  prove every work: Work {
+    every at, piece in joined { piece.block.repeats(work) == merged[at].block.repeats(work) }
+  }
+
   joined
+}
+
+// Joining doesn't list one of this work's names twice, unless the work was in two pieces.
+pub spec fn adds_no_repeat(joined: [Piece], parts: [Piece], work: Work) -> Bool {
+  if count_covering(parts, work) <= 1 and none_repeats(parts, work) {
+    none_repeats(joined, work)
+  } else {
+    true
+  }
 }
 
 // Joining neither gains nor loses this work, unless it was in two pieces, and keeps its
@@ -47,6 +65,7 @@ pub spec fn says_the_same(joined: [Piece], parts: [Piece], work: Work) -> Bool {
 
 fn merge(take pieces: List<Piece>, axis: Axis) -> List<Piece> {
   claim every work: Work { says_the_same(result, old pieces, work) }
+  claim every work: Work { adds_no_repeat(result, old pieces, work) }
 
   var joined = List<Piece>(), places = Map<Piece, Size>()
   for at, piece in take pieces {
@@ -55,6 +74,7 @@ fn merge(take pieces: List<Piece>, axis: Axis) -> List<Piece> {
     }
 
     invariant every work: Work { says_the_same(joined, (old pieces)[..at], work) }
+    invariant every work: Work { adds_no_repeat(joined, (old pieces)[..at], work) }
 
     rest = piece.without(axis)
     if places.get(rest) is some(place) {
@@ -62,6 +82,14 @@ fn merge(take pieces: List<Piece>, axis: Axis) -> List<Piece> {
       joined[place].block.ids(axis).extend(piece.block.ids(axis))
       prove every work: Work {
         joined[place].block.covers(work) == (before.block.covers(work) or piece.block.covers(work))
+      }
+
+      prove every work: Work {
+        if joined[place].block.repeats(work) {
+          before.block.repeats(work)
+            or piece.block.repeats(work)
+            or (before.block.covers(work) and piece.block.covers(work))
+        }
       }
     } else {
       places[rest] = joined.size

@@ -1,5 +1,5 @@
 // Cuts a block's days apart wherever its calculation changes.
-import ./pieces { Piece, count_covering, follow_rules }
+import ./pieces { Piece, count_covering, follow_rules, none_repeats }
 import ./rates { Calculation, calculate }
 import ./rules { SharedRule, steps_for, terms_for }
 import ./work { Block, Day, Span, Work }
@@ -10,6 +10,8 @@ pub fn cut_days(rules: [SharedRule], block: Block) -> List<Piece> {
   claim every work: Work {
     if every rule in rules { rule.selects_names(work) } { follow_rules(result, rules, work) }
   }
+
+  claim every work: Work { block.repeats(work) or none_repeats(result, work) }
 
   var pieces = List<Piece>(), first: Int = block.days.first
   while first <= block.days.last {
@@ -25,6 +27,8 @@ pub fn cut_days(rules: [SharedRule], block: Block) -> List<Piece> {
           follow_rules(pieces, rules, work)
         }
     }
+
+    invariant every work: Work { block.repeats(work) or none_repeats(pieces, work) }
 
     last = last_steady_day(rules, Span { first, last: block.days.last })
     calculation = calculation_on(rules, first)

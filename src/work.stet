@@ -44,6 +44,15 @@ pub spec fn Block.covers(self, work: Work) -> Bool {
     and @days.first <= work.day <= @days.last
 }
 
+// The block covers this work and lists one of its names twice, which --flat would write as two
+// lines that overlap.
+pub spec fn Block.repeats(self, work: Work) -> Bool {
+  @covers(work)
+    and (@matters.count_of(work.matter) > 1
+      or @seniorities.count_of(work.seniority) > 1
+      or @offices.count_of(work.office) > 1)
+}
+
 pub fn Block.ids(self, axis: Axis) -> edit List<Id> {
   match axis {
     :matter => @matters
