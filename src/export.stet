@@ -7,7 +7,7 @@ import ./rates { describe }
 import ./rules { SharedRule, cents_for, steps_for }
 import ./work { Block, Id, Span, Work }
 
-pub const gaps_header = "client,matter,seniority,office,from,to\n"
+const gaps_header = "client,matter,seniority,office,from,to\n"
 const table_header = "client,matter,seniority,office,from,to,rate,calculation\n"
 
 // How many lines of the table have matched this work so far.
@@ -153,7 +153,31 @@ fn write_row<E>(
 
 fn price_cells(row: Row) -> List<Text> { ["{row.rate}", describe(row.calculation)] }
 
-pub fn gap_text(catalog: Catalog, gap: Block) -> Text { line(catalog, gap, []) }
+// How many lines of the list of unpriced work have matched this work so far.
+pub spec fn gaps_written(work: Work) -> Int {
+  write_gap.calls.count(call => call.result is some(block) and block.covers(work))
+}
+
+pub fn write_gaps<E>(catalog: Catalog, gaps: [Block], add: fn(Str) fails E) {
+  claim if succeeds {
+    every work: Work { gaps_written(work) == gaps.count(gap => gap.covers(work)) }
+  }
+
+  add(gaps_header)
+  for at, gap in gaps {
+    invariant every work: Work {
+      gaps_written(work) == gaps[..at].count(done => done.covers(work))
+    }
+
+    _ = write_gap(catalog, gap, add)
+  }
+}
+
+// Like `write_row`, for the list of unpriced work.
+fn write_gap<E>(catalog: Catalog, gap: Block, add: fn(Str) fails E) -> ProofOnly<Block> {
+  add(line(catalog, gap, []))
+  proof_only(gap)
+}
 
 fn line(catalog: Catalog, block: Block, last_cells: [Text]) -> Text {
   // The billing system matches names exactly, so they aren't escaped for a spreadsheet.

@@ -8,9 +8,9 @@ import time
 import ./catalog { Catalog }
 import ./export
 import ./rule_file
-import ./rules { SharedRule }
+import ./rules { SharedRule, cents_for }
 import ./sheet { Mistake }
-import ./work { Block, Span }
+import ./work { Block, Span, Work }
 
 // Turns ordered billing rules into rows that never overlap, and lists any work left without a rate.
 // Exits with 0 if all the work has a rate, 1 if some has none, 2 for a mistake in the input, and 3
@@ -29,6 +29,17 @@ data Options {
 Options is cli.Cli {
   catalog as "CATALOG", rules as "RULES", from as "--from DATE", to as "--to DATE"
 }
+
+// No result is written until both files have been accepted, and the results are for those files.
+claim before write_results(_, firm, agreed) {
+  (any catalog.read(_) returned listed { identical(listed, firm) })
+    and any rule_file.read(_, names) returned rules {
+      identical(names, firm) and identical(rules[..], agreed)
+    }
+}
+
+claim never uses files except [files.read, write_results]
+claim never uses io.save_or_print except [write_results]
 
 // The ways that a run can fail. Each one holds the message for the user.
 type Failure = bad_input(Text) | write_failed(Text)
@@ -77,8 +88,7 @@ fn write_table(options: Options, firm: Catalog, agreed: [SharedRule]) -> List<Bl
 // The file is saved even if there are no gaps, so that an earlier run's list isn't left behind.
 fn save_gaps(file: cli.File, firm: Catalog, gaps: [Block]) {
   io.save_or_print(file.path(), add => {
-    add(export.gaps_header)
-    for gap in gaps { add(export.gap_text(firm, gap)) }
+    export.write_gaps(firm, gaps, line => add(line))
   }) catch e {
     fail Failure.write_failed("can't write the unpriced work: {e.unquoted()}")
   }
@@ -91,14 +101,44 @@ fn save_gaps(file: cli.File, firm: Catalog, gaps: [Block]) {
 fn print_gaps(firm: Catalog, gaps: [Block]) {
   if gaps.is_empty() { return }
   io.print_error("rate-rows: this work has no rate:")
-  io.print_error(export.gaps_header.trim_end())
-  for gap in gaps { io.print_error(export.gap_text(firm, gap).trim_end()) }
+  export.write_gaps(firm, gaps, line => io.print_error(line.trim_end()))
 }
 
 // Returns true if all the work has a rate.
 fn run(options: Options) -> Bool {
   firm = read_input(options.catalog, text => catalog.read(text))
   agreed = read_input(options.rules, text => rule_file.read(text, firm))
+  write_results(options, firm, agreed)
+}
+
+spec fn is_asked_for(options: Options, firm: Catalog, work: Work) -> Bool {
+  firm.has_work(work, Span { first: options.from.day_number(), last: options.to.day_number() })
+}
+
+// Returns true if all the work has a rate.
+fn write_results(options: Options, firm: Catalog, agreed: [SharedRule]) -> Bool {
+  // Work that has a rate is on one line of the table, and the rest is listed once.
+  claim if succeeds {
+    every work: Work {
+      export.rows_written(work)
+        == Int(is_asked_for(options, firm, work) and cents_for(agreed, work) is not none)
+    }
+  }
+
+  claim if succeeds {
+    every work: Work {
+      export.gaps_written(work)
+        == Int(is_asked_for(options, firm, work) and cents_for(agreed, work) is none)
+    }
+  }
+
+  // Whatever the rules mean, a run that reports success has left no work out of the table.
+  claim if succeeds and result {
+    every work: Work {
+      export.rows_written(work) == Int(is_asked_for(options, firm, work))
+    }
+  }
+
   refuse_overwriting(options)
   gaps = write_table(options, firm, agreed)
   if options.unpriced is some(file) {
@@ -116,6 +156,11 @@ fn report_error(exit_code: u8, message: Str) -> u8 {
 }
 
 fn main() -> u8 {
+  claim write_results.calls.size <= 1
+
+  // Apart from --help, it only exits with 0 once all the work is in the table.
+  claim result != 0 or run never called or write_results returned true
+
   options = cli.read<Options>("rate-rows") catch e { return cli.report(e) }
   is_all_priced = run(options) catch failure {
     return match failure {
