@@ -10,8 +10,86 @@ import ./work { Day, Id, Span, earliest_day, latest_day }
 const optional_columns: [Str] = ["client", "matter", "seniority", "office", "from", "to", "source"]
 
 pub fn read(text: Str, catalog: Catalog) -> List<SharedRule> {
-  sheet.read(text, ["action", "amount"], optional_columns)
-    .map(record => Frozen.of(read_rule(record, catalog)))
+  of_records(sheet.read(text, ["action", "amount"], optional_columns), catalog)
+}
+
+// A blank cell selects everything, and any other selects just the names that it lists, all of
+// which are known.
+spec fn cell_lists(cell: Str, names: Names, selection: Selection) -> Bool {
+  :only(ids) = selection else return cell.size == 0
+  cell.size > 0 and are_ids_of(ids, cell.split_text("|"), names)
+}
+
+spec fn are_ids_of(ids: Set<Id>, parts: [Str], names: Names) -> Bool {
+  (every part in parts { names.find(unicode.trim(part)) is some(id) and ids.has(id) })
+    and every id in ids {
+      any part in parts { names.find(unicode.trim(part)) == id }
+    }
+}
+
+spec fn row_lists_names(record: Record, catalog: Catalog, rule: Rule) -> Bool {
+  cell_lists(record.cell("client"), catalog.clients, rule.clients)
+    and row_lists_matters(record, catalog, rule.clients, rule.matters)
+    and cell_lists(record.cell("seniority"), catalog.seniorities, rule.seniorities)
+    and cell_lists(record.cell("office"), catalog.offices, rule.offices)
+}
+
+// Any matters that the row names are those of its one client.
+spec fn row_lists_matters(
+  record: Record,
+  catalog: Catalog,
+  clients: Selection,
+  matters: Selection,
+) -> Bool {
+  if matters is :all { return record.cell("matter").size == 0 }
+  clients is :only(ids)
+    and ids.keys() is [client]
+    and client < catalog.matters.size
+    and cell_lists(record.cell("matter"), catalog.matters[client], matters)
+}
+
+spec fn cell_gives_day(cell: Str, day: Day, if_blank: Day) -> Bool {
+  if cell.size == 0 { day == if_blank } else { time.Date.parse(cell)?.day_number() == day }
+}
+
+spec fn row_gives_days(record: Record, days: Span) -> Bool {
+  cell_gives_day(record.cell("from"), days.first, earliest_day)
+    and cell_gives_day(record.cell("to"), days.last, latest_day)
+}
+
+// So a blank date leaves no day out.
+claim every day: Day { earliest_day <= day <= latest_day }
+
+spec fn row_gives_term(record: Record, term: Term) -> Bool {
+  word = record.cell("action").lower_ascii()
+  amount = record.cell("amount")
+  term.source == record.cell("source") and match term.action {
+    :set(rate) => word == "set" and parse_rate(amount) == rate
+    :discount(percent) => word == "discount" and parse_discount(amount) == percent
+    :cap(limit) => word == "cap" and parse_rate(amount) == limit
+  }
+}
+
+fn of_records(records: [Record], catalog: Catalog) -> List<SharedRule> {
+  // Each row becomes one rule, in its place, with just the term, names and days that it lists.
+  claim if succeeds {
+    result.size == records.size and every at, rule in result {
+      row_gives_term(records[at], rule.term)
+        and row_lists_names(records[at], catalog, rule.value)
+        and row_gives_days(records[at], rule.days)
+    }
+  }
+
+  // A rate that was agreed for one client's matter never reaches another client.
+  claim if succeeds {
+    every rule in result {
+      every a: Id, b: Id {
+        if rule.matters is :only(_) and rule.clients.has(a) and rule.clients.has(b) { a == b }
+      }
+    }
+  }
+
+  records.map(record => Frozen.of(read_rule(record, catalog)))
 }
 
 fn read_rule(record: Record, catalog: Catalog) -> Rule {
@@ -88,11 +166,16 @@ fn is_digits(text: Str) -> Bool {
 }
 
 fn read_selection(record: Record, column: Str, names: Names) -> Selection {
+  claim if succeeds { cell_lists(record.cell(column), names, result) }
+
   cell = record.cell(column)
   if cell.is_empty() { return :all }
 
   var ids = Set<Id>()
-  for part in cell.split_text(separator) {
+  parts = cell.split_text(separator)
+  for at, part in parts {
+    invariant are_ids_of(ids, parts[..at], names)
+
     name = unicode.trim(part)
     ids.add(names.find(name) else fail record.mistake("unknown {column} \"{name}\""))
   }
