@@ -38,6 +38,10 @@ fn Names.all(self) -> List<Id> {
 fn Names.add(edit self, record: Record) {
   claim if succeeds { @spellings == old @spellings + [record.cell("name")] }
 
+  if record.hides_row("name", ["client", "matter", "seniority", "office"]) {
+    fail record.mistake("the name has another row inside it: look for a stray \"")
+  }
+
   name = record.cell("name")
   if name.is_empty() { fail record.mistake("the name is blank") }
   if name.contains(separator) { fail record.mistake("a name can't contain \"{separator}\"") }

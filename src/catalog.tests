@@ -40,3 +40,16 @@ test "an empty list is refused" {
   expect refusal(small.replace("office,", "seniority,")) == "0: no office is listed"
   expect refusal(small + "client,Birch,") == `0: no matter is listed for the client "Birch"`
 }
+
+test "two stray quotes don't hide a row in the name above it" {
+  hidden = "6: the name has another row inside it: look for a stray \""
+  expect refusal(small + "matter,\",Birch\nmatter,\",Acme\n") == hidden
+  expect refusal(small + "office,\"Paris,\n{each("client", "Seniority", " office")},Rome\",")
+    == hidden
+  expect refusal("name,client,kind\n\"Paris,,office\nRome\",,office") == hidden.replace("6", "2")
+}
+
+test "a name may have commas, line breaks and the name of a kind" {
+  name = each("Office, Paris", "Paris, France\nhead office, 2nd floor", "Paris\nOffice")
+  expect read(small + "office,\"{name}\",").offices.spellings == ["Zürich", name]
+}

@@ -115,20 +115,12 @@ fn read_action(record: Record) -> Action {
   }
 }
 
-// Two stray quotes, such as ditto marks, make one cell of all the rows between them. Any other
-// column would refuse that cell, but a source can be any text.
 fn read_source(record: Record) -> Str {
-  source = record.cell("source")
-  if record.has_line_break and source.lines().any(line => looks_like_rule(line)) {
+  if record.hides_row("source", ["set", "discount", "cap"]) {
     fail record.mistake("the source has another rule inside it: look for a stray \"")
   }
 
-  source
-}
-
-fn looks_like_rule(line: Str) -> Bool {
-  line.has(',')
-    and line.split(',').any(cell => unicode.trim(cell).lower_ascii() is "set" | "discount" | "cap")
+  record.cell("source")
 }
 
 fn read_rate(record: Record) -> Rate {

@@ -7,7 +7,7 @@ pub data Mistake { line: Size?, message: Text }
 
 pub type Record {
   pub readonly line: Size,
-  pub readonly has_line_break: Bool,  // Inside quotes, even at a cell's edge.
+  has_line_break: Bool,  // Inside quotes, even at a cell's edge.
   cells: Map<Text, Text>,
 }
 
@@ -15,6 +15,16 @@ pub type Record {
 pub fn Record.cell(self, column: Str) -> Str { @cells.get(column) else "" }
 
 pub fn Record.mistake(self, take message: Text) -> Mistake { Mistake { line: @line, message } }
+
+// Two stray quotes, such as ditto marks, make one cell of all the rows between them, which a column
+// of free text would accept. A row gives itself away by having one of these words as a cell.
+pub fn Record.hides_row(self, column: Str, words: [Str]) -> Bool {
+  @has_line_break and @cell(column).lines().any(line => looks_like_row(line, words))
+}
+
+fn looks_like_row(line: Str, words: [Str]) -> Bool {
+  line.has(',') and line.split(',').any(cell => words.has(unicode.trim(cell).lower_ascii()))
+}
 
 // Returns the rows below the header, apart from blank ones.
 //
