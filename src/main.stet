@@ -101,7 +101,13 @@ fn save_gaps(file: cli.File, firm: Catalog, gaps: [Block]) {
 fn print_gaps(firm: Catalog, gaps: [Block]) {
   if gaps.is_empty() { return }
   io.print_error("rate-rows: this work has no rate:")
-  export.write_gaps(firm, gaps, line => io.print_error(line.trim_end()))
+
+  // `print_error` would escape some names, and wouldn't say if a line was lost.
+  export.write_gaps(firm, gaps, line => {
+    if Stderr.write(line) is :failed(_) {
+      fail Failure.write_failed("can't list the unpriced work")
+    }
+  })
 }
 
 // Returns true if all the work has a rate.

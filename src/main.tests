@@ -89,6 +89,20 @@ test "saves both files, and empties the list once all the work has a rate" with 
   })
 }
 
+test "the printed results are the saved ones, whatever the names have in them" with scenarios {
+  with_example(() => {
+    write_file(
+      "catalog.csv",
+      example_catalog + "client,\"C\r\nD\",\nmatter,E\u{200f}F,\"C\r\nD\"\n",
+    )
+    expect run_command(saving).exit_code == 1
+    printed = run_command(whole_year)
+    expect read_file("table.csv") == printed.stdout
+    expect read_file("gaps.csv")
+      == printed.stderr.trim_prefix("rate-rows: this work has no rate:\n")
+  })
+}
+
 test "a mistake in the input leaves the earlier results alone" with scenarios {
   with_example(() => {
     _ = run_command(saving)

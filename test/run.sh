@@ -30,6 +30,12 @@ expect_exit 1 "$PROGRAM" catalog.csv rules.csv $year --out table.csv --unpriced 
 diff "$example/table.csv" table.csv
 diff "$example/unpriced.csv" unpriced.csv
 
+# A result that's lost on either stream isn't reported as written.
+if [ -c /dev/full ]; then
+  expect_exit 3 sh -c '"$@" > /dev/full' sh "$PROGRAM" catalog.csv rules.csv $year
+  expect_exit 3 sh -c '"$@" 2> /dev/full' sh "$PROGRAM" catalog.csv rules.csv $year
+fi
+
 ln -s rules.csv link
 expect_exit 2 "$PROGRAM" catalog.csv rules.csv $year --out link
 diff "$example/rules.csv" rules.csv
