@@ -33,9 +33,29 @@ pub spec fn cents_after(terms: [Term]) -> Int? {
 // The rate in cents that a calculation ends with.
 pub spec fn final_cents(steps: [Step]) -> Int? { (try steps.last()).rate.units }
 
+// The calculation begins with a `set`, and each later step follows from the one before.
+pub spec fn adds_up(steps: [Step]) -> Bool {
+  (steps.size == 0 or steps[0].term.action == :set(steps[0].rate))
+    and every at in 1..steps.size { steps[at].lowers(steps[at - 1].rate.units) }
+}
+
+// The step lowers these cents to its cap, or to within half a cent of its exact discount.
+spec fn Step.lowers(self, cents: Int) -> Bool {
+  @rate.units < cents and match @term.action {
+    :set(_) => false
+    :discount(percent) =>
+      -500_000 <= (cents - @rate.units) * 1_000_000 - cents * percent.units <= 500_000
+    :cap(limit) => @rate == limit
+  }
+}
+
 // The calculation that these terms give, which ends with the rate that they give.
 pub spec fn steps_after(terms: [Term]) -> [Step] {
   claim final_cents(result) == cents_after(terms)
+
+  // A client who checks it finds no term that wasn't agreed, and no sum that's wrong.
+  claim every step in result { terms.has(step.term) }
+  claim adds_up(result)
 
   term = terms.last() else return []
   before = steps_after(terms[..terms.size - 1])

@@ -93,6 +93,10 @@ fn of_records(records: [Record], catalog: Catalog) -> List<SharedRule> {
 }
 
 fn read_rule(record: Record, catalog: Catalog) -> Rule {
+  claim if succeeds { row_gives_term(record, result.term) }
+  claim if succeeds { row_lists_names(record, catalog, result) }
+  claim if succeeds { row_gives_days(record, result.days) }
+
   term = Term { action: read_action(record), source: read_source(record) }
   clients = read_selection(record, "client", catalog.clients)
   Rule {
