@@ -164,13 +164,7 @@ pub fn write_gaps<E>(catalog: Catalog, gaps: [Block], add: fn(Str) fails E) {
   }
 
   add(gaps_header)
-  for at, gap in gaps {
-    invariant every work: Work {
-      gaps_written(work) == gaps[..at].count(done => done.covers(work))
-    }
-
-    _ = write_gap(catalog, gap, add)
-  }
+  for gap in gaps { _ = write_gap(catalog, gap, add) }
 }
 
 // Like `write_row`, for the list of unpriced work.

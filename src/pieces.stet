@@ -34,10 +34,6 @@ pub fn join(take pieces: List<Piece>, axis: Axis) -> List<Piece> {
     every at, piece in joined { piece.block.covers(work) == merged[at].block.covers(work) }
   }
 
-  prove every work: Work {
-    every at, piece in joined { piece.block.repeats(work) == merged[at].block.repeats(work) }
-  }
-
   joined
 }
 

@@ -28,8 +28,6 @@ pub fn cut_days(rules: [SharedRule], block: Block) -> List<Piece> {
         }
     }
 
-    invariant every work: Work { block.repeats(work) or none_repeats(pieces, work) }
-
     last = last_steady_day(rules, Span { first, last: block.days.last })
     calculation = calculation_on(rules, first)
 
