@@ -138,6 +138,11 @@ fn write_results(options: Options, firm: Catalog, agreed: [SharedRule]) -> Bool 
     }
   }
 
+  // The lines get their names from this catalog, and their rates from these rules.
+  claim before export.write_table(names, rules, _, _, _) {
+    identical(names, firm) and identical(rules, agreed)
+  }
+
   // Whatever the rules mean, a run that reports success has left no work out of the table.
   claim if succeeds and result {
     every work: Work {
