@@ -28,6 +28,6 @@
 - A rule that applies to no work in the period, or that a later `set` overrides, isn't a mistake, and isn't reported.
 - Rows are joined by date, then office, seniority and matter, and never across clients. No two that are left could be joined, but another way of cutting might give fewer.
 - Rows are in the catalog's order of client, matter, seniority and office, and then by date. `--flat` expands each row where it stands, and doesn't change the list of unpriced work.
-- Cells are written as they are, for a program to import, so a spreadsheet may read a name such as `001` or `=A1` as a number or a formula.
+- Cells are written as they are, even on standard error, for a program to import. So a spreadsheet may read a name such as `001` or `=A1` as a number or a formula.
 - Each file is saved whole or not at all, the table first. After an exit with 3, the list of unpriced work may be an earlier run's. If all the work has a rate, that file is saved with just its header.
-- An output can't be one of the inputs, or the other output. If two different paths lead to one new file, that's only refused once the table has been saved there.
+- An output can't be one of the inputs, or the other output. If two different paths lead to one new file, that's only refused once the table has been saved there. A shell's redirection isn't seen, so `--unpriced f > f` leaves just the unpriced work in f.

@@ -42,14 +42,31 @@ Both files are CSV in UTF-8, with a header, and their columns may be in any orde
 Only the first two columns are required. [NOTES.md](NOTES.md) has the finer points.
 
 ## What's proved, and what's tested
-These are proved of the rows and unpriced blocks that are worked out for each client, for any rules and any period (`compile`, in src/compiler.stet):
+The proofs begin at the cells of the two files, and stop at the values that each line of the results is made from. They're about runs that finish, so they don't rule out a crash.
+
+**Proved of any files that are accepted** (src/catalog.stet, src/rule_file.stet):
+- The catalog has each row's name under its kind, each matter under its client, and no other names.
+- Each row of the rules becomes one rule, in its place, with its action and source, and just the names and days that it lists. So a row with an unknown name or action is never accepted.
+- A rule for one client's matter never reaches another client.
+
+**Proved of any run that writes its results,** for all of the catalog's work in the period, with or without `--flat` (src/main.stet, src/export.stet):
 - Work that has a rate matches exactly one row.
 - That row has the rate that the rules give, to the cent, with discounts and caps in their declared order. Its calculation has the steps that the rules give.
 - No row covers a date or a category that has no rate, or that wasn't asked for.
-- Work that has no rate is in exactly one unpriced block, and no other work is in any.
+- Work that has no rate is on exactly one line of the unpriced list, and no other work is on any.
+- It exits with 0 only if all the work is in the table.
 
-It's also proved that a discount or a cap never raises a rate, takes it below zero, or gives a rate to work that had none.
+**Proved of the arithmetic** (src/rates.stet):
+- A discount or a cap never raises a rate, takes it below zero, or gives a rate to work that had none.
+- A calculation cites only rules that apply to the work, and begins with a `set`. Each later step lowers the rate to its cap, or to within half a cent of its exact discount.
 
-The rest is only tested: reading the two files and refusing their mistakes, going through all of the catalog's work, writing the names, dates and calculations as CSV, `--flat`, saving the files, and that no two rows are left that could be joined. test/lookup.py checks the built program's files against a separate model of the rules.
+It's also proved that no file is changed until both inputs have been accepted.
+
+**The rest is only tested:**
+- Reading the command line, splitting the files into rows and cells, and reading an amount's digits.
+- That good files are accepted, that other mistakes such as stray quotes are refused, and that a refusal has the right line. src/rule_file.tests tries these on drawn files.
+- Spelling out each line's names, dates, rate and calculation as CSV, that the header is the only other line, and that `--flat` leaves one name in each cell. test/lookup.py checks the built program's rates, calculations and unpriced work against a separate model of the rules.
+- Saving the files, and the other exit codes.
+- The order of the rows, and that no two are left that could be joined.
 
 A firm with 2,000 clients, 22,000 matters, 8 seniorities, 12 offices and 8,300 rules takes about a second, and gives 415,000 rows.
