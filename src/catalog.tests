@@ -49,6 +49,10 @@ test "two stray quotes don't hide a row in the name above it" {
   expect refusal("name,client,kind\n\"Paris,,office\nRome\",,office") == hidden.replace("6", "2")
 }
 
+test "two stray quotes don't hide a row that's misspelled, or that follows a lone CR" {
+  expect refusal(small + "office,\"Paris,{each("\nofice", "\roffice")},Rome\",").starts_with("6: ")
+}
+
 test "a name may have commas, line breaks and the name of a kind" {
   name = each("Office, Paris", "Paris, France\nhead office, 2nd floor", "Paris\nOffice")
   expect read(small + "office,\"{name}\",").offices.spellings == ["Zürich", name]

@@ -81,6 +81,11 @@ test "ditto marks don't hide a rule in the source above it" {
     == "2: the source has another rule inside it: look for a stray \""
 }
 
+test "ditto marks don't hide a rule that's misspelled, or that follows a lone CR" {
+  hidden = each("\ncapp,700", "\n,700", "\rcap,700")
+  expect refused_line(header + "discount,10%,,,,,,,\"{hidden},,,,,,,\"") == 2
+}
+
 test "a source may have commas, line breaks and the name of an action" {
   source = each("Discount, 10%", "Letter, 3 May, 2027\nthe cap, page 2", "Cap")
   expect rule("cap,1,,,,,,,\"{source}\"").term.source == source
