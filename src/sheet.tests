@@ -1,3 +1,5 @@
+import random
+
 fn cells(text: Str) -> List<Text> {
   read(text, ["a"], ["b"]).map(record => "{record.line}: {record.cell("a")}/{record.cell("b")}")
 }
@@ -26,4 +28,38 @@ test "a row's mistakes are refused" {
   expect refusal("a,b\n1,2,3") == "2: this row has 3 cells, but the header has 2"
   expect refusal("a,\n1,2") == `2: "2" is in a column that has no heading`
   expect refusal("a\n1\n\"2").starts_with("3: ")
+}
+
+const drawn_columns: [Str] = ["a", "b", "c", "d", "e"]
+const drawn_cells: [Str] = ["x", "x y", " 10% ", "", ""]
+
+test "two stray quotes never make one row of several, whatever the rows say" (seed: u32) {
+  var rng = random.new(seed), rows = List<List<Text>>()
+  columns = drawn_columns[..2 + rng.below(4)]
+  for _ in 0..2 + rng.below(4) {
+    var row = List<Text>()
+    for _ in columns { row.push(drawn_cells[rng.below(drawn_cells.size)]) }
+    row[rng.below(row.size)] = "filled"
+    rows.push(row)
+  }
+
+  first = rng.below(rows.size - 1)
+  last = first + 1 + rng.below(rows.size - 1 - first)
+  opening = rng.below(columns.size)
+  closing = if rng.below(2) == 0 { opening } else { rng.below(columns.size) }
+  rows[first][opening].insert(0, "\"")
+  rows[last][closing].add("\"")
+
+  var text = columns.join(",") + "\n"
+  for at, row in rows {
+    text.add(row.join(","))
+    text.add(if first <= at < last { ["\n", "\r\n", "\r", "\n\n"][rng.below(4)] } else { "\n" })
+  }
+
+  expect refused_line(text, columns) == first + 2
+}
+
+fn refused_line(text: Str, columns: [Str]) -> Size? {
+  _ = read(text, columns, []) catch e { return e.line }
+  none
 }
