@@ -21,7 +21,7 @@
 - Two clients may each have a matter of the same name.
 - A catalog is refused if it lists a name twice, has no client, seniority or office, or has a client with no matter.
 - An unknown column is refused, and blank rows are skipped. Only the first mistake is reported.
-- A source that has a line break is refused if `set`, `discount` or `cap` stands alone between its commas. Two stray quotes, such as ditto marks, would otherwise make a rule part of the source above it. The same goes for a name in the catalog, with `client`, `matter`, `seniority` or `office`.
+- Two stray quotes, such as ditto marks, would make the rows between them part of one cell. So a row is refused if a cell has a line break (LF or CR), and either two of the row's lines have enough commas to be whole rows, or an action or a kind stands alone between that cell's commas.
 - A rate has at most two decimal places, and no sign, currency or thousands separator. A discount is from 0% to 100%, with at most four places, and needs its `%`.
 - A rate of 0.00 is a rate, so free work gets a row.
 - A calculation begins at the last `set`, and leaves out any discount or cap that didn't change the rate.

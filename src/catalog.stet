@@ -38,10 +38,6 @@ fn Names.all(self) -> List<Id> {
 fn Names.add(edit self, record: Record) {
   claim if succeeds { @spellings == old @spellings + [record.cell("name")] }
 
-  if record.hides_row("name", ["client", "matter", "seniority", "office"]) {
-    fail record.mistake("the name has another row inside it: look for a stray \"")
-  }
-
   name = record.cell("name")
   if name.is_empty() { fail record.mistake("the name is blank") }
   if name.contains(separator) { fail record.mistake("a name can't contain \"{separator}\"") }
@@ -87,7 +83,11 @@ pub fn Catalog.work_of(self, client: Id, days: Span) -> Block {
 
 type Kind = client | matter | seniority | office
 
-pub fn read(text: Str) -> Catalog { of_records(sheet.read(text, ["kind", "name", "client"], [])) }
+const kinds: [Str] = ["client", "matter", "seniority", "office"]
+
+pub fn read(text: Str) -> Catalog {
+  of_records(sheet.read(text, ["kind", "name", "client"], [], kinds))
+}
 
 spec fn rows_of_kind(records: [Record], kind: Str) -> [Record] {
   records.filter(record => record.cell("kind").lower_ascii() == kind)

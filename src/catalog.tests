@@ -42,7 +42,7 @@ test "an empty list is refused" {
 }
 
 test "two stray quotes don't hide a row in the name above it" {
-  hidden = "6: the name has another row inside it: look for a stray \""
+  hidden = "6: a cell seems to have another row inside it: remove a stray \", or its line break"
   expect refusal(small + "matter,\",Birch\nmatter,\",Acme\n") == hidden
   expect refusal(small + "office,\"Paris,\n{each("client", "Seniority", " office")},Rome\",")
     == hidden
@@ -53,7 +53,16 @@ test "two stray quotes don't hide a row that's misspelled, or that follows a lon
   expect refusal(small + "office,\"Paris,{each("\nofice", "\roffice")},Rome\",").starts_with("6: ")
 }
 
+test "a name is refused if it can't be told from two rows between stray quotes" {
+  expect refusal(small + "office,\"Paris, France\nhead office, 2nd floor\",").starts_with("6: ")
+}
+
 test "a name may have commas, line breaks and the name of a kind" {
-  name = each("Office, Paris", "Paris, France\nhead office, 2nd floor", "Paris\nOffice")
+  name = each(
+    "Office, Paris",
+    "Paris, France\nhead office",
+    "Paris\nhead office, 2nd floor",
+    "Paris\nOffice",
+  )
   expect read(small + "office,\"{name}\",").offices.spellings == ["Zürich", name]
 }

@@ -8,9 +8,10 @@ import ./sheet { Record }
 import ./work { Day, Id, Span, earliest_day, latest_day }
 
 const optional_columns: [Str] = ["client", "matter", "seniority", "office", "from", "to", "source"]
+const action_words: [Str] = ["set", "discount", "cap"]
 
 pub fn read(text: Str, catalog: Catalog) -> List<SharedRule> {
-  of_records(sheet.read(text, ["action", "amount"], optional_columns), catalog)
+  of_records(sheet.read(text, ["action", "amount"], optional_columns, action_words), catalog)
 }
 
 // A blank cell selects everything, and any other selects just the names that it lists, all of
@@ -97,7 +98,7 @@ fn read_rule(record: Record, catalog: Catalog) -> Rule {
   claim if succeeds { row_lists_names(record, catalog, result) }
   claim if succeeds { row_gives_days(record, result.days) }
 
-  term = Term { action: read_action(record), source: read_source(record) }
+  term = Term { action: read_action(record), source: record.cell("source") }
   clients = read_selection(record, "client", catalog.clients)
   Rule {
     term,
@@ -117,14 +118,6 @@ fn read_action(record: Record) -> Action {
     "cap" => :cap(read_rate(record))
     else => fail record.mistake("the action \"{word}\" isn't set, discount or cap")
   }
-}
-
-fn read_source(record: Record) -> Str {
-  if record.hides_row("source", ["set", "discount", "cap"]) {
-    fail record.mistake("the source has another rule inside it: look for a stray \"")
-  }
-
-  record.cell("source")
 }
 
 fn read_rate(record: Record) -> Rate {

@@ -78,12 +78,16 @@ test "bad dates are refused" {
 
 test "ditto marks don't hide a rule in the source above it" {
   expect refusal("discount,10%,,,,,,,\"\ncap,700,,,,,,,\"")
-    == "2: the source has another rule inside it: look for a stray \""
+    == "2: a cell seems to have another row inside it: remove a stray \", or its line break"
 }
 
 test "ditto marks don't hide a rule that's misspelled, or that follows a lone CR" {
   hidden = each("\ncapp,700", "\n,700", "\rcap,700")
   expect refused_line(header + "discount,10%,,,,,,,\"{hidden},,,,,,,\"") == 2
+}
+
+test "ditto marks don't hide a rule that's short of cells" {
+  expect refused_line(header + "discount,10%,,,,,,,\"{each("\n", "\r")}cap,700,\"") == 2
 }
 
 test "a source may have commas, line breaks and the name of an action" {

@@ -5,50 +5,36 @@ import unicode
 // What's wrong with an input file, in words for the person who has to mend it.
 pub data Mistake { line: Size?, message: Text }
 
-pub type Record {
-  pub readonly line: Size,
-  has_line_break: Bool,  // Inside quotes, even at a cell's edge.
-  cells: Map<Text, Text>,
-}
+pub type Record { pub readonly line: Size, cells: Map<Text, Text> }
 
 // The cell without the spaces around it. A column that the file leaves out is blank.
 pub fn Record.cell(self, column: Str) -> Str { @cells.get(column) else "" }
 
 pub fn Record.mistake(self, take message: Text) -> Mistake { Mistake { line: @line, message } }
 
-// Two stray quotes, such as ditto marks, make one cell of all the rows between them, which a column
-// of free text would accept. A row gives itself away by having one of these words as a cell.
-pub fn Record.hides_row(self, column: Str, words: [Str]) -> Bool {
-  @has_line_break and @cell(column).lines().any(line => looks_like_row(line, words))
-}
-
-fn looks_like_row(line: Str, words: [Str]) -> Bool {
-  line.has(',') and line.split(',').any(cell => words.has(unicode.trim(cell).lower_ascii()))
-}
-
-// Returns the rows below the header, apart from blank ones.
+// Returns the rows below the header, apart from blank ones. The keywords are those that say what a
+// row is, such as "cap".
 //
 // Any other column is refused, since a misspelled "office" would give its rules to every office.
-pub fn read(text: Str, required: [Str], optional: [Str]) -> List<Record> {
+pub fn read(text: Str, required: [Str], optional: [Str], keywords: [Str] = []) -> List<Record> {
   rows = filled_rows(text) catch e { fail Mistake { line: e.line, message: "{e.kind.message()}" } }
   [header, ..] = rows else fail Mistake { line: none, message: "the file is empty" }
-  columns = header.cells.map(name => name.lower_ascii())
+  columns = header.cells.map(name => unicode.trim(name).lower_ascii())
   if header_fault(columns, required, optional) is some(message) {
     fail Mistake { line: header.line, message }
   }
 
-  rows[1..].map(row => row.record(columns))
+  rows[1..].map(row => row.record(columns, keywords))
 }
 
-type Row { line: Size, has_line_break: Bool, cells: List<Text> }
+// The cells are as they were written, with any spaces and line breaks around them.
+type Row { line: Size, cells: List<Text> }
 
 fn filled_rows(text: Str) -> List<Row> {
   var reader = csv.reader(text, ','), rows = List<Row>()
   while reader.next() {
-    cells = reader.row.map(cell => Text(unicode.trim(cell)))
-    if cells.any(cell => not cell.is_empty()) {
-      has_line_break = reader.row.any(cell => cell.has('\n'))
-      rows.push(Row { line: reader.line, has_line_break, cells })
+    if reader.row.any(cell => not unicode.trim(cell).is_empty()) {
+      rows.push(Row { line: reader.line, cells: reader.row })
     }
   }
 
@@ -70,15 +56,21 @@ fn header_fault(columns: [Text], required: [Str], optional: [Str]) -> Text? {
   "the column \"{missing}\" is missing"
 }
 
-fn Row.record(self, columns: [Text]) -> Record {
+fn Row.record(self, columns: [Text], keywords: [Str]) -> Record {
   if @cells.size != columns.size {
     message =
       "this row has {@cells.size.with_noun("cell", "cells")}, but the header has {columns.size}"
     fail Mistake { line: @line, message }
   }
 
+  if @hides_row(keywords) {
+    message = "a cell seems to have another row inside it: remove a stray \", or its line break"
+    fail Mistake { line: @line, message }
+  }
+
   var cells = Map<Text, Text>()
-  for at, cell in @cells {
+  for at, written in @cells {
+    cell = unicode.trim(written)
     if columns[at].is_empty() and not cell.is_empty() {
       fail Mistake { line: @line, message: "\"{cell}\" is in a column that has no heading" }
     }
@@ -86,5 +78,23 @@ fn Row.record(self, columns: [Text]) -> Record {
     cells[columns[at]] = cell
   }
 
-  Record { line: @line, has_line_break: @has_line_break, cells }
+  Record { line: @line, cells }
+}
+
+const line_breaks = ascii_set("\r\n")
+
+// Two stray quotes, such as ditto marks, make one cell of all the rows between them, which a column
+// of free text would accept. A whole row gives itself away by its commas, whatever it says, and one
+// that's short of cells by its keyword.
+fn Row.hides_row(self, keywords: [Str]) -> Bool {
+  unquoted = @cells.join(",")
+  whole_rows = unquoted.split_in(line_breaks).count(line => line.split(',').count() >= @cells.size)
+  whole_rows > 1 or @cells.any(cell => {
+    lines = cell.split_in(line_breaks)
+    lines.size > 1 and lines.any(line => lists_keyword(line, keywords))
+  })
+}
+
+fn lists_keyword(line: Str, keywords: [Str]) -> Bool {
+  line.has(',') and line.split(',').any(cell => keywords.has(unicode.trim(cell).lower_ascii()))
 }
