@@ -40,6 +40,10 @@ ln -s rules.csv link
 expect_exit 2 "$PROGRAM" catalog.csv rules.csv $year --out link
 diff "$example/rules.csv" rules.csv
 
+# Saving one result doesn't replace the file that the other was redirected to.
+expect_exit 2 "$PROGRAM" catalog.csv rules.csv $year --unpriced out
+expect_exit 2 "$PROGRAM" catalog.csv rules.csv $year --out err
+
 expect_exit 2 "$PROGRAM" catalog.csv missing $year
 expect_text err 'no such file or folder'
 
