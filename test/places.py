@@ -1,0 +1,49 @@
+#!/usr/bin/env python3
+"""Sends the two results to every combination of places, by option and by redirection. A run has to
+deliver both of them and leave its inputs alone, or else be refused and write neither."""
+import itertools
+import os
+import subprocess
+from pathlib import Path
+
+EXAMPLE = Path(__file__).resolve().parent.parent / "example"
+TABLE, GAPS = ((EXAMPLE / name).read_text() for name in ["table.csv", "unpriced.csv"])
+INPUTS = {name: (EXAMPLE / name).read_text() for name in ["catalog.csv", "rules.csv"]}
+COMMAND = [os.environ["PROGRAM"], *INPUTS, "--from", "2027-01-01", "--to", "2027-12-31"]
+
+
+def check(out, unpriced, stdout, stderr):
+    before = {**INPUTS, "a": "", "b": "", "c": ""}
+    for name, text in before.items():
+        Path(name).write_text(text)
+
+    options = (["--out", out] if out else []) + (["--unpriced", unpriced] if unpriced else [])
+    with open(stdout, "a") as printed, open(stderr, "a") as errors:
+        code = subprocess.run(COMMAND + options, stdout=printed, stderr=errors).returncode
+
+    after = {name: Path(name).read_text() for name in before}
+    case = (out, unpriced, stdout, stderr, code, after)
+    table, gaps = (Path(name).resolve().name for name in [out or stdout, unpriced or stderr])
+    assert all(after[name] == text for name, text in INPUTS.items()), case
+
+    # The two streams may share a file, as they do after 2>&1.
+    if table in INPUTS or gaps in INPUTS or (table == gaps and options):
+        assert code == 2 and not any(TABLE in text or GAPS in text for text in after.values()), case
+    else:
+        assert code == 1 and TABLE in after[table] and GAPS in after[gaps], case
+
+
+def check_pipe(*options):
+    """Nothing is replaced in a pipe or a terminal, so both results may go to one."""
+    run = subprocess.run([*COMMAND, *options], stdout=subprocess.PIPE, stderr=subprocess.STDOUT)
+    assert run.returncode == 1 and TABLE in run.stdout.decode() and GAPS in run.stdout.decode(), run
+
+
+os.symlink("a", "link")
+named = [None, "a", "b", "link", *INPUTS]
+for places in itertools.product(named, named, ["a", "c", *INPUTS], ["a", "b"]):
+    check(*places)
+
+check_pipe()
+check_pipe("--out", "/dev/stdout")
+check_pipe("--unpriced", "/dev/stderr")
