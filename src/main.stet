@@ -52,21 +52,35 @@ fn read_input<T: Owned>(file: cli.File, parse: fn(Str) -> T fails Mistake) -> T 
   }
 }
 
-fn is_same_file(output: cli.File?, other: cli.File) -> Bool {
-  file = output else return false
-  file.text() == other.text()
-    or (io.is_same_file(file.path(), other.path()) catch e {
-      fail Failure.write_failed("{e.unquoted()}")
-    })
+// The file that a result goes to: the one that its option names, or else any that the shell sent
+// its stream to. Nothing can be replaced in a pipe or a terminal, so they don't count.
+fn destination(option: cli.File?, stream: Path) -> Path? {
+  if option is some(file) { return file.path() }
+  stat = io.stat(stream) catch _ { return none }  // A stream that can't be examined may still work.
+  if stat?.kind == :file { stream } else { none }
+}
+
+fn is_same_file(output: Path?, other: Path) -> Bool {
+  path = output else return false
+  io.is_same_file(path, other) catch e { fail Failure.write_failed("{e.unquoted()}") }
 }
 
 fn refuse_overwriting(options: Options) {
-  if options.out is some(out) and is_same_file(options.unpriced, out) {
-    fail Failure.bad_input("--out and --unpriced are the same file")
+  table_file = destination(options.out, "/dev/stdout")
+  gaps_file = destination(options.unpriced, "/dev/stderr")
+  is_shared = gaps_file is some(path) and is_same_file(table_file, path)
+  match (options.out, options.unpriced) {
+    (some(out), some(unpriced)) if is_shared or out.text() == unpriced.text() =>
+      fail Failure.bad_input("--out and --unpriced are the same file")
+    (some(_), none) if is_shared =>
+      fail Failure.bad_input("--out and standard error are the same file")
+    (none, some(_)) if is_shared =>
+      fail Failure.bad_input("--unpriced and standard output are the same file")
+    else => {}  // The two streams may share a file, as they do after 2>&1.
   }
 
   for input in [options.catalog, options.rules] {
-    if is_same_file(options.out, input) or is_same_file(options.unpriced, input) {
+    if is_same_file(table_file, input.path()) or is_same_file(gaps_file, input.path()) {
       fail Failure.bad_input("{input.text()} is an input, so it can't be an output")
     }
   }
