@@ -64,6 +64,15 @@ test "a mistake is reported with its file and line, and nothing is printed" with
   })
 }
 
+const not_utf8 = "this line isn't UTF-8: save the file as CSV UTF-8"
+
+test "an accent that was saved as Windows-1252 is reported with its line" with scenarios {
+  with_example(() => {
+    write_file("catalog.csv", concat([example_catalog, "office,Z", [0xfc], "rich,\n"]))
+    expect run_command(whole_year) == refused("catalog.csv:11: {not_utf8}")
+  })
+}
+
 test "a bad command line is refused" with scenarios {
   with_example(() => {
     expect run_command("x {whole_year.trim_prefix("catalog.csv ")}")
