@@ -185,5 +185,14 @@ test "a damaged file is compiled or refused, and never crashes the tool" (
     result = run_command(whole_year)
     expect result.exit_code <= 2
     expect result.stdout.is_empty() == (result.exit_code == 2)
+    expect result.exit_code != 2 or names_its_line(result.stderr)
   })
+}
+
+// Only something that's missing from a file has no line.
+fn names_its_line(refusal: Str) -> Bool {
+  (_, some(rest)) = refusal.cut_text(".csv:") else return false
+  rest.cut(':').0.to_int() is not none
+    or rest == " the file is empty\n"
+    or rest.contains(" is listed")
 }
