@@ -45,8 +45,8 @@ claim never uses io.save_or_print except [write_results]
 type Failure = bad_input(Text) | write_failed(Text)
 
 fn read_input<T: Owned>(file: cli.File, parse: fn(Str) -> T fails Mistake) -> T {
-  text = io.read_text(file.path()) catch e { fail Failure.bad_input("{e.unquoted()}") }
-  parse(text) catch mistake {
+  bytes = io.read(file.path()) catch e { fail Failure.bad_input("{e.unquoted()}") }
+  parse(sheet.decode(bytes)) catch mistake {
     place = if mistake.line is some(line) { "{file.text()}:{line}" } else { "{file.text()}" }
     fail Failure.bad_input("{place}: {mistake.message}")
   }

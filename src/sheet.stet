@@ -12,6 +12,13 @@ pub fn Record.cell(self, column: Str) -> Str { @cells.get(column) else "" }
 
 pub fn Record.mistake(self, take message: Text) -> Mistake { Mistake { line: @line, message } }
 
+pub fn decode(bytes: [u8]) -> Str {
+  if bytes.utf8() is some(text) { return text }
+  at = bytes.find_invalid_utf8() else panic("text that isn't UTF-8 has an invalid byte")
+  line = bytes[..at].count(byte => byte == '\n') + 1
+  fail Mistake { line, message: "this line isn't UTF-8: save the file as CSV UTF-8" }
+}
+
 // Returns the rows below the header, apart from blank ones. The keywords are those that say what a
 // row is, such as "cap".
 //
