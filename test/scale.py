@@ -1,5 +1,6 @@
 #!/usr/bin/env python3
-"""Runs the built program on firms that have rules of their own for each client or matter."""
+"""Grows each category of a firm in turn, with rules of its own for each name. The time has to grow
+about as the files do, and not as their square."""
 import os
 import resource
 import subprocess
@@ -9,6 +10,21 @@ from pathlib import Path
 def many_clients(count):
     for n in range(count):
         yield f"client,C{n},\nmatter,General,C{n}\n", f"cap,{400 + n % 50},C{n},,,\n" * 4
+
+
+def many_matters(count):
+    for n in range(count):
+        yield f"matter,M{n},Acme\n", f"cap,{400 + n % 50},Acme,M{n},,\n"
+
+
+def many_seniorities(count):
+    for n in range(count):
+        yield f"seniority,S{n},\n", f"cap,{400 + n % 50},,,S{n},\n"
+
+
+def many_offices(count):
+    for n in range(count):
+        yield f"office,O{n},\n", f"cap,{400 + n % 50},,,,O{n}\n"
 
 
 def cpu_seconds(shape, count):
@@ -25,4 +41,7 @@ def cpu_seconds(shape, count):
     return after.ru_utime + after.ru_stime - before.ru_utime - before.ru_stime
 
 
-cpu_seconds(many_clients, 50_000)
+# Twenty times the names would take 20 times as long if the time were linear, and 400 if it were square.
+for shape in [many_matters, many_seniorities, many_offices, many_clients]:
+    small, large = cpu_seconds(shape, 2_500), cpu_seconds(shape, 50_000)
+    assert large < 100 * max(small, 0.01), (shape.__name__, small, large)
