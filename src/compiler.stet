@@ -5,6 +5,7 @@
 // Work with no rate is cut and joined like the rest, so the pieces always make up the whole block.
 import ./pieces { Piece, count_covering, follow_rules, join, none_repeats }
 import ./rates { Calculation, Rate }
+import ./rule_index { RuleIndex }
 import ./rules { Rule, SharedRule, cents_for, narrowing_keeps_terms, steps_for, terms_for }
 import ./timeline { cut_days }
 import ./work { Axis, Block, Id, Work }
@@ -15,7 +16,10 @@ pub data Row { block: Block, rate: Rate, calculation: Calculation }
 // A block's rows, and the gaps that have no rate. Both are in the catalog's order, then by date.
 pub data Compiled { rows: List<Row> = [], gaps: List<Block> = [] }
 
-pub fn compile(rules: [SharedRule], block: Block) -> Compiled {
+pub fn compile(by_client: RuleIndex, block: Block) -> Compiled {
+  require by_client.category == :client
+  spec rules = by_client.rules
+
   // Work that has a rate matches exactly one row, and no other work matches any.
   claim every work: Work {
     result.rows.count(row => row.block.covers(work))
@@ -50,12 +54,12 @@ pub fn compile(rules: [SharedRule], block: Block) -> Compiled {
 
   claim terminates
 
-  for_client = rules.filter(rule => rule.clients.has(block.client))
+  for_client = by_client.selecting(block.client)
   var pieces = cut(for_client, block, [:matter, :seniority, :office])
   prove every work: Work {
     if work.client == block.client { terms_for(for_client, work) == terms_for(rules, work) }
   } by {
-    narrowing_keeps_terms(rules, rule => rule.clients.has(block.client), work)
+    narrowing_keeps_terms(rules, rule => rule.selection(by_client.category).has(block.client), work)
   }
 
   prove every work: Work { follow_rules(pieces, rules, work) }
@@ -63,6 +67,28 @@ pub fn compile(rules: [SharedRule], block: Block) -> Compiled {
   prove every work: Work { follow_rules(pieces, rules, work) }
   prove every work: Work { count_covering(pieces, work) == Int(block.covers(work)) }
   prove every work: Work { block.repeats(work) or none_repeats(pieces, work) }
+  prove every work: Work {
+    every piece in pieces {
+      if piece.block.covers(work) {
+        (piece.calculation.size == 0) == (cents_for(rules, work) is none)
+      }
+    }
+  }
+
+  prove every work: Work {
+    pieces.count(piece => piece.block.covers(work) and piece.calculation.size > 0)
+      == Int(block.covers(work) and cents_for(rules, work) is not none)
+  } by {
+    cases cents_for(rules, work) is none
+  }
+
+  prove every work: Work {
+    pieces.count(piece => piece.block.covers(work) and piece.calculation.size == 0)
+      == Int(block.covers(work) and cents_for(rules, work) is none)
+  } by {
+    cases cents_for(rules, work) is none
+  }
+
   set_gaps_apart(pieces)
 }
 
@@ -120,7 +146,8 @@ fn cut(rules: [SharedRule], block: Block, axes: [Axis]) -> List<Piece> {
 
   [axis, ..] = axes else return cut_days(rules, block)
   var pieces = List<Piece>()
-  groups = groups_treated_alike(rules, axis, block.ids(axis))
+  index = RuleIndex(rules, :axis(axis))
+  groups = groups_treated_alike(index, block.ids(axis))
   for at, group in groups {
     invariant every work: Work {
       count_covering(pieces, work)
@@ -136,7 +163,7 @@ fn cut(rules: [SharedRule], block: Block, axes: [Axis]) -> List<Piece> {
     invariant every work: Work { block.repeats(work) or none_repeats(pieces, work) }
 
     sample = group[0]
-    selecting = rules.filter(rule => rule.selects(axis, sample))
+    selecting = index.selecting(sample)
     part = block.with_ids(axis, group)
     prove every work: Work {
       part.covers(work) == (block.covers(work) and group.has(work.id(axis)))
@@ -145,7 +172,7 @@ fn cut(rules: [SharedRule], block: Block, axes: [Axis]) -> List<Piece> {
     prove every work: Work {
       if group.has(work.id(axis)) { terms_for(selecting, work) == terms_for(rules, work) }
     } by {
-      narrowing_keeps_terms(rules, rule => rule.selects(axis, sample), work)
+      narrowing_keeps_terms(rules, rule => rule.selection(index.category).has(sample), work)
     }
 
     prove every work: Work { block.repeats(work) or not part.repeats(work) }
@@ -156,7 +183,7 @@ fn cut(rules: [SharedRule], block: Block, axes: [Axis]) -> List<Piece> {
 }
 
 // Groups the names so that each rule selects all of a group, or none of it.
-fn groups_treated_alike(rules: [SharedRule], axis: Axis, ids: [Id]) -> List<List<Id>> {
+fn groups_treated_alike(index: RuleIndex, ids: [Id]) -> List<List<Id>> {
   claim every id: Id { result.count(group => group.has(id)) == Int(ids.has(id)) }
   claim every group in result {
     every id: Id { group.count_of(id) <= ids.count_of(id) }
@@ -164,9 +191,11 @@ fn groups_treated_alike(rules: [SharedRule], axis: Axis, ids: [Id]) -> List<List
 
   claim every group in result {
     group.size > 0 and every id in group {
-      every rule in rules { rule.selects(axis, id) == rule.selects(axis, group[0]) }
+      every rule in index.rules {
+        rule.selection(index.category).has(id) == rule.selection(index.category).has(group[0])
+      }
     }
   }
 
-  ids.group_by(id => rules.map(rule => rule.selects(axis, id))).values()
+  ids.group_by(id => copy index.naming(id)).values()
 }

@@ -94,6 +94,8 @@ fn all_work(block: Block) -> List<Work> {
   all
 }
 
+fn compiled(rules: [SharedRule]) -> Compiled { compile(RuleIndex(rules, :client), firm) }
+
 // The rows and the gaps together.
 fn Compiled.pieces(self) -> List<Piece> {
   @rows.map(row => Piece { block: row.block, calculation: row.calculation })
@@ -103,7 +105,7 @@ fn Compiled.pieces(self) -> List<Piece> {
 test "each combination is in one piece, which has the model's calculation" (seed: u32) {
   rules = some_rules(seed)
   var unseen = Set.of(all_work(firm))
-  for piece in compile(rules, firm).pieces() {
+  for piece in compiled(rules).pieces() {
     covered = all_work(piece.block)
     expect not covered.is_empty()
     for work in covered {
@@ -124,14 +126,14 @@ fn could_be_joined(a: Piece, b: Piece) -> Bool {
 }
 
 test "no two pieces are left that could be one" (seed: u32) {
-  pieces = compile(some_rules(seed), firm).pieces()
+  pieces = compiled(some_rules(seed)).pieces()
   for a in pieces { expect not pieces.any(b => could_be_joined(a, b)) }
 }
 
 test "with no rules, the whole block is one gap" {
-  expect compile([], firm) == Compiled { gaps: [firm] }
+  expect compiled([]) == Compiled { gaps: [firm] }
 }
 
 test "a row's rate is the one that its calculation ends with" (seed: u32) {
-  expect compile(some_rules(seed), firm).rows.all(row => row.calculation.last()?.rate == row.rate)
+  expect compiled(some_rules(seed)).rows.all(row => row.calculation.last()?.rate == row.rate)
 }

@@ -4,6 +4,7 @@ import time
 import ./catalog { Catalog, Names, separator }
 import ./compiler { Row, compile }
 import ./rates { describe }
+import ./rule_index { RuleIndex }
 import ./rules { SharedRule, cents_for, steps_for }
 import ./work { Block, Id, Span, Work }
 
@@ -49,6 +50,7 @@ pub fn write_table<E>(
   }
 
   add(table_header)
+  by_client = RuleIndex(rules, :client)
   var gaps = List<Block>()
   for client in 0..catalog.clients.spellings.size {
     invariant every work: Work {
@@ -61,7 +63,7 @@ pub fn write_table<E>(
       gaps.count(gap => gap.covers(work)) == Int(is_done and cents_for(rules, work) is none)
     }
 
-    compiled = compile(rules, catalog.work_of(client, period))
+    compiled = compile(by_client, catalog.work_of(client, period))
     write_rows(catalog, compiled.rows, is_flat, add)
     gaps.extend(compiled.gaps)
   }

@@ -23,11 +23,14 @@ pub data Rule {
 // Cutting makes many short lists of rules, which share them.
 pub type SharedRule = Frozen<Rule>
 
-pub fn Rule.selects(self, axis: Axis, id: Id) -> Bool {
-  match axis {
-    :matter => @matters.has(id)
-    :seniority => @seniorities.has(id)
-    :office => @offices.has(id)
+pub type Category = client | axis(Axis)
+
+pub fn Rule.selection(self, category: Category) -> read Selection {
+  match category {
+    :client => @clients
+    :axis(:matter) => @matters
+    :axis(:seniority) => @seniorities
+    :axis(:office) => @offices
   }
 }
 
