@@ -95,13 +95,9 @@ proof fn picking_is_filtering(
     at < rules.size and identical(rules[at], rules.filter(keep)[i])
   }
 
-  prove every at in positions { positions.count_of(at) > 0 and at < rules.size }
-
   if rules.size > 0 {
     last = rules.size - 1
     if keep(rules[last]) {
-      prove positions.has(last)
-      prove positions[positions.size - 1] == last
       picking_is_filtering(rules[..last], positions[..positions.size - 1], keep)
     } else {
       picking_is_filtering(rules[..last], positions, keep)
