@@ -6,6 +6,8 @@
 3. **Does a discount or a cap outlast a later `set`?** No. "Declared order" is taken literally: a `set` starts the rate afresh, and a discount or a cap that comes before any `set` does nothing. So standard rates have to come first in the file, and a cap that must always hold has to come last.
 4. **Which pieces are compatible?** Those whose calculations read the same, sources included. Two pieces that reach one rate in different ways stay apart, so that a row's calculation is true of all that it covers.
 5. **What is "work"?** Every listed matter, at every listed seniority and office, on every day of the period that's asked for.
+6. **Should a rule that has no effect be reported?** It isn't. So a cap that comes before a `set`, or a discount whose year is mistyped as 2072, leaves the client at the full rate with no warning. A warning would also come up for every expired agreement.
+7. **Should a cell be allowed a line break?** It is, so stray quotes have to be told from real ones by the rule below. That misses a hidden row that's both short of cells and misspelled, and refuses some real text, such as a second line that says "rates, discount, cap". Refusing every line break would be certain.
 
 ## Rules that must always hold
 1. Work that has a rate matches exactly one row of the import table.
@@ -20,14 +22,13 @@
 - Names match whatever their case and the spaces around them, but accents count. The results spell them as the catalog does. A name can't contain `|`, and `*` is just a name.
 - Two clients may each have a matter of the same name.
 - A catalog is refused if it lists a name twice, has no client, seniority or office, or has a client with no matter.
-- An unknown column is refused, and blank rows are skipped. Only the first mistake is reported.
+- An unknown column is refused, and blank rows are skipped. Only one mistake is reported, which may not be the first in the file.
 - Two stray quotes, such as ditto marks, would make the rows between them part of one cell. So a row is refused if a cell has a line break (LF or CR), and either two of the row's lines have enough commas to be whole rows, or an action or a kind stands alone between that cell's commas.
 - A rate has at most two decimal places, and no sign, currency or thousands separator. A discount is from 0% to 100%, with at most four places, and needs its `%`.
 - A rate of 0.00 is a rate, so free work gets a row.
 - A calculation begins at the last `set`, and leaves out any discount or cap that didn't change the rate.
-- A rule that applies to no work in the period, or that a later `set` overrides, isn't a mistake, and isn't reported.
 - Rows are joined by date, then office, seniority and matter, and never across clients. No two that are left could be joined, but another way of cutting might give fewer.
 - Rows are in the catalog's order of client, matter, seniority and office, and then by date. `--flat` expands each row where it stands, and doesn't change the list of unpriced work.
 - Cells are written as they are, even on standard error, for a program to import. So a spreadsheet may read a name such as `001` or `=A1` as a number or a formula.
 - Each file is saved whole or not at all, the table first. After an exit with 3, the list of unpriced work may be an earlier run's. If all the work has a rate, that file is saved with just its header.
-- An output can't be one of the inputs, or the other output, even by the shell's redirection, though the two streams may share a file. If two different paths lead to one new file, that's only refused once the table has been saved there. The shell empties a file that follows `>` before the tool starts, so the refusal can't save what was in it.
+- An output can't be one of the inputs, or the other output, even by the shell's redirection, though the two streams may share a file, as after `2>&1`. If two different paths lead to one new file, that's only refused once the table has been saved there. The shell empties a file that follows `>` before the tool starts, so the refusal can't save what was in it.

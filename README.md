@@ -63,10 +63,10 @@ The proofs begin at the cells of the two files, and stop at the values that each
 It's also proved that no file is changed until both inputs have been accepted.
 
 **The rest is only tested:**
-- Reading the command line, splitting the files into rows and cells, and reading an amount's digits.
-- That good files are accepted, that other mistakes such as stray quotes are refused, and that a refusal has the right line. src/rule_file.tests tries these on drawn files.
+- Reading the command line, splitting the files into rows and cells and handing those on, and reading an amount's digits.
+- That good files are accepted, that other mistakes such as stray quotes are refused, and that a refusal has the right line. src/rule_file.tests and src/sheet.tests try these on drawn files.
 - Spelling out each line's names, dates, rate and calculation as CSV, that the header is the only other line, and that `--flat` leaves one name in each cell. test/lookup.py checks the built program's rates, calculations and unpriced work against a separate model of the rules.
-- Saving the files, and the other exit codes.
+- Saving the files, and the other exit codes. test/places.py checks that a result doesn't replace an input or the other result.
 - The order of the rows, and that no two are left that could be joined.
 
-A firm with 2,000 clients, 22,000 matters, 8 seniorities, 12 offices and 8,300 rules takes about a second, and gives 415,000 rows.
+A firm with 2,000 clients, 22,000 matters, 8 seniorities, 12 offices and 8,300 rules takes about a second, and gives 415,000 rows. test/scale.py checks that the time grows in step with the number of clients, matters, seniorities or offices.
