@@ -31,4 +31,4 @@
 - Rows are in the catalog's order of client, matter, seniority and office, and then by date. `--flat` expands each row where it stands, and doesn't change the list of unpriced work.
 - Cells are written as they are, even on standard error, for a program to import. So a spreadsheet may read a name such as `001` or `=A1` as a number or a formula.
 - Each file is saved whole or not at all, the table first. After an exit with 3, the list of unpriced work may be an earlier run's. If all the work has a rate, that file is saved with just its header.
-- An output can't be one of the inputs, or the other output, even by the shell's redirection, though the two streams may share a file, as after `2>&1`. If two different paths lead to one new file, that's only refused once the table has been saved there. The shell empties a file that follows `>` before the tool starts, so the refusal can't save what was in it.
+- An output can't be one of the inputs, or the other output, even by the shell's redirection, though the two streams may share a file, as after `2>&1`. With `> f 2> f` they overwrite each other, which the tool can't tell from that. If two different paths lead to one new file, that's only refused once the table has been saved there. The shell empties a file that follows `>` before the tool starts, so the refusal can't save what was in it.
