@@ -1,13 +1,7 @@
 # Notes
 
 ## Open questions about the spec
-1. **What can a cell of the import table hold?** The spec doesn't name the billing system. A row is for one client, and lists its matters, seniorities and offices by name, with `|` between names, or has one name in each cell with `--flat`. There's no wildcard, since one would also match an office or a matter that's added later and has no rate.
-2. **When is a rate rounded?** After each discount, to the nearest cent, with half a cent going up. So each step of a calculation can be checked by hand. Rounding once at the end could differ by a cent or so.
-3. **Does a discount or a cap outlast a later `set`?** No. "Declared order" is taken literally: a `set` starts the rate afresh, and a discount or a cap that comes before any `set` does nothing. So standard rates have to come first in the file, and a cap that must always hold has to come last.
-4. **Which pieces are compatible?** Those whose calculations read the same, sources included. Two pieces that reach one rate in different ways stay apart, so that a row's calculation is true of all that it covers.
-5. **What is "work"?** Every listed matter, at every listed seniority and office, on every day of the period that's asked for.
-6. **Should a rule that has no effect be reported?** It isn't. So a cap that comes before a `set`, or a discount whose year is mistyped as 2072, leaves the client at the full rate with no warning. A warning would also come up for every expired agreement.
-7. **Should a cell be allowed a line break?** It is, so stray quotes have to be told from real ones by the rule below. That misses a hidden row that's both short of cells and misspelled, and refuses some real text, such as a second line that says "rates, discount, cap". Refusing every line break would be certain.
+1. **Should a cell be allowed a line break?** It is, so stray quotes have to be told from real ones by the rule below. That misses a hidden row that's both short of cells and misspelled, and refuses some real text, such as a second line that says "rates, discount, cap". Refusing every line break would be certain.
 
 ## Rules that must always hold
 1. Work that has a rate matches exactly one row of the import table.
@@ -17,8 +11,19 @@
 5. A row's calculation is true of all the work that the row covers.
 6. A discount or a cap never raises a rate, takes it below zero, or gives a rate to work that had none.
 7. A mistake in the input is refused, with its line, and nothing is written. It never widens or drops a rule.
+8. A rule is warned of exactly when the list below says so. Deleting one that's wholly replaced, or starts after the period, changes no work's rate or calculation.
 
 ## Other rules
+- The work to price is every listed matter, at every listed seniority and office, on every day of the period.
+- A row is for one client, and lists its matters, seniorities and offices by name. There's no wildcard, since one would also match an office or a matter that's added later and has no rate.
+- A rate is rounded after each discount, to the nearest cent, with half a cent going up, so that each step can be checked by hand.
+- A `set` starts the rate afresh, and a discount or a cap that comes before any `set` does nothing.
+- Pieces are joined only if their calculations read the same, sources included.
+- A rule's work is what it covers, within the period, that has a rate. A rule gets the first of these warnings that fits it, and no other:
+  1. It starts after the period.
+  2. It has some work, and all of that is covered by `set`s further down. The warning names the first that covers any.
+  3. It names a client, and some of its work is covered by a `set` further down that names none. The warning names the first such `set`.
+- Warnings go to standard error, in the order of the file, before anything about unpriced work, and never into a saved result. A refused run gives none. They change no result or exit code, except that one that can't be written gives 3.
 - Names match whatever their case and the spaces around them, but accents count. The results spell them as the catalog does. A name can't contain `|`, and `*` is just a name.
 - Two clients may each have a matter of the same name.
 - A catalog is refused if it lists a name twice, has no client, seniority or office, or has a client with no matter.
