@@ -64,6 +64,25 @@ test "a mistake is reported with its file and line, and nothing is printed" with
   })
 }
 
+test "stray quotes don't swallow a rule that's short of cells and misspelled" with scenarios {
+  with_example(() => {
+    write_file(
+      "rules.csv",
+      """
+        action,amount,source
+        set,800,Standard
+        discount,10%,"
+        capp,700"
+
+        """,
+    )
+    result = run_command(whole_year)
+    expect result.exit_code == 2 and result.stdout == ""
+    expect result.stderr.starts_with("rate-rows: rules.csv:3: ")
+    expect result.stderr.contains("line break")
+  })
+}
+
 const not_utf8 = "this line isn't UTF-8: save the file as CSV UTF-8"
 
 test "an accent that was saved as Windows-1252 is reported with its line" with scenarios {
