@@ -59,6 +59,49 @@ test "two stray quotes never make one row of several, whatever the rows say" (se
   expect refused_line(text, columns) == first + 2
 }
 
+const scraps: [Str] = ["x", "x", "\"x", "x\"", "\"", "\"x\"", "\"\"", " ", ""]
+
+test "each filled line below the header of an accepted file is one row" (seed: u32) {
+  var rng = random.new(seed)
+  for _ in 0..20 {
+    width = 1 + rng.below(2)
+    var text = drawn_columns[..width].join(",") + "\n"
+    for _ in 0..1 + rng.below(4) {
+      for at in 0..1 + rng.below(width) {
+        if at > 0 { text.add(",") }
+        text.add(scraps[rng.below(scraps.size)])
+      }
+
+      text.add(["\n", "\n", "\r\n", "\r"][rng.below(4)])
+    }
+
+    records = read(text, ["a"], ["b"]) catch _ { continue }
+    plain = text.replace("\r\n", "\n").replace("\r", "\n")
+    var filled = List<Size>()
+    for at, line in plain.lines() {
+      if line.has('x') { filled.push(at + 1) }
+    }
+
+    expect records.map(record => record.line) == filled
+  }
+}
+
+test "a line break in any cell is refused, at the line where its row begins" {
+  var rows: List<List<Text>> = [["a", "b", ""], ["12", "", ""], ["", " ", ""], ["3", "4", ""]]
+  row = each(0..4)
+  edit cell = rows[row][each(0..3)]
+  cell.insert(each(0..=cell.size), each("\n", "\r", "\r\n"))
+  cell = "\"{cell}\""
+  message = refusal(rows.map(each => each.join(",")).join(each("\n", "\r\n")))
+  expect message.starts_with("{row + 1}: ") and message.contains("line break")
+}
+
+test "a line break is refused in the same way, whatever follows it" {
+  message =
+    refusal("a,b\n1,{each("2\r3", "2\r", "\"\n2,3\n", "\"\n2,\"3\"", "\"\n\",3", "\"\r\"x")}")
+  expect message.starts_with("2: ") and message.contains("line break")
+}
+
 fn refused_line(text: Str, columns: [Str]) -> Size? {
   _ = read(text, columns, []) catch e { return e.line }
   none
