@@ -1,7 +1,7 @@
 # Notes
 
 ## Open questions about the spec
-1. **Should a cell be allowed a line break?** It is, so stray quotes have to be told from real ones by the rule below. That misses a hidden row that's both short of cells and misspelled, and refuses some real text, such as a second line that says "rates, discount, cap". Refusing every line break would be certain.
+None.
 
 ## Rules that must always hold
 1. Work that has a rate matches exactly one row of the import table.
@@ -12,6 +12,7 @@
 6. A discount or a cap never raises a rate, takes it below zero, or gives a rate to work that had none.
 7. A mistake in the input is refused, with its line, and nothing is written. It never widens or drops a rule.
 8. A rule is warned of exactly when the list below says so. Deleting one that's wholly replaced, or starts after the period, changes no work's rate or calculation.
+9. Every filled line below the header of an accepted file is one row of its own.
 
 ## Other rules
 - The work to price is every listed matter, at every listed seniority and office, on every day of the period.
@@ -28,7 +29,6 @@
 - Two clients may each have a matter of the same name.
 - A catalog is refused if it lists a name twice, has no client, seniority or office, or has a client with no matter.
 - An unknown column is refused, and blank rows are skipped. Only one mistake is reported, which may not be the first in the file.
-- Two stray quotes, such as ditto marks, would make the rows between them part of one cell. So a row is refused if a cell has a line break (LF or CR), and either two of the row's lines have enough commas to be whole rows, or an action or a kind stands alone between that cell's commas.
 - A rate has at most two decimal places, and no sign, currency or thousands separator. A discount is from 0% to 100%, with at most four places, and needs its `%`.
 - A rate of 0.00 is a rate, so free work gets a row.
 - A calculation begins at the last `set`, and leaves out any discount or cap that didn't change the rate.

@@ -20,7 +20,7 @@ That prints [the table](example/table.csv), and lists [the unpriced work](exampl
 It exits with 0 if all the work has a rate, 1 if some has none (the table is still written), 2 for a mistake in the input, and 3 if a result couldn't be written.
 
 ## The input
-Both files are CSV in UTF-8, with a header, and their columns may be in any order.
+Both files are CSV in UTF-8, with a header, and their columns may be in any order. A quoted cell may hold commas and doubled quotes, but **no cell may hold a line break** (LF or CR), since two stray quotes could then swallow the rows between them. Such a row is refused, at the line where it begins.
 
 **[The catalog](example/catalog.csv)** lists the names, in the columns `kind`, `name` and `client`. The kind is `client`, `matter`, `seniority` or `office`, and only a matter fills in `client`. The work to price is every matter, at every seniority and office, on every day of the period.
 

@@ -83,11 +83,7 @@ pub fn Catalog.work_of(self, client: Id, days: Span) -> Block {
 
 type Kind = client | matter | seniority | office
 
-const kinds: [Str] = ["client", "matter", "seniority", "office"]
-
-pub fn read(text: Str) -> Catalog {
-  of_records(sheet.read(text, ["kind", "name", "client"], [], kinds))
-}
+pub fn read(text: Str) -> Catalog { of_records(sheet.read(text, ["kind", "name", "client"], [])) }
 
 spec fn rows_of_kind(records: [Record], kind: Str) -> [Record] {
   records.filter(record => record.cell("kind").lower_ascii() == kind)

@@ -42,7 +42,7 @@ test "an empty list is refused" {
 }
 
 test "two stray quotes don't hide a row in the name above it" {
-  hidden = "6: a cell seems to have another row inside it: remove a stray \", or its line break"
+  hidden = "6: a quote isn't closed on this line: a cell can't hold a line break"
   expect refusal(small + "matter,\",Birch\nmatter,\",Acme\n") == hidden
   expect refusal(small + "office,\"Paris,\n{each("client", "Seniority", " office")},Rome\",")
     == hidden
@@ -57,12 +57,13 @@ test "a name is refused if it can't be told from two rows between stray quotes" 
   expect refusal(small + "office,\"Paris, France\nhead office, 2nd floor\",").starts_with("6: ")
 }
 
-test "a name may have commas, line breaks and the name of a kind" {
-  name = each(
-    "Office, Paris",
-    "Paris, France\nhead office",
-    "Paris\nhead office, 2nd floor",
-    "Paris\nOffice",
-  )
-  expect read(small + "office,\"{name}\",").offices.spellings == ["Zürich", name]
+test "a name may have commas and the name of a kind" {
+  expect read(small + "office,\"Office, Paris\",").offices.spellings == ["Zürich", "Office, Paris"]
+}
+
+test "a name can't have a line break" {
+  name =
+    each("Paris, France\nhead office", "Paris\nhead office, 2nd floor", "Paris\nOffice", "London\n")
+  expect refusal(small + "office,\"{name}\",")
+    == "6: a quote isn't closed on this line: a cell can't hold a line break"
 }

@@ -121,7 +121,7 @@ test "the printed results are the saved ones, whatever the names have in them" w
   with_example(() => {
     write_file(
       "catalog.csv",
-      example_catalog + "client,\"C\r\nD\",\nmatter,E\u{200f}F,\"C\r\nD\"\n",
+      example_catalog + "client,\"C\u{7},D\",\nmatter,E\u{200f}F,\"C\u{7},D\"\n",
     )
     expect run_command(saving).exit_code == 1
     printed = run_command(whole_year)

@@ -8,10 +8,9 @@ import ./sheet { Record }
 import ./work { Day, Id, Span, earliest_day, latest_day }
 
 const optional_columns: [Str] = ["client", "matter", "seniority", "office", "from", "to", "source"]
-const action_words: [Str] = ["set", "discount", "cap"]
 
 pub fn read(text: Str, catalog: Catalog) -> List<SharedRule> {
-  of_records(sheet.read(text, ["action", "amount"], optional_columns, action_words), catalog)
+  of_records(sheet.read(text, ["action", "amount"], optional_columns), catalog)
 }
 
 // A blank cell selects everything, and any other selects just the names that it lists, all of

@@ -78,7 +78,7 @@ test "bad dates are refused" {
 
 test "ditto marks don't hide a rule in the source above it" {
   expect refusal("discount,10%,,,,,,,\"\ncap,700,,,,,,,\"")
-    == "2: a cell seems to have another row inside it: remove a stray \", or its line break"
+    == "2: a quote isn't closed on this line: a cell can't hold a line break"
 }
 
 test "ditto marks don't hide a rule that's misspelled, or that follows a lone CR" {
@@ -90,9 +90,13 @@ test "ditto marks don't hide a rule that's short of cells" {
   expect refused_line(header + "discount,10%,,,,,,,\"{each("\n", "\r")}cap,700,\"") == 2
 }
 
-test "a source may have commas, line breaks and the name of an action" {
-  source = each("Discount, 10%", "Letter, 3 May, 2027\nthe cap, page 2", "Cap")
+test "a source may have commas and the name of an action" {
+  source = each("Discount, 10%", "Letter, 3 May, 2027, cap, page 2", "Cap")
   expect rule("cap,1,,,,,,,\"{source}\"").term.source == source
+}
+
+test "a source can't have a line break" {
+  expect refused_line(header + "cap,1,,,,,,,\"Letter, 3 May, 2027\nthe cap, page 2\"") == 2
 }
 
 // The tests below draw rules, type each one out as a person might, and read the file back.
@@ -113,7 +117,7 @@ const actions: List<(Action, Text, Text)> = [
 ]
 
 const dates: List<(Day, Text)> = [(-1, "1969-12-31"), (0, "1970-01-01"), (21_243, "2028-02-29")]
-const sources: List<Text> = ["", "", "Letter", "Birch, \"§ 2\" | 3", "page 1\npage 2"]
+const sources: List<Text> = ["", "", "Letter", "Birch, \"§ 2\" | 3", "page 1\tpage 2"]
 const matters_by_client: List<List<Text>> = [["Merger"], ["Lease", "Merger"]]
 
 fn typed(word: Str, edit rng: random.Rng) -> Text {
@@ -175,11 +179,7 @@ fn some_drafts(edit rng: random.Rng) -> List<Draft> {
 }
 
 fn quoted(cell: Str) -> Text {
-  if cell.bytes.any(byte => byte is ',' | '"' | '\n') {
-    "\"{cell.replace("\"", "\"\"")}\""
-  } else {
-    cell
-  }
+  if cell.bytes.any(byte => byte is ',' | '"') { "\"{cell.replace("\"", "\"\"")}\"" } else { cell }
 }
 
 // Returns the file, and each draft's line. The columns are shuffled, an unused one may be left out,

@@ -19,29 +19,44 @@ pub fn decode(bytes: [u8]) -> Str {
   fail Mistake { line, message: "this line isn't UTF-8: save the file as CSV UTF-8" }
 }
 
-// Returns the rows below the header, apart from blank ones. The keywords are those that say what a
-// row is, such as "cap".
+// Returns the rows below the header, apart from blank ones.
 //
 // Any other column is refused, since a misspelled "office" would give its rules to every office.
-pub fn read(text: Str, required: [Str], optional: [Str], keywords: [Str] = []) -> List<Record> {
-  rows = filled_rows(text) catch e { fail Mistake { line: e.line, message: "{e.kind.message()}" } }
+pub fn read(text: Str, required: [Str], optional: [Str]) -> List<Record> {
+  rows = filled_rows(text)
   [header, ..] = rows else fail Mistake { line: none, message: "the file is empty" }
   columns = header.cells.map(name => unicode.trim(name).lower_ascii())
   if header_fault(columns, required, optional) is some(message) {
     fail Mistake { line: header.line, message }
   }
 
-  rows[1..].map(row => row.record(columns, keywords))
+  rows[1..].map(row => row.record(columns))
 }
 
-// The cells are as they were written, with any spaces and line breaks around them.
+// The cells are as they were written, with any spaces around them.
 type Row { line: Size, cells: List<Text> }
 
+const no_line_breaks = "a cell can't hold a line break"
+
+// Each line is a row of its own. If a cell could go on to the next line, two stray quotes, such as
+// ditto marks, would make one cell of all the rows between them.
 fn filled_rows(text: Str) -> List<Row> {
-  var reader = csv.reader(text, ','), rows = List<Row>()
-  while reader.next() {
-    if reader.row.any(cell => not unicode.trim(cell).is_empty()) {
-      rows.push(Row { line: reader.line, cells: reader.row })
+  var reader = csv.line_reader(','), rows = List<Row>()
+  reader.max_row_bytes = text.size + 1  // No line is too long, even with an LF added.
+  for at, written in text.lines() {
+    line = at + 1
+    if written.has('\r') {
+      fail Mistake { line, message: "a CR isn't followed by an LF: {no_line_breaks}" }
+    }
+
+    match reader.add_line(written) {
+      :row => if reader.row.any(cell => not unicode.trim(cell).is_empty()) {
+        rows.push(Row { line, cells: reader.row })
+      }
+      :need_input => if reader.is_mid_row() {
+        fail Mistake { line, message: "a quote isn't closed on this line: {no_line_breaks}" }
+      }
+      :invalid(kind) => fail Mistake { line, message: "{kind.message()}" }
     }
   }
 
@@ -63,15 +78,10 @@ fn header_fault(columns: [Text], required: [Str], optional: [Str]) -> Text? {
   "the column \"{missing}\" is missing"
 }
 
-fn Row.record(self, columns: [Text], keywords: [Str]) -> Record {
+fn Row.record(self, columns: [Text]) -> Record {
   if @cells.size != columns.size {
     message =
       "this row has {@cells.size.with_noun("cell", "cells")}, but the header has {columns.size}"
-    fail Mistake { line: @line, message }
-  }
-
-  if @hides_row(keywords) {
-    message = "a cell seems to have another row inside it: remove a stray \", or its line break"
     fail Mistake { line: @line, message }
   }
 
@@ -86,22 +96,4 @@ fn Row.record(self, columns: [Text], keywords: [Str]) -> Record {
   }
 
   Record { line: @line, cells }
-}
-
-const line_breaks = ascii_set("\r\n")
-
-// Two stray quotes, such as ditto marks, make one cell of all the rows between them, which a column
-// of free text would accept. A whole row gives itself away by its commas, whatever it says, and one
-// that's short of cells by its keyword.
-fn Row.hides_row(self, keywords: [Str]) -> Bool {
-  unquoted = @cells.join(",")
-  whole_rows = unquoted.split_in(line_breaks).count(line => line.split(',').count() >= @cells.size)
-  whole_rows > 1 or @cells.any(cell => {
-    lines = cell.split_in(line_breaks)
-    lines.size > 1 and lines.any(line => lists_keyword(line, keywords))
-  })
-}
-
-fn lists_keyword(line: Str, keywords: [Str]) -> Bool {
-  line.has(',') and line.split(',').any(cell => keywords.has(unicode.trim(cell).lower_ascii()))
 }

@@ -5,11 +5,16 @@ fn cells(text: Str) -> List<Text> {
 }
 
 test "reads what a spreadsheet saves" {
-  expect cells("\u{feff}B, A ,\r\n\"x,y\", 1\u{a0},\r\n,,\r\n\r\n\"two\nlines\",2,\r\n,3,")
-    == ["2: 1/x,y", "5: 2/two\nlines", "7: 3/"]
+  expect cells("\u{feff}B, A ,\r\n\"x,y\", 1\u{a0},\r\n,,\r\n\r\n\"a \"\"b\"\"\",2,\r\n,3,")
+    == ["2: 1/x,y", `5: 2/a "b"`, "6: 3/"]
 }
 
 test "an optional column may be left out" { expect cells("a\n1\n") == ["2: 1/"] }
+
+test "a line may be longer than the CSV reader's usual limit" {
+  long = "x".repeat(2 << 20)
+  expect cells("a\n{long}") == ["2: {long}/"]
+}
 
 fn refusal(text: Str) -> Text {
   _ = cells(text) catch e { return "{e.line else 0}: {e.message}" }

@@ -18,7 +18,7 @@ RULE_COLUMNS = ["action", "amount", *CATEGORIES, "from", "to", "source"]
 # There are few of these, so that pieces often can be joined, or differ in their source alone.
 RATES = ["0", "333.33", "450.5", "500"]
 DISCOUNTS = ["0%", "10%", "12.5%", "33.3333%", "50.00%", "100%"]
-SOURCES = ["", "", "Standard", 'Letter, "§ 2"', "A|B\npage 2"]
+SOURCES = ["", "", "Standard", 'Letter, "§ 2"', "A|B\tpage 2"]
 
 
 class Firm:
