@@ -154,8 +154,7 @@ test "the unpriced work never replaces the table" with scenarios {
   with_example(() => {
     same = refused("--out and --unpriced are the same file")
     expect run_command("{whole_year} --out t --unpriced t") == same and read_file("t") is none
-    expect run_command("{whole_year} --out t --unpriced ./t") == same
-    expect read_file("t") == example_table
+    expect run_command("{whole_year} --out t --unpriced ./t") == same and read_file("t") is none
   })
 }
 
