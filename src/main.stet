@@ -186,6 +186,9 @@ fn main() -> u8 {
   // Apart from --help, it only exits with 0 once all the work is in the table.
   claim result != 0 or run never called or write_results returned true
 
+  // A run that's refused has saved nothing.
+  claim result != 2 or io.save_or_print never called
+
   options = cli.read<Options>("rate-rows") catch e { return cli.report(e) }
   is_all_priced = run(options) catch failure {
     return match failure {

@@ -33,6 +33,18 @@ def check(out, unpriced, stdout, stderr):
         assert code == 1 and TABLE in after[table] and GAPS in after[gaps], case
 
 
+def check_new(out, unpriced):
+    """Neither file is there yet. They clash if they'd be one file, however they're spelled."""
+    run = subprocess.run([*COMMAND, "--out", out, "--unpriced", unpriced], capture_output=True)
+    table, gaps = Path(out).resolve(), Path(unpriced).resolve()
+    if table == gaps:
+        assert run.returncode == 2 and b"same file" in run.stderr and not table.exists(), run
+    else:
+        assert run.returncode == 1 and (table.read_text(), gaps.read_text()) == (TABLE, GAPS), run
+        table.unlink()
+        gaps.unlink()
+
+
 def check_pipe(*options):
     """Nothing is replaced in a pipe or a terminal, so both results may go to one."""
     run = subprocess.run([*COMMAND, *options], stdout=subprocess.PIPE, stderr=subprocess.STDOUT)
@@ -43,6 +55,15 @@ os.symlink("a", "link")
 named = [None, "a", "b", "link", *INPUTS]
 for places in itertools.product(named, named, ["a", "c", *INPUTS], ["a", "b"]):
     check(*places)
+
+os.makedirs("sub/deep")
+links = {"here": ".", "far": "sub/deep", "to_n": "n", "sub/to_link": "../to_n"}
+for link, target in links.items():
+    os.symlink(target, link)
+folders = [".", "sub/..", os.getcwd(), f"../{Path.cwd().name}", "here", "sub", "sub/", "far/.."]
+new = ["n", "n2", "to_n", "sub/to_link", *(f"{folder}/n" for folder in folders)]
+for places in itertools.product(new, new):
+    check_new(*places)
 
 check_pipe()
 check_pipe("--out", "/dev/stdout")
