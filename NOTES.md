@@ -13,6 +13,7 @@ None.
 7. A mistake in the input is refused, with its line, and nothing is written. It never widens or drops a rule.
 8. A rule is warned of exactly when the list below says so. Deleting one that's wholly replaced, or starts after the period, changes no work's rate or calculation.
 9. Every filled line below the header of an accepted file is one row of its own.
+10. A run that exits with 2 has saved nothing.
 
 ## Other rules
 - The work to price is every listed matter, at every listed seniority and office, on every day of the period.
@@ -36,4 +37,4 @@ None.
 - Rows are in the catalog's order of client, matter, seniority and office, and then by date. `--flat` expands each row where it stands, and doesn't change the list of unpriced work.
 - Cells are written as they are, even on standard error, for a program to import. So a spreadsheet may read a name such as `001` or `=A1` as a number or a formula.
 - Each file is saved whole or not at all, the table first. After an exit with 3, the list of unpriced work may be an earlier run's. If all the work has a rate, that file is saved with just its header.
-- An output can't be one of the inputs, or the other output, even by the shell's redirection, though the two streams may share a file, as after `2>&1`. With `> f 2> f` they overwrite each other, which the tool can't tell from that. If two different paths lead to one new file, that's only refused once the table has been saved there. The shell empties a file that follows `>` before the tool starts, so the refusal can't save what was in it.
+- An output can't be one of the inputs, or the other output, even by the shell's redirection, though the two streams may share a file, as after `2>&1`. With `> f 2> f` they overwrite each other, which the tool can't tell from that. The shell empties a file that follows `>` before the tool starts, so the refusal can't save what was in it.

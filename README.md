@@ -19,6 +19,8 @@ That prints [the table](example/table.csv), and lists [the unpriced work](exampl
 
 It exits with 0 if all the work has a rate, 1 if some has none (the table is still written), 2 for a mistake in the input, and 3 if a result couldn't be written.
 
+A run that exits with 2 has saved nothing. That includes one whose `--out` and `--unpriced` are the same file, however they're spelled or linked. Three such clashes can't be told while the file isn't there yet: names that the disk takes for one, such as `n.csv` and `N.csv` where it ignores case; a folder that's mounted in two places; and a link that's made during the run. Then the table is saved, the unpriced work isn't, and the run exits with 3.
+
 ## The input
 Both files are CSV in UTF-8, with a header, and their columns may be in any order. A quoted cell may hold commas and doubled quotes, but **no cell may hold a line break** (LF or CR), since two stray quotes could then swallow the rows between them. Such a row is refused, at the line where it begins.
 

@@ -2,6 +2,7 @@
 //
 // Reads the files and writes the results. It's the only module that does either.
 import cli
+import file_details
 import io
 import system
 import time
@@ -65,13 +66,26 @@ fn is_same_file(output: Path?, other: Path) -> Bool {
   io.is_same_file(path, other) catch e { fail Failure.write_failed("{e.unquoted()}") }
 }
 
+// Unlike `is_same_file`, this can tell before the file is there.
+fn lead_to_same_place(first: Path, second: Path) -> Bool {
+  {
+    (a, b) = (file_details.resolve_link(first), file_details.resolve_link(second))
+    io.is_within(a, b) and io.is_within(b, a)
+  } catch _ {
+    false  // A path that can't be followed is reported when it's saved to.
+  }
+}
+
 fn refuse_overwriting(options: Options) {
   table_file = destination(options.out, "/dev/stdout")
   gaps_file = destination(options.unpriced, "/dev/stderr")
   is_shared = gaps_file is some(path) and is_same_file(table_file, path)
   match (options.out, options.unpriced) {
-    (some(out), some(unpriced)) if is_shared or out.text() == unpriced.text() =>
-      fail Failure.bad_input("--out and --unpriced are the same file")
+    (some(out), some(unpriced))
+      if is_shared
+        or out.text() == unpriced.text()
+        or lead_to_same_place(out.path(), unpriced.path()) =>
+          fail Failure.bad_input("--out and --unpriced are the same file")
     (some(_), none) if is_shared =>
       fail Failure.bad_input("--out and standard error are the same file")
     (none, some(_)) if is_shared =>
@@ -113,6 +127,8 @@ fn save_gaps(file: cli.File, firm: Catalog, gaps: [Block]) {
 }
 
 fn print_gaps(firm: Catalog, gaps: [Block]) {
+  claim succeeds or fails Failure.write_failed(_)
+
   if gaps.is_empty() { return }
   io.print_error("rate-rows: this work has no rate:")
 
@@ -167,7 +183,11 @@ fn write_results(options: Options, firm: Catalog, agreed: [SharedRule]) -> Bool 
   refuse_overwriting(options)
   gaps = write_table(options, firm, agreed)
   if options.unpriced is some(file) {
-    refuse_overwriting(options)  // Two paths to a new file only turn out to be one once it exists.
+    // On a disk that ignores case, two new names only turn out to be one file once it's there.
+    if is_same_file(options.out?.path(), file.path()) {
+      fail Failure.write_failed("can't write the unpriced work: it would replace the table")
+    }
+
     save_gaps(file, firm, gaps)
   } else {
     print_gaps(firm, gaps)

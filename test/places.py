@@ -45,6 +45,19 @@ def check_new(out, unpriced):
         gaps.unlink()
 
 
+def check_late_clash():
+    """Two names become one file while the table is written, as on a disk that ignores case."""
+    Path("rules.csv").write_text("action,amount,source\nset,1," + "too long for a pipe" * 100_000)
+    os.mkfifo("pipe")
+    options = ["--out", "pipe", "--unpriced", "late"]
+    run = subprocess.Popen(COMMAND + options, stderr=subprocess.PIPE)
+    with open("pipe") as table:
+        os.link("pipe", "late")
+        table.read()
+        errors = run.communicate(timeout=30)[1]
+    assert run.returncode == 3 and b"would replace the table" in errors, errors
+
+
 def check_pipe(*options):
     """Nothing is replaced in a pipe or a terminal, so both results may go to one."""
     run = subprocess.run([*COMMAND, *options], stdout=subprocess.PIPE, stderr=subprocess.STDOUT)
@@ -60,11 +73,12 @@ os.makedirs("sub/deep")
 links = {"here": ".", "far": "sub/deep", "to_n": "n", "sub/to_link": "../to_n"}
 for link, target in links.items():
     os.symlink(target, link)
-folders = [".", "sub/..", os.getcwd(), f"../{Path.cwd().name}", "here", "sub", "sub/", "far/.."]
-new = ["n", "n2", "to_n", "sub/to_link", *(f"{folder}/n" for folder in folders)]
+folders = [".", "sub/..", os.getcwd(), f"../{Path.cwd().name}", "here", "sub", "sub/./", "far/.."]
+new = ["n", "n2", "to_n", "sub/./to_link", *(f"{folder}/n" for folder in folders)]
 for places in itertools.product(new, new):
     check_new(*places)
 
 check_pipe()
 check_pipe("--out", "/dev/stdout")
 check_pipe("--unpriced", "/dev/stderr")
+check_late_clash()
