@@ -34,9 +34,10 @@ fn some_selection(edit rng: random.Rng) -> Selection {
 
 fn some_rules(seed: u32) -> List<SharedRule> {
   var rng = random.new(seed), rules = List<SharedRule>()
-  for _ in 0..rng.below(14) {
+  for line in 0..rng.below(14) {
     first = if rng.below(2) == 0 { 0 } else { rng.below(8) }
     rules.push(Frozen.of(Rule {
+      line,
       term: Term {
         action: some_action(edit rng),
         source: if rng.below(4) == 0 { "a" } else { "" },

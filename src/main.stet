@@ -11,6 +11,7 @@ import ./export
 import ./rule_file
 import ./rules { SharedRule, cents_for }
 import ./sheet { Mistake }
+import ./warnings { Warning }
 import ./work { Block, Span, Work }
 
 // Turns ordered billing rules into rows that never overlap, and lists any work left without a rate.
@@ -30,6 +31,8 @@ data Options {
 Options is cli.Cli {
   catalog as "CATALOG", rules as "RULES", from as "--from DATE", to as "--to DATE"
 }
+
+fn Options.period(self) -> Span { Span { first: @from.day_number(), last: @to.day_number() } }
 
 // No result is written until both files have been accepted, and the results are for those files.
 claim before write_results(_, firm, agreed) {
@@ -102,15 +105,25 @@ fn refuse_overwriting(options: Options) {
 
 // Returns the gaps.
 fn write_table(options: Options, firm: Catalog, agreed: [SharedRule]) -> List<Block> {
-  period = Span { first: options.from.day_number(), last: options.to.day_number() }
   var gaps = List<Block>()
   io.save_or_print(options.out?.path(), add => {
-    gaps = export.write_table(firm, agreed, period, options.flat, line => add(line))
+    gaps = export.write_table(firm, agreed, options.period(), options.flat, line => add(line))
   }) catch e {
     fail Failure.write_failed("can't write the table: {e.unquoted()}")
   }
 
   gaps
+}
+
+// Returns false if any of them couldn't be written.
+fn print_warnings(rules_file: cli.File, found: [Warning]) -> Bool {
+  name = system.unquoted_line(rules_file.text())
+  for warning in found {
+    line = "rate-rows: {name}:{warning.line}: warning: {warning.reason.message()}\n"
+    if Stderr.write(line) is :failed(_) { return false }
+  }
+
+  true
 }
 
 // The file is saved even if there are no gaps, so that an earlier run's list isn't left behind.
@@ -182,6 +195,7 @@ fn write_results(options: Options, firm: Catalog, agreed: [SharedRule]) -> Bool 
 
   refuse_overwriting(options)
   gaps = write_table(options, firm, agreed)
+  is_all_told = print_warnings(options.rules, warnings.find(agreed, options.period()))
   if options.unpriced is some(file) {
     // On a disk that ignores case, two new names only turn out to be one file once it's there.
     if is_same_file(options.out?.path(), file.path()) {
@@ -193,6 +207,8 @@ fn write_results(options: Options, firm: Catalog, agreed: [SharedRule]) -> Bool 
     print_gaps(firm, gaps)
   }
 
+  // This comes last, so that a lost warning doesn't cost either result.
+  if not is_all_told { fail Failure.write_failed("can't write the warnings") }
   gaps.is_empty()
 }
 

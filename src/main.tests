@@ -165,6 +165,43 @@ test "exits with 3 if a file can't be written" with scenarios {
   })
 }
 
+const late_rule = "discount,10%,Acme,,,,2072-01-01,,\n"
+const late_warning = "rate-rows: rules.csv:7: warning: starts after the period\n"
+
+test "a warning comes before the unpriced work, and changes no result" with scenarios {
+  options = each("", " --flat", " --out t", " --unpriced u", " --out t --unpriced u")
+  with_example(() => {
+    quiet = run_command(whole_year + options)
+    saved = (read_file("t"), read_file("u"))
+    write_file("rules.csv", example_rules + late_rule)
+    expect run_command(whole_year + options)
+      == CommandResult { ..quiet, stderr: late_warning + quiet.stderr }
+    expect (read_file("t"), read_file("u")) == saved
+  })
+}
+
+test "a warning names the file as it was given, and counts blank lines" with scenarios {
+  with_example(() => {
+    write_file(
+      "rules.csv",
+      "\naction,amount,from\r\nset,5,\r\n,,\n\ncap,4,2028-01-01\ncap,3,2027-12-31",
+    )
+    result = run_command(whole_year.replace("rules.csv", "./rules.csv"))
+    expect result.exit_code == 0
+    expect result.stderr == "rate-rows: ./rules.csv:6: warning: starts after the period\n"
+  })
+}
+
+test "a refused run gives no warning" with scenarios {
+  with_example(() => {
+    write_file("rules.csv", example_rules + late_rule)
+    expect run_command("{whole_year} --out t --unpriced ./t")
+      == refused("--out and --unpriced are the same file")
+    write_file("rules.csv", example_rules + late_rule + "cap,1,Acne,,,,,,\n")
+    expect run_command(whole_year) == refused(`rules.csv:8: unknown client "Acne"`)
+  })
+}
+
 test "whatever fails, the table is the old one or the new one" with scenarios {
   with_example(() => {
     write_file("table.csv", "old")

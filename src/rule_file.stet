@@ -74,7 +74,8 @@ fn of_records(records: [Record], catalog: Catalog) -> List<SharedRule> {
   // Each row becomes one rule, in its place, with just the term, names and days that it lists.
   claim if succeeds {
     result.size == records.size and every at, rule in result {
-      row_gives_term(records[at], rule.term)
+      rule.line == records[at].line
+        and row_gives_term(records[at], rule.term)
         and row_lists_names(records[at], catalog, rule.value)
         and row_gives_days(records[at], rule.days)
     }
@@ -93,13 +94,17 @@ fn of_records(records: [Record], catalog: Catalog) -> List<SharedRule> {
 }
 
 fn read_rule(record: Record, catalog: Catalog) -> Rule {
-  claim if succeeds { row_gives_term(record, result.term) }
+  claim if succeeds {
+    result.line == record.line and row_gives_term(record, result.term)
+  }
+
   claim if succeeds { row_lists_names(record, catalog, result) }
   claim if succeeds { row_gives_days(record, result.days) }
 
   term = Term { action: read_action(record), source: record.cell("source") }
   clients = read_selection(record, "client", catalog.clients)
   Rule {
+    line: record.line,
     term,
     clients,
     matters: read_matters(record, clients, catalog),

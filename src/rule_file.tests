@@ -24,13 +24,15 @@ fn refusal(row: Str) -> Text {
 
 test "a blank cell selects everything" {
   days = Span { first: earliest_day, last: latest_day }
-  expect rule("set,450.5,,,,,,,") == Rule { term: Term { action: :set(450.50) }, days }
-  expect rule("cap,0,,,,,0000-01-01,9999-12-31,") == Rule { term: Term { action: :cap(0) }, days }
+  expect rule("set,450.5,,,,,,,") == Rule { line: 2, term: Term { action: :set(450.50) }, days }
+  expect rule("cap,0,,,,,0000-01-01,9999-12-31,")
+    == Rule { line: 2, term: Term { action: :cap(0) }, days }
 }
 
 test "each cell narrows its own category" {
   expect rule("Discount,12.5 %,birch,Merger,Partner,Paris | London,1970-01-02,1970-01-31,Letter")
     == Rule {
+      line: 2,
       term: Term { action: :discount(12.5), source: "Letter" },
       clients: :only(Set.of([1])),
       matters: :only(Set.of([1])),
@@ -157,6 +159,7 @@ fn some_draft(edit rng: random.Rng) -> Draft {
   source = sources[rng.below(sources.size)]
   Draft {
     rule: Rule {
+      line: 0,  // `file_of` chooses it.
       term: Term { action, source },
       clients,
       matters,
@@ -205,8 +208,9 @@ fn file_of(drafts: [Draft], edit rng: random.Rng) -> (Text, List<Int>) {
 test "each row becomes one rule, in its place, with just what it lists" (seed: u32) {
   var rng = random.new(seed)
   drafts = some_drafts(edit rng)
-  (text, _) = file_of(drafts, edit rng)
-  expect read(text, catalog.read(firm)).map(each => each.value) == drafts.map(draft => draft.rule)
+  (text, lines) = file_of(drafts, edit rng)
+  expect read(text, catalog.read(firm)).map(each => each.value)
+    == List.filled_by(drafts.size, at => Rule { ..drafts[at].rule, line: lines[at] })
 }
 
 // For each column but the source, cells that are mistakes whatever the rest of the row says.

@@ -12,6 +12,7 @@ pub fn Selection.has(self, id: Id) -> Bool {
 }
 
 pub data Rule {
+  line: Size,  // In the rules file.
   term: Term,
   clients: Selection = :all,
   matters: Selection = :all,

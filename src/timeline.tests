@@ -3,7 +3,7 @@ import ./rules { Rule }
 import ./work { earliest_day, latest_day }
 
 fn during(first: Day, last: Day, action: Action) -> SharedRule {
-  Frozen.of(Rule { term: Term { action }, days: Span { first, last } })
+  Frozen.of(Rule { line: 2, term: Term { action }, days: Span { first, last } })
 }
 
 fn timeline(rules: [SharedRule], days: Span = Span { first: 1, last: 30 }) -> List<Text> {

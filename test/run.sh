@@ -36,6 +36,14 @@ if [ -c /dev/full ]; then
   expect_exit 3 sh -c '"$@" 2> /dev/full' sh "$PROGRAM" catalog.csv rules.csv $year
 fi
 
+# Nor is a warning that's lost, though both results are still saved.
+{ cat rules.csv; echo 'cap,1,,,,,2072-01-01,,'; } > late.csv
+if [ -c /dev/full ]; then
+  expect_exit 3 sh -c '"$@" 2> /dev/full' sh "$PROGRAM" catalog.csv late.csv $year --out t --unpriced u
+  diff "$example/table.csv" t
+  diff "$example/unpriced.csv" u
+fi
+
 ln -s rules.csv link
 expect_exit 2 "$PROGRAM" catalog.csv rules.csv $year --out link
 diff "$example/rules.csv" rules.csv
