@@ -183,7 +183,7 @@ fn cut(rules: [SharedRule], block: Block, axes: [Axis]) -> List<Piece> {
 }
 
 // Groups the names so that each rule selects all of a group, or none of it.
-fn groups_treated_alike(index: RuleIndex, ids: [Id]) -> List<List<Id>> {
+pub fn groups_treated_alike(index: RuleIndex, ids: [Id]) -> List<List<Id>> {
   claim every id: Id { result.count(group => group.has(id)) == Int(ids.has(id)) }
   claim every group in result {
     every id: Id { group.count_of(id) <= ids.count_of(id) }

@@ -195,7 +195,7 @@ fn write_results(options: Options, firm: Catalog, agreed: [SharedRule]) -> Bool 
 
   refuse_overwriting(options)
   gaps = write_table(options, firm, agreed)
-  is_all_told = print_warnings(options.rules, warnings.find(agreed, options.period()))
+  is_all_told = print_warnings(options.rules, warnings.find(firm, agreed, options.period()))
   if options.unpriced is some(file) {
     // On a disk that ignores case, two new names only turn out to be one file once it's there.
     if is_same_file(options.out?.path(), file.path()) {

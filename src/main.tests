@@ -192,6 +192,30 @@ test "a warning names the file as it was given, and counts blank lines" with sce
   })
 }
 
+test "each warning is a line of its own, in the order of the file" with scenarios {
+  with_example(() => {
+    write_file(
+      "rules.csv",
+      """
+        action,amount,client,from
+        cap,700,Acme,
+        set,800,,
+        cap,600,Acme,2072-01-01
+        discount,10%,Acme,
+        set,840,,2027-04-01
+        """,
+    )
+    result = run_command(whole_year)
+    expect result.exit_code == 0
+    expect result.stderr == """
+      rate-rows: rules.csv:2: warning: wholly replaced, first by the set on line 3
+      rate-rows: rules.csv:4: warning: starts after the period
+      rate-rows: rules.csv:5: warning: partly replaced by the firm-wide set on line 6
+
+      """
+  })
+}
+
 test "a refused run gives no warning" with scenarios {
   with_example(() => {
     write_file("rules.csv", example_rules + late_rule)

@@ -21,6 +21,8 @@ pub data Rule {
   days: Span,
 }
 
+pub fn Rule.is_set(self) -> Bool { @term.action is :set(_) }
+
 // Cutting makes many short lists of rules, which share them.
 pub type SharedRule = Frozen<Rule>
 

@@ -55,7 +55,7 @@ fn calculation_on(rules: [SharedRule], day: Day) -> Calculation {
 }
 
 // The last of these days on which just the same rules are in force as on the first.
-fn last_steady_day(rules: [SharedRule], days: Span) -> Day {
+pub fn last_steady_day(rules: [SharedRule], days: Span) -> Day {
   claim days.first <= result <= days.last
   claim every rule in rules {
     every day in days.first..=result { rule.days.has(day) == rule.days.has(days.first) }

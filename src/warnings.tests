@@ -1,0 +1,75 @@
+import ./rule_file
+
+const listed = """
+  kind,name,client
+  seniority,Partner,
+  seniority,Associate,
+  office,London,
+  client,Acme,
+  matter,Merger,Acme
+  matter,Patents,Acme
+  client,Birch,
+  matter,Lease,Birch
+  """
+
+const year_2027 = Span { first: 20_819, last: 21_183 }
+
+// The first row is on line 2.
+fn warned(rows: [Str]) -> List<Text> {
+  firm = catalog.read(listed)
+  agreed = rule_file.read("action,amount,client,matter,seniority,from,to\n" + rows.join("\n"), firm)
+  find(firm, agreed, year_2027).map(warning => "{warning.line}: {warning.reason.message()}")
+}
+
+test "a rule of any action above the standard set is wholly replaced" {
+  expect warned([
+    "{each("cap,700", "discount,10%", "set,800")},{each("", "Acme")},,,,",
+    "set,800,,,,,",
+  ]) == ["2: wholly replaced, first by the set on line 3"]
+}
+
+test "several sets may replace a rule between them, and the first that covers any is named" {
+  expect warned(["cap,700,Acme,,,,", "", "set,800,Acme,,Partner,,", "set,400,,,Associate,,"])
+    == ["2: wholly replaced, first by the set on line 4"]
+  expect warned([
+    "cap,700,Acme,,,,",
+    "set,1,Birch,,,,",
+    "set,2,,,,,2026-12-31",
+    "set,3,Acme,,,2027-07-01,",
+    "set,4,Acme,,,,2027-06-30",
+  ]) == ["2: wholly replaced, first by the set on line 5"]
+}
+
+test "work that has no rate isn't a rule's work" {
+  expect warned(["cap,700,,,,,", "set,800,,,Partner,,"])
+    == ["2: wholly replaced, first by the set on line 3"]
+  expect warned(["cap,700,,,Associate,,", "set,800,,,Partner,,"]) == []
+}
+
+test "a client's rule that gives way to a firm-wide set is partly replaced" {
+  expect warned([
+    "set,800,,,,,",
+    "discount,10%,Acme,,,,",
+    "set,500,Acme,Patents,,,2027-03-31",
+    "set,840,,,,2027-04-01,",
+  ]) == ["3: partly replaced by the firm-wide set on line 5"]
+  expect warned(["set,700,Acme,,,,", "set,800,,,,{each("2027-01-02", "2027-12-31")},"])
+    == ["2: partly replaced by the firm-wide set on line 3"]
+}
+
+test "a rule that starts late gets just that warning, and replaces nothing" {
+  expect warned(["cap,700,Acme,,,2028-01-01,", "set,800,Acme,,,,", "set,900,,,,2028-01-01,"])
+    == ["2: starts after the period", "4: starts after the period"]
+}
+
+test "ordinary rules get no warning" {
+  expect warned([]) == []
+  expect warned(["cap,700,Acme,,,,2026-12-31", "set,800,,,,,"]) == []
+  expect warned(["set,800,,,,,", "cap,900,Acme,,,,"]) == []
+  expect warned(["set,800,,,,,", "discount,10%,Acme,,,,", "set,500,Acme,Patents,,,"]) == []
+  expect warned(["set,800,,,,,", "set,840,,,,2027-04-01,"]) == []
+}
+
+test "a set that lists every client isn't firm-wide" {
+  expect warned(["set,700,Acme,,,,", "set,800,Acme|Birch,,Partner,,"]) == []
+}
