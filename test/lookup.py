@@ -1,7 +1,8 @@
 #!/usr/bin/env python3
 """Looks work up in the built program's files, as a billing system would, and compares what it
 finds with the rules: the rate, and the calculation word for word. It tries all the work of many
-small firms, with and without --flat, and samples a large one."""
+small firms, with and without --flat, and samples a large one. The small firms' warnings are
+compared too."""
 import csv
 import itertools
 import math
@@ -100,6 +101,41 @@ def expected_price(rules, work):
     return None if cents is None else (money(cents), "; ".join(steps))
 
 
+def expected_warning(rules, at, priced, last_day):
+    """The warning for the rule at this position, or None. The first rule is on line 2."""
+    rule = rules[at]
+    if rule["from"] > last_day:
+        return "starts after the period"
+    its_work = [work for work in priced if matches(rule, work)]
+    sets = {
+        line: later
+        for line, later in enumerate(rules[at + 1 :], at + 3)
+        if later["action"] == "set" and any(matches(later, work) for work in its_work)
+    }
+    if its_work and all(any(matches(later, work) for later in sets.values()) for work in its_work):
+        return f"wholly replaced, first by the set on line {min(sets)}"
+    firm_wide = [line for line, later in sets.items() if not later["client"]]
+    if rule["client"] and firm_wide:
+        return f"partly replaced by the firm-wide set on line {min(firm_wide)}"
+    return None
+
+
+def check_warnings(firm, rules, works, errors):
+    prices = [expected_price(rules, work) for work in works]
+    priced = list(itertools.compress(works, prices))
+    lines = []
+    for at in range(len(rules)):
+        warning = expected_warning(rules, at, priced, firm.days[-1])
+        if warning:
+            lines.append(f"rate-rows: rules.csv:{at + 2}: warning: {warning}")
+        if warning and not warning.startswith("partly"):
+            others = rules[:at] + rules[at + 1 :]
+            assert [expected_price(others, work) for work in works] == prices, (rules, at)
+    if None in prices:
+        lines.append("rate-rows: some work has no rate: see gaps.csv")
+    assert errors.splitlines() == lines, (rules, errors, lines)
+
+
 def read_by_client(path, firm, clients, is_flat=False):
     """These clients' rows. No row may list a name twice, or a name or a day that isn't work."""
     rows = defaultdict(list)
@@ -119,6 +155,7 @@ def read_by_client(path, firm, clients, is_flat=False):
 
 
 def check(firm, rules, works, options=()):
+    """Returns what the run wrote to standard error."""
     with open("catalog.csv", "w", newline="", encoding="utf-8") as file:
         csv.writer(file).writerows(firm.catalog())
     with open("rules.csv", "w", newline="", encoding="utf-8") as file:
@@ -141,15 +178,23 @@ def check(firm, rules, works, options=()):
         found = [(row["rate"], row["calculation"]) for row in table[work[0]] if matches(row, work)]
         found += [None for gap in gaps[work[0]] if matches(gap, work)]
         assert found == [expected_price(rules, work)], (work, found)
+    return run.stderr.decode()
 
 
 def small_firm(seed):
     rng, firm = random.Random(seed), Firm([3, 1, 2], seniorities=2, offices=3, days=6)
     clients = rng.choices([None, None, *firm.clients], k=rng.randrange(16))
-    works = [work for client in firm.clients for work in itertools.product(*firm.choices(client))]
     rules = [some_rule(rng, firm, client) for client in clients]
-    check(firm, rules, works)
-    check(firm, rules, works, ["--flat"])
+    check_all_work(firm, rules)
+    firm.days = firm.days[2:4]  # Now some rules end before the period, or start after it.
+    check_all_work(firm, rules)
+
+
+def check_all_work(firm, rules):
+    works = [work for client in firm.clients for work in itertools.product(*firm.choices(client))]
+    errors = check(firm, rules, works)
+    assert check(firm, rules, works, ["--flat"]) == errors
+    check_warnings(firm, rules, works, errors)
 
 
 def large_firm(clients):

@@ -27,6 +27,13 @@ def many_offices(count):
         yield f"office,O{n},\n", f"cap,{400 + n % 50},,,,O{n}\n"
 
 
+def many_replaced_rules(count):
+    """Each client's set replaces its own cap, and takes a part of the standard rate's work."""
+    for n in range(count):
+        yield f"client,C{n},\nmatter,General,C{n}\n", f"cap,400,C{n},,,\nset,450,C{n},,,\n"
+        yield f"matter,M{n},Acme\n", f"cap,400,Acme,M{n},,\nset,450,Acme,M{n},,\n"
+
+
 def cpu_seconds(shape, count):
     names, rules = map("".join, zip(*shape(count)))
     basics = "client,Acme,\nmatter,Merger,Acme\nseniority,Partner,\noffice,London,\n"
@@ -36,12 +43,12 @@ def cpu_seconds(shape, count):
     period = ["--from", "2027-01-01", "--to", "2027-12-31"]
     before = resource.getrusage(resource.RUSAGE_CHILDREN)
     command = [os.environ["PROGRAM"], "catalog.csv", "rules.csv", *period]
-    subprocess.run(command, stdout=subprocess.DEVNULL, check=True, timeout=30)
+    subprocess.run(command, capture_output=True, check=True, timeout=30)
     after = resource.getrusage(resource.RUSAGE_CHILDREN)
     return after.ru_utime + after.ru_stime - before.ru_utime - before.ru_stime
 
 
 # Twenty times the names would take 20 times as long if the time were linear, and 400 if it were square.
-for shape in [many_matters, many_seniorities, many_offices, many_clients]:
+for shape in [many_matters, many_seniorities, many_offices, many_clients, many_replaced_rules]:
     small, large = cpu_seconds(shape, 2_500), cpu_seconds(shape, 50_000)
     assert large < 100 * max(small, 0.01), (shape.__name__, small, large)
