@@ -25,7 +25,7 @@ None.
   1. It starts after the period.
   2. It has some work, and all of that is covered by `set`s further down. The warning names the first that covers any.
   3. It names a client, and some of its work is covered by a `set` further down that names none. The warning names the first such `set`.
-- Warnings go to standard error, in the order of the file, before anything about unpriced work, and never into a saved result. A refused run gives none. They change no result or exit code, except that one that can't be written gives 3.
+- Warnings go to standard error, in the order of the file, before anything about unpriced work, and never into a saved result. A refused run gives none. They change no result or exit code, except that one that can't be written gives 3, after both results are out. One can't be written if standard error was redirected to the file of `--out` or `--unpriced`.
 - Names match whatever their case and the spaces around them, but accents count. The results spell them as the catalog does. A name can't contain `|`, and `*` is just a name.
 - Two clients may each have a matter of the same name.
 - A catalog is refused if it lists a name twice, has no client, seniority or office, or has a client with no matter.

@@ -56,10 +56,14 @@ fn read_input<T: Owned>(file: cli.File, parse: fn(Str) -> T fails Mistake) -> T 
   }
 }
 
-// The file that a result goes to: the one that its option names, or else any that the shell sent
-// its stream to. Nothing can be replaced in a pipe or a terminal, so they don't count.
+// The file that a result goes to: the one that its option names, or else its stream's.
 fn destination(option: cli.File?, stream: Path) -> Path? {
-  if option is some(file) { return file.path() }
+  if option is some(file) { file.path() } else { redirection(stream) }
+}
+
+// Any file that the shell sent this stream to. Nothing can be replaced in a pipe or a terminal, so
+// they don't count.
+fn redirection(stream: Path) -> Path? {
   stat = io.stat(stream) catch _ { return none }  // A stream that can't be examined may still work.
   if stat?.kind == :file { stream } else { none }
 }
@@ -113,6 +117,12 @@ fn write_table(options: Options, firm: Catalog, agreed: [SharedRule]) -> List<Bl
   }
 
   gaps
+}
+
+// Warnings that were sent to a saved result's file would be replaced with it, or end up inside it.
+fn is_stderr_saved_over(options: Options) -> Bool {
+  errors = redirection("/dev/stderr") else return false
+  is_same_file(options.out?.path(), errors) or is_same_file(options.unpriced?.path(), errors)
 }
 
 // Returns false if any of them couldn't be written.
@@ -194,8 +204,10 @@ fn write_results(options: Options, firm: Catalog, agreed: [SharedRule]) -> Bool 
   }
 
   refuse_overwriting(options)
+  can_warn = not is_stderr_saved_over(options)  // This can't be told once the file is replaced.
   gaps = write_table(options, firm, agreed)
-  is_all_told = print_warnings(options.rules, warnings.find(firm, agreed, options.period()))
+  found = warnings.find(firm, agreed, options.period())
+  is_all_told = if can_warn { print_warnings(options.rules, found) } else { found.is_empty() }
   if options.unpriced is some(file) {
     // On a disk that ignores case, two new names only turn out to be one file once it's there.
     if is_same_file(options.out?.path(), file.path()) {

@@ -58,6 +58,16 @@ def check_late_clash():
     assert run.returncode == 3 and b"would replace the table" in errors, errors
 
 
+def check_warning(stderr):
+    """A warning never goes into a saved result, and a run that can't give it exits with 3."""
+    Path("rules.csv").write_text(INPUTS["rules.csv"] + "cap,1,,,,,2072-01-01,,\n")
+    with open(stderr, "w") as errors:
+        run = subprocess.run([*COMMAND, "--out", "a", "--unpriced", "b"], stderr=errors)
+    assert (Path("a").read_text(), Path("b").read_text()) == (TABLE, GAPS), stderr
+    is_warned = "rules.csv:7: warning" in Path(stderr).read_text()
+    assert (run.returncode, is_warned) == ((1, True) if stderr == "c" else (3, False)), stderr
+
+
 def check_pipe(*options):
     """Nothing is replaced in a pipe or a terminal, so both results may go to one."""
     run = subprocess.run([*COMMAND, *options], stdout=subprocess.PIPE, stderr=subprocess.STDOUT)
@@ -81,4 +91,6 @@ for places in itertools.product(new, new):
 check_pipe()
 check_pipe("--out", "/dev/stdout")
 check_pipe("--unpriced", "/dev/stderr")
+for stderr in ["a", "b", "c", "link"]:
+    check_warning(stderr)
 check_late_clash()
