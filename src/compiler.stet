@@ -126,7 +126,7 @@ fn set_gaps_apart(pieces: [Piece]) -> Compiled {
 }
 
 // The rule selects this work's client, and its names on every axis but these.
-spec fn selects_except(rule: Rule, axes: [Axis], work: Work) -> Bool {
+pub spec fn selects_except(rule: Rule, axes: [Axis], work: Work) -> Bool {
   rule.clients.has(work.client)
     and (axes.has(:matter) or rule.matters.has(work.matter))
     and (axes.has(:seniority) or rule.seniorities.has(work.seniority))

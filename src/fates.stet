@@ -3,11 +3,11 @@
 // The work is cut as it is for the table, until the same rules apply to all of a part. The table's
 // own rows can't tell, since a calculation leaves out the rules that were replaced.
 import ./catalog { Catalog }
-import ./compiler { groups_treated_alike }
+import ./compiler { groups_treated_alike, selects_except }
 import ./rule_index { RuleIndex }
-import ./rules { SharedRule }
+import ./rules { SharedRule, in_line_order, is_set_by_any, narrowing_keeps_order }
 import ./timeline { last_steady_day }
-import ./work { Axis, Block, Span }
+import ./work { Axis, Block, Day, Id, Span, Work }
 
 // What becomes of the work that a rule covers, within the period, that has a rate.
 pub data Fate {
@@ -33,40 +33,191 @@ pub type Fates { by_line: Map<Size, Fate> = Map() }
 
 pub fn Fates.of_line(self, line: Size) -> Fate { @by_line.get(line) else Fate {} }
 
+// The claims take a fate apart into facts, each of which one piece of work is enough to show.
+pub type Fact = kept | set_by_line(Size) | firm_wide_set_by_line(Size)
+
+pub spec fn Fate.has(self, fact: Fact) -> Bool {
+  match fact {
+    :kept => @is_kept
+    :set_by_line(last) => @first_set is some(line) and line <= last
+    :firm_wide_set_by_line(last) => @first_firm_wide_set is some(line) and line <= last
+  }
+}
+
+// This work shows the fact about the rule on this line.
+pub spec fn shows(rules: [SharedRule], work: Work, line: Size, fact: Fact) -> Bool {
+  (any rule in rules { rule.line == line and rule.applies_to(work) }) and match fact {
+    :kept => is_set_by_any(rules, work) and every set in rules { not set.replaces(line, work) }
+    :set_by_line(last) => any set in rules { set.replaces(line, work) and set.line <= last }
+    :firm_wide_set_by_line(last) => any set in rules {
+      set.replaces(line, work) and set.line <= last and set.clients is :all
+    }
+  }
+}
+
 pub fn Fates.new(catalog: Catalog, rules: [SharedRule], period: Span) -> Fates {
+  proved require in_line_order(rules)
+  claim every line: Size, fact: Fact {
+    result.of_line(line).has(fact) == any work: Work {
+      catalog.has_work(work, period) and shows(rules, work, line, fact)
+    }
+  }
+
   var fates = Fates {}
   by_client = RuleIndex(rules, :client)
   for client in 0..catalog.clients.spellings.size {
+    invariant every line: Size, fact: Fact {
+      fates.of_line(line).has(fact) == any work: Work {
+        work.client < client and catalog.has_work(work, period) and shows(rules, work, line, fact)
+      }
+    }
+
     block = catalog.work_of(client, period)
-    fates.add_block(by_client.selecting(client), block, [:matter, :seniority, :office])
+    fates.add_block(narrowed(by_client, client), block, [:matter, :seniority, :office])
   }
 
   fates
 }
 
+// The rules that select this name. The rest make no difference to what its work shows.
+fn narrowed(index: RuleIndex, id: Id) -> List<SharedRule> {
+  proved require in_line_order(index.rules)
+  claim in_line_order(result)
+  claim every rule in result {
+    rule.selection(index.category).has(id) and any other in index.rules { identical(rule, other) }
+  }
+
+  claim every work: Work, line: Size, fact: Fact {
+    if every rule in index.rules {
+      rule.selection(index.category).has(id) or not rule.applies_to(work)
+    } {
+      shows(result, work, line, fact) == shows(index.rules, work, line, fact)
+    }
+  }
+
+  proof narrowing_keeps_order(index.rules, rule => rule.selection(index.category).has(id))
+  index.selecting(id)
+}
+
 // Cuts the block on each of these axes, and then by date.
 fn Fates.add_block(edit self, rules: [SharedRule], block: Block, axes: [Axis]) {
-  [axis, ..] = axes else return @add_days(rules, block.days)
+  proved require in_line_order(rules)
+  proved require every axis: Axis { axes.has(axis) or block.ids(axis).size > 0 }
+  proved require every work: Work {
+    if block.covers(work) {
+      every rule in rules { selects_except(rule.value, axes, work) }
+    }
+  }
+
+  claim every line: Size, fact: Fact {
+    @of_line(line).has(fact)
+      == ((old self).of_line(line).has(fact)
+        or any work: Work { block.covers(work) and shows(rules, work, line, fact) })
+  }
+
+  [axis, ..] = axes else return @add_days(rules, block)
   index = RuleIndex(rules, :axis(axis))
-  for group in groups_treated_alike(index, block.ids(axis)) {
-    @add_block(index.selecting(group[0]), block, axes[1..])
+  groups = groups_treated_alike(index, block.ids(axis))
+  prove every work: Work {
+    if block.covers(work) { groups.count(group => group.has(work.id(axis))) == 1 }
+  }
+
+  for at, group in groups {
+    invariant every line: Size, fact: Fact {
+      @of_line(line).has(fact)
+        == ((old self).of_line(line).has(fact) or any work: Work {
+          block.covers(work)
+            and shows(rules, work, line, fact)
+            and groups[..at].count(done => done.has(work.id(axis))) > 0
+        })
+    }
+
+    selecting = narrowed(index, group[0])
+    part = block.with_ids(axis, group)
+    prove every work: Work {
+      part.covers(work) == (block.covers(work) and group.has(work.id(axis)))
+    }
+
+    prove every work: Work, line: Size, fact: Fact {
+      if part.covers(work) {
+        shows(selecting, work, line, fact) == shows(rules, work, line, fact)
+      }
+    }
+
+    @add_block(selecting, part, axes[1..])
   }
 }
 
-fn Fates.add_days(edit self, rules: [SharedRule], days: Span) {
-  var first: Int = days.first
-  while first <= days.last {
-    @add_work(rules.filter(rule => rule.days.has(first)))
-    first = last_steady_day(rules, Span { first, last: days.last }) + 1
+fn Fates.add_days(edit self, rules: [SharedRule], block: Block) {
+  proved require in_line_order(rules)
+  proved require block.matters.size > 0 and block.seniorities.size > 0 and block.offices.size > 0
+  proved require every work: Work {
+    if block.covers(work) {
+      every rule in rules { rule.selects_names(work) }
+    }
+  }
+
+  claim every line: Size, fact: Fact {
+    @of_line(line).has(fact)
+      == ((old self).of_line(line).has(fact)
+        or any work: Work { block.covers(work) and shows(rules, work, line, fact) })
+  }
+
+  var first: Int = block.days.first
+  while first <= block.days.last {
+    invariant every line: Size, fact: Fact {
+      @of_line(line).has(fact)
+        == ((old self).of_line(line).has(fact) or any work: Work {
+          block.covers(work) and work.day < first and shows(rules, work, line, fact)
+        })
+    }
+
+    last = last_steady_day(rules, Span { first, last: block.days.last })
+    day: Day = first
+    in_force = rules.filter(rule => rule.days.has(day))
+    spec sample = Work {
+      client: block.client,
+      matter: block.matters[0],
+      seniority: block.seniorities[0],
+      office: block.offices[0],
+      day: first,
+    }
+
+    prove block.covers(sample)
+    proof narrowing_keeps_order(rules, rule => rule.days.has(day))
+    prove every work: Work, line: Size, fact: Fact {
+      if block.covers(work) and first <= work.day <= last {
+        shows(in_force, sample, line, fact) == shows(rules, work, line, fact)
+      }
+    }
+
+    @add_work(in_force, proof_only(sample))
+    first = last + 1
   }
 }
 
 // Adds some work to which just these rules apply.
-fn Fates.add_work(edit self, rules: [SharedRule]) {
+fn Fates.add_work(edit self, rules: [SharedRule], work: ProofOnly<Work>) {
+  proved require in_line_order(rules) and every rule in rules { rule.applies_to(work) }
+  claim every line: Size, fact: Fact {
+    @of_line(line).has(fact)
+      == ((old self).of_line(line).has(fact) or shows(rules, work, line, fact))
+  }
+
   if not rules.any(rule => rule.is_set()) { return }  // It has no rate.
 
   var fate = Fate { is_kept: true }
-  for rule in reverse rules {
+  for at, rule in reverse rules {
+    invariant every fact: Fact {
+      at == 0 or fate.has(fact) == shows(rules, work, rules[at - 1].line, fact)
+    }
+
+    invariant every line: Size, fact: Fact {
+      @of_line(line).has(fact)
+        == ((old self).of_line(line).has(fact)
+          or (at < rules.size and rules[at].line <= line and shows(rules, work, line, fact)))
+    }
+
     @by_line[rule.line] = @of_line(rule.line).combined(fate)
     if rule.is_set() {
       fate.is_kept = false

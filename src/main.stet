@@ -9,7 +9,7 @@ import time
 import ./catalog { Catalog }
 import ./export
 import ./rule_file
-import ./rules { SharedRule, cents_for }
+import ./rules { SharedRule, cents_for, in_line_order }
 import ./sheet { Mistake }
 import ./warnings { Warning }
 import ./work { Block, Span, Work }
@@ -176,6 +176,8 @@ spec fn is_asked_for(options: Options, firm: Catalog, work: Work) -> Bool {
 
 // Returns true if all the work has a rate.
 fn write_results(options: Options, firm: Catalog, agreed: [SharedRule]) -> Bool {
+  proved require in_line_order(agreed)
+
   // Work that has a rate is on one line of the table, and the rest is listed once.
   claim if succeeds {
     every work: Work {

@@ -3,13 +3,15 @@ import time
 import unicode
 import ./catalog { Catalog, Names, separator }
 import ./rates { Action, Discount, Money, Percentage, Rate, Term }
-import ./rules { Rule, Selection, SharedRule }
+import ./rules { Rule, Selection, SharedRule, in_line_order }
 import ./sheet { Record }
 import ./work { Day, Id, Span, earliest_day, latest_day }
 
 const optional_columns: [Str] = ["client", "matter", "seniority", "office", "from", "to", "source"]
 
 pub fn read(text: Str, catalog: Catalog) -> List<SharedRule> {
+  claim if succeeds { in_line_order(result) }
+
   of_records(sheet.read(text, ["action", "amount"], optional_columns), catalog)
 }
 

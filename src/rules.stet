@@ -48,6 +48,17 @@ pub spec fn Rule.applies_to(self, work: Work) -> Bool {
   @selects_names(work) and @days.first <= work.day <= @days.last
 }
 
+pub spec fn in_line_order(rules: [SharedRule]) -> Bool {
+  every j in 0..rules.size {
+    every i in 0..j { rules[i].line < rules[j].line }
+  }
+}
+
+// This is a `set` that's below the line, and covers the work.
+pub spec fn Rule.replaces(self, line: Size, work: Work) -> Bool {
+  @term.action is :set(_) and @line > line and @applies_to(work)
+}
+
 // The terms of the rules that apply to this work, in their declared order.
 pub spec fn terms_for(rules: [SharedRule], work: Work) -> [Term] {
   rules.filter(rule => rule.applies_to(work)).map(rule => rule.term)
@@ -70,4 +81,46 @@ pub proof fn narrowing_keeps_terms(rules: [SharedRule], keep: fn(SharedRule) -> 
   }
 
   if rules.size > 0 { narrowing_keeps_terms(rules[..rules.size - 1], keep, work) }
+}
+
+pub proof fn narrowing_keeps_order(rules: [SharedRule], keep: fn(SharedRule) -> Bool) {
+  require in_line_order(rules)
+  claim in_line_order(rules.filter(keep))
+
+  if rules.size > 0 { narrowing_keeps_order(rules[..rules.size - 1], keep) }
+}
+
+pub spec fn is_set_by_any(rules: [SharedRule], work: Work) -> Bool {
+  any rule in rules { rule.term.action is :set(_) and rule.applies_to(work) }
+}
+
+pub proof fn only_a_set_gives_a_rate(rules: [SharedRule], work: Work) {
+  claim (cents_for(rules, work) is not none) == is_set_by_any(rules, work)
+
+  if rules.size > 0 { only_a_set_gives_a_rate(rules[..rules.size - 1], work) }
+}
+
+pub spec fn without(rules: [SharedRule], at: Size) -> [SharedRule] {
+  if at < rules.size { rules[..at] + rules[at + 1..] } else { rules }
+}
+
+// A rule makes no difference to work that it doesn't cover, that a later `set` covers, or that has
+// no rate.
+pub proof fn deleting_keeps_steps(rules: [SharedRule], at: Size, work: Work) {
+  claim if at < rules.size
+      and (not rules[at].applies_to(work)
+        or is_set_by_any(rules[at + 1..], work)
+        or not is_set_by_any(rules, work)) {
+    steps_for(without(rules, at), work) == steps_for(rules, work)
+  }
+
+  if at < rules.size {
+    earlier = rules[..rules.size - 1]
+    only_a_set_gives_a_rate(rules, work)
+    only_a_set_gives_a_rate(without(rules, at), work)
+    deleting_keeps_steps(earlier, at, work)
+    if at < earlier.size {
+      prove identical(without(rules, at), without(earlier, at) + [rules[rules.size - 1]])
+    }
+  }
 }

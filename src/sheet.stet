@@ -23,6 +23,13 @@ pub fn decode(bytes: [u8]) -> Str {
 //
 // Any other column is refused, since a misspelled "office" would give its rules to every office.
 pub fn read(text: Str, required: [Str], optional: [Str]) -> List<Record> {
+  // Each row has a line of its own.
+  claim if succeeds {
+    every j in 0..result.size {
+      every i in 0..j { result[i].line < result[j].line }
+    }
+  }
+
   rows = filled_rows(text)
   [header, ..] = rows else fail Mistake { line: none, message: "the file is empty" }
   columns = header.cells.map(name => unicode.trim(name).lower_ascii())
@@ -44,6 +51,10 @@ fn filled_rows(text: Str) -> List<Row> {
   var reader = csv.line_reader(','), rows = List<Row>()
   reader.max_row_bytes = text.size + 1  // No line is too long, even with an LF added.
   for at, written in text.lines() {
+    invariant every j in 0..rows.size {
+      rows[j].line <= at and every i in 0..j { rows[i].line < rows[j].line }
+    }
+
     line = at + 1
     if written.has('\r') {
       fail Mistake { line, message: "a CR isn't followed by an LF: {no_line_breaks}" }

@@ -1,8 +1,11 @@
 // Finds the rules that were probably meant to count for more than they do.
 import ./catalog { Catalog }
-import ./fates { Fate, Fates }
-import ./rules { Rule, SharedRule }
-import ./work { Span }
+import ./fates { Fact, Fate, Fates, shows }
+import ./rules {
+  Rule, SharedRule, cents_for, deleting_keeps_steps, in_line_order, is_set_by_any,
+  only_a_set_gives_a_rate, steps_for, without,
+}
+import ./work { Span, Work }
 
 pub type Reason = starts_late | wholly_replaced(set_line: Size) | partly_replaced(set_line: Size)
 
@@ -16,13 +19,97 @@ pub fn Reason.message(self) -> Text {
   }
 }
 
-// Returns the warnings in the order of the rules.
+// A rule, and all that its warning depends on.
+spec data Case { catalog: Catalog, rules: List<SharedRule>, period: Span, rule: Rule }
+
+// A rule's work is what it covers, within the period, that has a rate.
+spec fn Case.has_work(self, work: Work) -> Bool {
+  @rule.applies_to(work)
+    and @catalog.has_work(work, @period)
+    and cents_for(@rules, work) is not none
+}
+
+spec fn Case.loses_work_to(self, set: Rule) -> Bool {
+  any work: Work { @has_work(work) and set.replaces(@rule.line, work) }
+}
+
+spec fn Case.is_wholly_replaced(self) -> Bool {
+  (any work: Work { @has_work(work) }) and every work: Work {
+    if @has_work(work) {
+      any set in @rules { set.replaces(@rule.line, work) }
+    }
+  }
+}
+
+// The definition of the warning that a rule gets, which the code is proved against.
+spec fn Case.calls_for(self, reason: Reason?) -> Bool {
+  if @rule.days.first > @period.last {
+    reason is some(:starts_late)
+  } else if @is_wholly_replaced() {
+    reason is some(:wholly_replaced(line))
+      and (any set in @rules { set.line == line and @loses_work_to(set.value) })
+      and every set in @rules { set.line >= line or not @loses_work_to(set.value) }
+  } else if @rule.clients is :only(_)
+      and (any set in @rules { set.clients is :all and @loses_work_to(set.value) }) {
+    reason is some(:partly_replaced(line))
+      and (any set in @rules {
+        set.line == line and set.clients is :all and @loses_work_to(set.value)
+      })
+      and every set in @rules {
+        set.line >= line or not (set.clients is :all and @loses_work_to(set.value))
+      }
+  } else {
+    reason is none
+  }
+}
+
 pub fn find(catalog: Catalog, rules: [SharedRule], period: Span) -> List<Warning> {
+  proved require in_line_order(rules)
+
+  // Each warning is the one that its rule calls for, and none is left out.
+  claim every warning in result {
+    any rule in rules {
+      rule.line == warning.line
+        and Case { catalog, rules, period, rule: rule.value }.calls_for(warning.reason)
+    }
+  }
+
+  claim every rule in rules {
+    Case { catalog, rules, period, rule: rule.value }.calls_for(none)
+      or any warning in result { warning.line == rule.line }
+  }
+
+  // They're in the order of the file, and no rule gets two.
+  claim every j in 0..result.size {
+    every i in 0..j { result[i].line < result[j].line }
+  }
+
   found = Fates(catalog, rules, period)
-  rules.filter_map(rule => {
-    reason = try reason_for(rule.value, found.of_line(rule.line), period)
-    Warning { line: rule.line, reason }
-  })
+  var warnings = List<Warning>()
+  for at, rule in rules {
+    invariant every warning in warnings {
+      any done in rules[..at] {
+        done.line == warning.line
+          and Case { catalog, rules, period, rule: done.value }.calls_for(warning.reason)
+      }
+    }
+
+    invariant every done in rules[..at] {
+      Case { catalog, rules, period, rule: done.value }.calls_for(none)
+        or any warning in warnings { warning.line == done.line }
+    }
+
+    invariant every j in 0..warnings.size {
+      every i in 0..j { warnings[i].line < warnings[j].line }
+    }
+
+    fate = found.of_line(rule.line)
+    proof fate_gives_reason(Case { catalog, rules, period, rule: rule.value }, at, fate)
+    reason = reason_for(rule.value, fate, period) else continue
+    warnings.push(Warning { line: rule.line, reason })
+  }
+
+  warnings
 }
 
 fn reason_for(rule: Rule, fate: Fate, period: Span) -> Reason? {
@@ -30,4 +117,79 @@ fn reason_for(rule: Rule, fate: Fate, period: Span) -> Reason? {
   if not fate.is_kept and fate.first_set is some(line) { return :wholly_replaced(line) }
   if rule.clients is :all { return none }
   :partly_replaced(try fate.first_firm_wide_set)
+}
+
+proof fn fate_gives_reason(case: Case, at: Size, fate: Fate) {
+  require in_line_order(case.rules)
+    and at < case.rules.size
+    and identical(case.rules[at].value, case.rule)
+  require every fact: Fact {
+    fate.has(fact) == any work: Work {
+      case.catalog.has_work(work, case.period) and shows(case.rules, work, case.rule.line, fact)
+    }
+  }
+
+  claim case.calls_for(reason_for(case.rule, fate, case.period))
+
+  prove every work: Work {
+    (cents_for(case.rules, work) is not none) == is_set_by_any(case.rules, work)
+  } by {
+    only_a_set_gives_a_rate(case.rules, work)
+  }
+
+  prove every work: Work {
+    (any rule in case.rules { rule.line == case.rule.line and rule.applies_to(work) })
+      == case.rule.applies_to(work)
+  }
+
+  prove fate.has(:kept) == any work: Work {
+    case.has_work(work) and every set in case.rules { not set.replaces(case.rule.line, work) }
+  }
+
+  prove every set in case.rules {
+    if case.loses_work_to(set.value) { fate.has(:set_by_line(set.line)) }
+  }
+
+  prove every set in case.rules {
+    if set.clients is :all and case.loses_work_to(set.value) {
+      fate.has(:firm_wide_set_by_line(set.line))
+    }
+  }
+
+  if fate.first_set is some(line) {
+    prove fate.has(:set_by_line(line))
+    prove any set in case.rules { set.line == line and case.loses_work_to(set.value) }
+  }
+
+  if fate.first_firm_wide_set is some(line) {
+    prove fate.has(:firm_wide_set_by_line(line))
+    prove any set in case.rules {
+      set.line == line and set.clients is :all and case.loses_work_to(set.value)
+    }
+  }
+}
+
+// Staff who delete a rule that's wholly replaced, or starts late, change no rate or calculation.
+pub proof fn deleting_changes_nothing(
+  catalog: Catalog,
+  rules: [SharedRule],
+  period: Span,
+  at: Size,
+  warning: Warning,
+  work: Work,
+) {
+  require in_line_order(rules) and at < rules.size and catalog.has_work(work, period)
+  require find(catalog, rules, period).has(warning)
+  require warning.line == rules[at].line and warning.reason is not :partly_replaced(_)
+
+  claim steps_for(without(rules, at), work) == steps_for(rules, work)
+  claim cents_for(without(rules, at), work) == cents_for(rules, work)
+
+  prove Case { catalog, rules, period, rule: rules[at].value }.calls_for(warning.reason)
+
+  only_a_set_gives_a_rate(rules, work)
+  prove not rules[at].applies_to(work)
+    or is_set_by_any(rules[at + 1..], work)
+    or not is_set_by_any(rules, work)
+  deleting_keeps_steps(rules, at, work)
 }
