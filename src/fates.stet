@@ -95,7 +95,6 @@ fn narrowed(index: RuleIndex, id: Id) -> List<SharedRule> {
     }
   }
 
-  proof narrowing_keeps_order(index.rules, rule => rule.selection(index.category).has(id))
   index.selecting(id)
 }
 

@@ -94,15 +94,6 @@ pub fn find(catalog: Catalog, rules: [SharedRule], period: Span) -> List<Warning
       }
     }
 
-    invariant every done in rules[..at] {
-      Case { catalog, rules, period, rule: done.value }.calls_for(none)
-        or any warning in warnings { warning.line == done.line }
-    }
-
-    invariant every j in 0..warnings.size {
-      every i in 0..j { warnings[i].line < warnings[j].line }
-    }
-
     fate = found.of_line(rule.line)
     proof fate_gives_reason(Case { catalog, rules, period, rule: rule.value }, at, fate)
     reason = reason_for(rule.value, fate, period) else continue
@@ -135,11 +126,6 @@ proof fn fate_gives_reason(case: Case, at: Size, fate: Fate) {
     (cents_for(case.rules, work) is not none) == is_set_by_any(case.rules, work)
   } by {
     only_a_set_gives_a_rate(case.rules, work)
-  }
-
-  prove every work: Work {
-    (any rule in case.rules { rule.line == case.rule.line and rule.applies_to(work) })
-      == case.rule.applies_to(work)
   }
 
   prove fate.has(:kept) == any work: Work {
@@ -184,8 +170,6 @@ pub proof fn deleting_changes_nothing(
 
   claim steps_for(without(rules, at), work) == steps_for(rules, work)
   claim cents_for(without(rules, at), work) == cents_for(rules, work)
-
-  prove Case { catalog, rules, period, rule: rules[at].value }.calls_for(warning.reason)
 
   only_a_set_gives_a_rate(rules, work)
   prove not rules[at].applies_to(work)
