@@ -216,6 +216,53 @@ test "each warning is a line of its own, in the order of the file" with scenario
   })
 }
 
+test "a rule that's warned of still applies in its declared order" with scenarios {
+  (rules, exit_code, rows) = each(
+    (
+      "action,amount,client,seniority\ncap,700,Acme,\n\nset,800,Acme,Partner\nset,400,,Associate\n",
+      0,
+      """
+        Acme,Merger|Patents,Partner,London,2027-01-01,2027-12-31,800.00,set 800.00
+        Acme,Merger|Patents,Associate,London,2027-01-01,2027-12-31,400.00,set 400.00
+        """,
+    ),
+    (
+      "action,amount,client,from\nset,800,,\ndiscount,10%,Acme,2072-01-01\n",
+      0,
+      "Acme,Merger|Patents,Partner|Associate,London,2027-01-01,2027-12-31,800.00,set 800.00",
+    ),
+    (
+      """
+        action,amount,client,matter,from,to
+        set,800,,,,
+        discount,10%,Acme,,,
+        set,500,Acme,Patents,,2027-03-31
+        set,840,,,2027-04-01,
+        """,
+      0,
+      """
+        Acme,Merger,Partner|Associate,London,2027-01-01,2027-03-31,720.00,set 800.00; less 10% = 720.00
+        Acme,Merger|Patents,Partner|Associate,London,2027-04-01,2027-12-31,840.00,set 840.00
+        Acme,Patents,Partner|Associate,London,2027-01-01,2027-03-31,500.00,set 500.00
+        """,
+    ),
+    (
+      "action,amount,seniority\ncap,700,\nset,800,Partner\n",
+      1,
+      "Acme,Merger|Patents,Partner,London,2027-01-01,2027-12-31,800.00,set 800.00",
+    ),
+  )
+
+  with_example(() => {
+    just_acme = example_catalog.cut_text("client,\"Birch").0
+    write_file("catalog.csv", just_acme.replace("office,Paris,\n", ""))
+    write_file("rules.csv", rules)
+    result = run_command(whole_year)
+    expect result.exit_code == exit_code and result.stderr.count(": warning: ") == 1
+    expect result.stdout == "client,matter,seniority,office,from,to,rate,calculation\n{rows}\n"
+  })
+}
+
 test "a refused run gives no warning" with scenarios {
   with_example(() => {
     write_file("rules.csv", example_rules + late_rule)
