@@ -17,7 +17,7 @@ That prints [the table](example/table.csv), and lists [the unpriced work](exampl
 | `--unpriced FILE` | Saves the work that has no rate, in place of listing it. |
 | `--flat` | Puts just one name in each cell of the table, for a system that can't take `London\|Paris`. |
 
-It exits with 0 if all the work has a rate, 1 if some has none (the table is still written), 2 for a mistake in the input, and 3 if a result couldn't be written.
+It exits with 0 if all the work has a rate, 1 if some has none (the table is still written), 2 for a mistake in the input, and 3 if a result or a warning couldn't be written.
 
 A run that exits with 2 has saved nothing. That includes one whose `--out` and `--unpriced` are the same file, however they're spelled or linked. Three such clashes can't be told while the file isn't there yet: names that the disk takes for one, such as `n.csv` and `N.csv` where it ignores case; a folder that's mounted in two places; and a link that's made during the run. Then the table is saved, the unpriced work isn't, and the run exits with 3.
 
@@ -43,6 +43,23 @@ Both files are CSV in UTF-8, with a header, and their columns may be in any orde
 
 Only the first two columns are required. [NOTES.md](NOTES.md) has the finer points.
 
+## Warnings
+A rule that looks lost gets one line on standard error, before anything about unpriced work. **Read these before you import the table,** since they change neither it nor the exit code.
+
+    rate-rows: rules.csv:2: warning: wholly replaced, first by the set on line 3
+
+A rule's work is what it covers, within the period, that has a rate. It gets the first of these that fits.
+
+| Warning | What it means | What to do |
+|-|-|-|
+| `starts after the period` | Its first day is after `--to`. | Check the date, such as 2072 for 2027. If it really starts later, leave it. |
+| `wholly replaced, first by the set on line N` | All its work is covered by `set`s further down. N is the first that covers any. | If the term still holds, move it below all those `set`s. If not, delete it, which changes no rate in this period. |
+| `partly replaced by the firm-wide set on line N` | It names a client, and some of its work is covered by a `set` further down whose client is blank. N is the first of those. | If the client's term should outlast the new standard rate, move that `set` above it. If not, narrow the rule's dates or names to the work that it's still for. |
+
+Nothing else is warned of, such as a rule that ended before `--from`, a cap that the rate never reaches, or a client's discount that gives way on one of several matters to that client's own `set`.
+
+Warnings never go into the files of `--out` and `--unpriced`. If standard error was redirected to one of those, a run that has a warning exits with 3.
+
 ## What's proved, and what's tested
 The proofs begin at the cells of the two files, and stop at the values that each line of the results is made from. They're about runs that finish, so they don't rule out a crash.
 
@@ -62,13 +79,18 @@ The proofs begin at the cells of the two files, and stop at the values that each
 - A discount or a cap never raises a rate, takes it below zero, or gives a rate to work that had none.
 - A calculation cites only rules that apply to the work, and begins with a `set`. Each later step lowers the rate to its cap, or to within half a cent of its exact discount.
 
-It's also proved that no file is changed until both inputs have been accepted.
+**Proved of the warnings that are found** (src/warnings.stet):
+- Each rule gets just the warning that the list above gives it, with the right N, or none. They're in the order of the file.
+- Deleting a rule that's warned of as wholly replaced, or as starting after the period, changes no rate or calculation in the period.
+
+It's also proved that no file is changed until both inputs have been accepted, and that a run that exits with 2 has saved nothing.
 
 **The rest is only tested:**
 - Reading the command line, splitting the files into rows and cells and handing those on, and reading an amount's digits.
-- That good files are accepted, that other mistakes such as stray quotes are refused, and that a refusal has the right line. src/rule_file.tests and src/sheet.tests try these on drawn files.
+- That good files are accepted, that other mistakes such as stray quotes and line breaks are refused, that each filled line is one row, and that a refusal or a warning counts lines rightly. src/rule_file.tests and src/sheet.tests try these on drawn files.
 - Spelling out each line's names, dates, rate and calculation as CSV, that the header is the only other line, and that `--flat` leaves one name in each cell. test/lookup.py checks the built program's rates, calculations and unpriced work against a separate model of the rules.
-- Saving the files, and the other exit codes. test/places.py checks that a result doesn't replace an input or the other result.
+- Wording and printing the warnings. test/lookup.py checks each whole line against its model.
+- Saving the files, and the other exit codes. test/places.py checks that a result doesn't replace an input or the other result, and that two spellings of one new file are refused.
 - The order of the rows, and that no two are left that could be joined.
 
-A firm with 2,000 clients, 22,000 matters, 8 seniorities, 12 offices and 8,300 rules takes about a second, and gives 415,000 rows. test/scale.py checks that the time grows in step with the number of clients, matters, seniorities or offices.
+A firm with 2,000 clients, 22,000 matters, 8 seniorities, 12 offices and 8,300 rules takes about a second and a half, and gives 415,000 rows. test/scale.py checks that the time grows in step with the number of clients, matters, seniorities or offices.
