@@ -4,9 +4,9 @@
 // its offices, and last its days are cut. On the way back, pieces are joined on each axis in turn.
 // Work with no rate is cut and joined like the rest, so the pieces always make up the whole block.
 import ./pieces { Piece, count_covering, follow_rules, join, none_repeats }
-import ./rates { Calculation, Rate }
+import ./rates { Calculation, Rate, in_cents }
 import ./rule_index { RuleIndex }
-import ./rules { Rule, SharedRule, cents_for, narrowing_keeps_terms, steps_for, terms_for }
+import ./rules { Rule, SharedRule, cents_for, narrowing_keeps_steps, steps_for }
 import ./timeline { cut_days }
 import ./work { Axis, Block, Id, Work }
 
@@ -30,7 +30,8 @@ pub fn compile(by_client: RuleIndex, block: Block) -> Compiled {
   claim every work: Work {
     every row in result.rows {
       if row.block.covers(work) {
-        cents_for(rules, work) == row.rate.units and row.calculation == steps_for(rules, work)
+        cents_for(rules, work) == row.rate.units
+          and in_cents(row.calculation) == steps_for(rules, work)
       }
     }
   }
@@ -57,9 +58,9 @@ pub fn compile(by_client: RuleIndex, block: Block) -> Compiled {
   for_client = by_client.selecting(block.client)
   var pieces = cut(for_client, block, [:matter, :seniority, :office])
   prove every work: Work {
-    if work.client == block.client { terms_for(for_client, work) == terms_for(rules, work) }
+    if work.client == block.client { steps_for(for_client, work) == steps_for(rules, work) }
   } by {
-    narrowing_keeps_terms(rules, rule => rule.selection(by_client.category).has(block.client), work)
+    narrowing_keeps_steps(rules, rule => rule.selection(by_client.category).has(block.client), work)
   }
 
   prove every work: Work { follow_rules(pieces, rules, work) }
@@ -170,9 +171,9 @@ fn cut(rules: [SharedRule], block: Block, axes: [Axis]) -> List<Piece> {
     }
 
     prove every work: Work {
-      if group.has(work.id(axis)) { terms_for(selecting, work) == terms_for(rules, work) }
+      if group.has(work.id(axis)) { steps_for(selecting, work) == steps_for(rules, work) }
     } by {
-      narrowing_keeps_terms(rules, rule => rule.selection(index.category).has(sample), work)
+      narrowing_keeps_steps(rules, rule => rule.selection(index.category).has(sample), work)
     }
 
     prove every work: Work { block.repeats(work) or not part.repeats(work) }

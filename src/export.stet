@@ -3,7 +3,7 @@ import csv
 import time
 import ./catalog { Catalog, Names, separator }
 import ./compiler { Row, compile }
-import ./rates { describe }
+import ./rates { describe, in_cents }
 import ./rule_index { RuleIndex }
 import ./rules { SharedRule, cents_for, steps_for }
 import ./work { Block, Id, Span, Work }
@@ -36,7 +36,8 @@ pub fn write_table<E>(
   claim before write_row(_, row, _, _) {
     every work: Work {
       if row.block.covers(work) {
-        cents_for(rules, work) == row.rate.units and row.calculation == steps_for(rules, work)
+        cents_for(rules, work) == row.rate.units
+          and in_cents(row.calculation) == steps_for(rules, work)
       }
     }
   }

@@ -1,5 +1,5 @@
 // A block of work that has one calculation throughout.
-import ./rates { Calculation }
+import ./rates { Calculation, in_cents }
 import ./work { Axis, Block, Work }
 import ./rules { SharedRule, steps_for }
 
@@ -16,7 +16,7 @@ pub spec fn none_repeats(pieces: [Piece], work: Work) -> Bool {
 // Any piece that covers this work has the calculation that the rules give it.
 pub spec fn follow_rules(pieces: [Piece], rules: [SharedRule], work: Work) -> Bool {
   every piece in pieces {
-    if piece.block.covers(work) { piece.calculation == steps_for(rules, work) }
+    if piece.block.covers(work) { in_cents(piece.calculation) == steps_for(rules, work) }
   }
 }
 

@@ -1,4 +1,4 @@
-import ./rates { Rate, Term, calculate }
+import ./rates { Rate, Step, Term }
 import ./work { Id, Span }
 
 fn piece(seniorities: [Id], offices: [Id], rate: Rate? = 100) -> Piece {
@@ -10,7 +10,11 @@ fn piece(seniorities: [Id], offices: [Id], rate: Rate? = 100) -> Piece {
       offices,
       days: Span { first: 1, last: 30 },
     },
-    calculation: if rate is some(amount) { calculate([Term { action: :set(amount) }]) } else { [] },
+    calculation: if rate is some(amount) {
+      [Step { term: Term { action: :set(amount) }, rate: amount }]
+    } else {
+      []
+    },
   }
 }
 

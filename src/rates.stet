@@ -18,54 +18,50 @@ pub data Step { term: Term, rate: Rate }
 // The last `set`, and then each term that lowered the rate. It's empty if there's no rate.
 pub type Calculation = List<Step>
 
-// The rate in cents that these terms give. This is the definition, which the code is proved
+// The rate in cents that this action leaves. This is the definition, which the code is proved
 // against.
-pub spec fn cents_after(terms: [Term]) -> Int? {
-  last = terms.last() else return none
-  before = cents_after(terms[..terms.size - 1])
-  match last.action {
+pub spec fn Action.cents_after(self, before: Int?) -> Int? {
+  match self {
     :set(rate) => rate.units
     :discount(percent) => ((try before) * (1_000_000 - percent.units) + 500_000) / 1_000_000
     :cap(limit) => min(try before, limit.units)
   }
 }
 
-// The rate in cents that a calculation ends with.
-pub spec fn final_cents(steps: [Step]) -> Int? { (try steps.last()).rate.units }
+// A step as the definitions have it, in cents that have no upper limit.
+pub spec data ExactStep { term: Term, cents: Int }
 
-// The calculation begins with a `set`, and each later step follows from the one before.
-pub spec fn adds_up(steps: [Step]) -> Bool {
-  (steps.size == 0 or steps[0].term.action == :set(steps[0].rate))
-    and every at in 1..steps.size { steps[at].lowers(steps[at - 1].rate.units) }
+pub spec fn in_cents(steps: [Step]) -> [ExactStep] {
+  steps.map(step => ExactStep { term: step.term, cents: step.rate.units })
 }
 
-// The step lowers these cents to its cap, or to within half a cent of its exact discount.
-spec fn Step.lowers(self, cents: Int) -> Bool {
-  @rate.units < cents and match @term.action {
+// The rate in cents that a calculation ends with.
+pub spec fn final_cents(steps: [ExactStep]) -> Int? { (try steps.last()).cents }
+
+// The calculation begins with a `set`, and each later step follows from the one before.
+pub spec fn adds_up(steps: [ExactStep]) -> Bool {
+  (steps.size == 0 or (steps[0].term.action is :set(rate) and rate.units == steps[0].cents))
+    and every at in 1..steps.size { steps[at].follows_from(steps[at - 1].cents) }
+}
+
+// The step lowers the rate to its cap, or to within half a cent of its exact discount.
+spec fn ExactStep.follows_from(self, before: Int) -> Bool {
+  match @term.action {
     :set(_) => false
-    :discount(percent) =>
-      -500_000 <= (cents - @rate.units) * 1_000_000 - cents * percent.units <= 500_000
-    :cap(limit) => @rate == limit
+    :discount(percent) => @cents < before and is_rounded(@cents, before, -percent.units)
+    :cap(limit) => @cents < before and @cents == limit.units
   }
 }
 
-// The calculation that these terms give, which ends with the rate that they give.
-pub spec fn steps_after(terms: [Term]) -> [Step] {
-  claim final_cents(result) == cents_after(terms)
-
-  // A client who checks it finds no term that wasn't agreed, and no sum that's wrong.
-  claim every step in result { terms.has(step.term) }
-  claim adds_up(result)
-
-  term = terms.last() else return []
-  before = steps_after(terms[..terms.size - 1])
-  rate = term.action.apply(before.last()?.rate) else return before
-  if term.action is :set(_) { return [Step { term, rate }] }
-  if before.last()?.rate == rate { before } else { before + [Step { term, rate }] }
+// These cents are within half a cent of the start plus so many millionths of it.
+spec fn is_rounded(cents: Int, start: Int, millionths: Int) -> Bool {
+  -500_000 <= (cents - start) * 1_000_000 - start * millionths <= 500_000
 }
 
 // The rate that this action leaves, if the rate was `before`.
 pub fn Action.apply(self, before: Rate?) -> Rate? {
+  claim result?.units == @cents_after(before?.units)
+
   // A discount or a cap never invents a rate, loses one or raises one.
   claim if self is not :set(_) { (result is none) == (before is none) }
   claim if self is not :set(_) and before is some(was) and result is some(now) { 0 <= now <= was }
@@ -81,20 +77,12 @@ fn discounted(rate: Rate, percent: Discount) -> Rate {
   rate.mul_div(hundred_percent - percent.units, hundred_percent, :half_up) else never
 }
 
-// Applies the terms in order.
-pub fn calculate(terms: [Term]) -> Calculation {
-  claim result == steps_after(terms)
-  claim final_cents(result) == cents_after(terms)
-
-  var steps = List<Step>()
-  for term in terms {
-    before = steps.last()?.rate
-    rate = term.action.apply(before) else continue
-    if term.action is :set(_) { steps.clear() } else if before == rate { continue }
-    steps.push(Step { term, rate })
-  }
-
-  steps
+// Applies one more term to a calculation.
+pub fn Term.apply_to(self, edit steps: Calculation) {
+  before = steps.last()?.rate
+  rate = @action.apply(before) else return
+  if @action is :set(_) { steps.clear() } else if before == rate { return }
+  steps.push(Step { term: self, rate })
 }
 
 // Spells a calculation out, as in "set 500.00 (Standard); less 10% = 450.00 (Acme letter)".

@@ -1,3 +1,9 @@
+fn calculate(terms: [Term]) -> Calculation {
+  var steps = List<Step>()
+  for term in terms { term.apply_to(edit steps) }
+  steps
+}
+
 fn worked(actions: [Action]) -> Text { describe(calculate(actions.map(action => Term { action }))) }
 
 test "discounts and caps apply in their declared order" {

@@ -1,5 +1,5 @@
 // The source rules, and what they mean for any one piece of work.
-import ./rates { Step, Term, cents_after, steps_after }
+import ./rates { ExactStep, Term, adds_up, final_cents }
 import ./work { Axis, Id, Span, Work }
 
 pub type Selection = all | only(Set<Id>)
@@ -59,28 +59,44 @@ pub spec fn Rule.replaces(self, line: Size, work: Work) -> Bool {
   @term.action is :set(_) and @line > line and @applies_to(work)
 }
 
-// The terms of the rules that apply to this work, in their declared order.
-pub spec fn terms_for(rules: [SharedRule], work: Work) -> [Term] {
-  rules.filter(rule => rule.applies_to(work)).map(rule => rule.term)
-}
-
 // The rate in cents that the source rules give this work, or none if they give it no rate.
 pub spec fn cents_for(rules: [SharedRule], work: Work) -> Int? {
-  cents_after(terms_for(rules, work))
+  claim result is not some(cents) or cents >= 0
+
+  rule = rules.last() else return none
+  before = cents_for(rules[..rules.size - 1], work)
+  if rule.applies_to(work) { rule.term.action.cents_after(before) } else { before }
 }
 
-// The calculation that the source rules give this work.
-pub spec fn steps_for(rules: [SharedRule], work: Work) -> [Step] {
-  steps_after(terms_for(rules, work))
-}
+// The calculation that the source rules give this work, which ends with the rate that they give.
+pub spec fn steps_for(rules: [SharedRule], work: Work) -> [ExactStep] {
+  claim final_cents(result) == cents_for(rules, work)
 
-// Leaving out rules that don't apply to some work doesn't change its terms.
-pub proof fn narrowing_keeps_terms(rules: [SharedRule], keep: fn(SharedRule) -> Bool, work: Work) {
-  claim if every rule in rules { keep(rule) or not rule.applies_to(work) } {
-    terms_for(rules.filter(keep), work) == terms_for(rules, work)
+  // A client who checks it finds no term that wasn't agreed, and no sum that's wrong.
+  claim every step in result {
+    any agreed in rules { agreed.applies_to(work) and agreed.term == step.term }
   }
 
-  if rules.size > 0 { narrowing_keeps_terms(rules[..rules.size - 1], keep, work) }
+  claim adds_up(result)
+
+  rule = rules.last() else return []
+  above = rules[..rules.size - 1]
+  before = steps_for(above, work)
+  if not rule.applies_to(work) { return before }
+  cents = cents_for(rules, work) else return before
+  step = ExactStep { term: rule.term, cents }
+  if rule.term.action is :set(_) { return [step] }
+  if cents_for(above, work) == cents { before } else { before + [step] }
+}
+
+// Leaving out rules that don't apply to some work doesn't change its calculation.
+pub proof fn narrowing_keeps_steps(rules: [SharedRule], keep: fn(SharedRule) -> Bool, work: Work) {
+  claim if every rule in rules { keep(rule) or not rule.applies_to(work) } {
+    steps_for(rules.filter(keep), work) == steps_for(rules, work)
+      and cents_for(rules.filter(keep), work) == cents_for(rules, work)
+  }
+
+  if rules.size > 0 { narrowing_keeps_steps(rules[..rules.size - 1], keep, work) }
 }
 
 pub proof fn narrowing_keeps_order(rules: [SharedRule], keep: fn(SharedRule) -> Bool) {

@@ -1,7 +1,7 @@
 // Cuts a block's days apart wherever its calculation changes.
 import ./pieces { Piece, count_covering, follow_rules, none_repeats }
-import ./rates { Calculation, calculate }
-import ./rules { SharedRule, steps_for, terms_for }
+import ./rates { Calculation, in_cents }
+import ./rules { SharedRule, steps_for }
 import ./work { Block, Day, Span, Work }
 
 // Returns the pieces in order of date.
@@ -47,11 +47,16 @@ pub fn cut_days(rules: [SharedRule], block: Block) -> List<Piece> {
 fn calculation_on(rules: [SharedRule], day: Day) -> Calculation {
   claim every work: Work {
     if every rule in rules { rule.applies_to(work) == rule.days.has(day) } {
-      result == steps_for(rules, work)
+      in_cents(result) == steps_for(rules, work)
     }
   }
 
-  calculate(rules.filter(rule => rule.days.has(day)).map(rule => rule.term))
+  var steps: Calculation = []
+  for rule in rules {
+    if rule.days.has(day) { rule.term.apply_to(edit steps) }
+  }
+
+  steps
 }
 
 // The last of these days on which just the same rules are in force as on the first.
