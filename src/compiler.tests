@@ -23,6 +23,7 @@ fn some_action(edit rng: random.Rng) -> Action {
     :discount(12.5),
     :cap(90),
     :cap(300),
+    :raise(5),
   ]
 
   actions[rng.below(actions.size)]
@@ -68,13 +69,14 @@ fn model(rules: [SharedRule], work: Work) -> List<(Term, Int)> {
 
     if rule.term.action is :set(rate) { steps = [(rule.term, rate.units)] }
     (_, cents) = steps.last() else continue
-    lowered = match rule.term.action {
+    after = match rule.term.action {
       :set(_) => cents
       :discount(percent) => (2 * cents * (1_000_000 - percent.units) / 1_000_000 + 1) / 2
-      :cap(limit) => limit.units
+      :cap(limit) => min(cents, limit.units)
+      :raise(percent) => (2 * cents * (1_000_000 + percent.units) / 1_000_000 + 1) / 2
     }
 
-    if lowered < cents { steps.push((rule.term, lowered)) }
+    if after != cents { steps.push((rule.term, after)) }
   }
 
   steps

@@ -8,6 +8,8 @@ import system
 import time
 import ./catalog { Catalog }
 import ./export
+import ./overflow
+import ./rates { largest_rate }
 import ./rule_file
 import ./rules { SharedRule, cents_for, in_line_order }
 import ./sheet { Mistake }
@@ -167,6 +169,11 @@ fn print_gaps(firm: Catalog, gaps: [Block]) {
 fn run(options: Options) -> Bool {
   firm = read_input(options.catalog, text => catalog.read(text))
   agreed = read_input(options.rules, text => rule_file.read(text, firm))
+  overflow.check(firm, agreed) catch raise {
+    place = "{options.rules.text()}:{raise.line}"
+    fail Failure.bad_input("{place}: this raise takes a rate past the largest, {largest_rate}")
+  }
+
   write_results(options, firm, agreed)
 }
 

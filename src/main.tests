@@ -273,6 +273,25 @@ test "a refused run gives no warning" with scenarios {
   })
 }
 
+test "a raise past the largest rate is refused before any client is written" with scenarios {
+  options = each("", " --flat", " --out t --unpriced u")
+  with_example(() => {
+    write_file(
+      "rules.csv",
+      """
+        action,amount,client,seniority
+        set,800,,
+        raise,5%,,
+        set,92233720368547758.07,"Birch, Inc.",Associate
+        raise,1%,,
+        """,
+    )
+    expect run_command(whole_year + options)
+      == refused("rules.csv:5: this raise takes a rate past the largest, 92233720368547758.07")
+    expect read_file("t") is none and read_file("u") is none
+  })
+}
+
 test "whatever fails, the table is the old one or the new one" with scenarios {
   with_example(() => {
     write_file("table.csv", "old")

@@ -3,11 +3,12 @@
 pub type Money = Decimal(2)
 pub type Rate = Money where it >= 0
 pub type Percentage = Decimal(4)
-pub type Discount = Percentage where 0 <= it <= 100
+pub type Adjustment = Percentage where 0 <= it <= 100
 
+pub const largest_rate: Rate = 92_233_720_368_547_758.07
 const hundred_percent = 1_000_000  // In a Percentage's units.
 
-pub type Action = set(Rate) | discount(Discount) | cap(Rate)
+pub type Action = set(Rate) | discount(Adjustment) | cap(Rate) | raise(Adjustment)
 
 // An action, and the agreement that it comes from. The source may be empty.
 pub data Term { action: Action, source: Text = "" }
@@ -15,8 +16,11 @@ pub data Term { action: Action, source: Text = "" }
 // A term that took effect, and the rate that it left.
 pub data Step { term: Term, rate: Rate }
 
-// The last `set`, and then each term that lowered the rate. It's empty if there's no rate.
+// The last `set`, and then each term that changed the rate. It's empty if there's no rate.
 pub type Calculation = List<Step>
+
+// A raise would take the rate past the largest.
+pub data TooLarge {}
 
 // The rate in cents that this action leaves. This is the definition, which the code is proved
 // against.
@@ -25,7 +29,12 @@ pub spec fn Action.cents_after(self, before: Int?) -> Int? {
     :set(rate) => rate.units
     :discount(percent) => ((try before) * (1_000_000 - percent.units) + 500_000) / 1_000_000
     :cap(limit) => min(try before, limit.units)
+    :raise(percent) => cents_plus(try before, percent)
   }
+}
+
+spec fn cents_plus(cents: Int, percent: Adjustment) -> Int {
+  (cents * (1_000_000 + percent.units) + 500_000) / 1_000_000
 }
 
 // A step as the definitions have it, in cents that have no upper limit.
@@ -44,12 +53,13 @@ pub spec fn adds_up(steps: [ExactStep]) -> Bool {
     and every at in 1..steps.size { steps[at].follows_from(steps[at - 1].cents) }
 }
 
-// The step lowers the rate to its cap, or to within half a cent of its exact discount.
+// The step moves the rate the right way, to its cap or to within half a cent of its percentage.
 spec fn ExactStep.follows_from(self, before: Int) -> Bool {
   match @term.action {
     :set(_) => false
     :discount(percent) => @cents < before and is_rounded(@cents, before, -percent.units)
     :cap(limit) => @cents < before and @cents == limit.units
+    :raise(percent) => @cents > before and is_rounded(@cents, before, percent.units)
   }
 }
 
@@ -60,21 +70,32 @@ spec fn is_rounded(cents: Int, start: Int, millionths: Int) -> Bool {
 
 // The rate that this action leaves, if the rate was `before`.
 pub fn Action.apply(self, before: Rate?) -> Rate? {
-  claim result?.units == @cents_after(before?.units)
+  claim if succeeds { result?.units == @cents_after(before?.units) }
+  claim fails == (@cents_after(before?.units) is some(cents) and cents > largest_rate.units)
 
-  // A discount or a cap never invents a rate, loses one or raises one.
-  claim if self is not :set(_) { (result is none) == (before is none) }
-  claim if self is not :set(_) and before is some(was) and result is some(now) { 0 <= now <= was }
+  // Only a `set` gives a rate to work that had none, and nothing takes one away.
+  claim if succeeds and self is not :set(_) { (result is none) == (before is none) }
+
+  // A raise never lowers a rate, and the others never raise one.
+  claim if succeeds and self is not :set(_) and before is some(was) and result is some(now) {
+    if self is :raise(_) { now >= was } else { 0 <= now <= was }
+  }
 
   match self {
     :set(rate) => rate
     :discount(percent) => discounted(try before, percent)
     :cap(limit) => min(try before, limit)
+    :raise(percent) => raised(try before, percent) else fail TooLarge {}
   }
 }
 
-fn discounted(rate: Rate, percent: Discount) -> Rate {
+fn discounted(rate: Rate, percent: Adjustment) -> Rate {
   rate.mul_div(hundred_percent - percent.units, hundred_percent, :half_up) else never
+}
+
+// Returns none if that's past the largest rate.
+pub fn raised(rate: Rate, percent: Adjustment) -> Rate? {
+  try rate.mul_div(hundred_percent + percent.units, hundred_percent, :half_up)
 }
 
 // Applies one more term to a calculation.
@@ -91,9 +112,12 @@ pub fn describe(steps: [Step]) -> Text { steps.map(step => step.describe()).join
 fn Step.describe(self) -> Text {
   arithmetic = match @term.action {
     :set(_) => "set {@rate}"
-    :discount(percent) => "less {percent.text().without_trailing_zeros()}% = {@rate}"
+    :discount(percent) => "less {percent_text(percent)} = {@rate}"
     :cap(_) => "capped at {@rate}"
+    :raise(percent) => "plus {percent_text(percent)} = {@rate}"
   }
 
   if @term.source.is_empty() { arithmetic } else { "{arithmetic} ({@term.source})" }
 }
+
+fn percent_text(percent: Adjustment) -> Text { "{percent.text().without_trailing_zeros()}%" }

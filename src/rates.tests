@@ -51,3 +51,18 @@ test "a step names its source" {
 
   expect describe(steps) == "set 500.00 (Standard); less 12.5% = 437.50 (Acme letter)"
 }
+
+test "each raise is rounded to the cent, and half a cent goes up" {
+  expect worked([:set(400.10), :raise(5), :raise(2.50)])
+    == "set 400.10; plus 5% = 420.11; plus 2.5% = 430.61"
+}
+
+test "a raise that changes nothing isn't a step" {
+  expect worked([:raise(5)]) == ""
+  expect worked([:raise(5), :set(0.09), :raise(0), :raise(5)]) == "set 0.09"
+}
+
+test "a raise may reach the largest rate, but not pass it" {
+  expect worked([:set(76861433640456465.06), :raise(20)]).ends_with("= 92233720368547758.07")
+  expect worked([:set(46116860184273879.04), :raise(100)]) fails TooLarge {}
+}

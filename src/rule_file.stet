@@ -2,7 +2,7 @@
 import time
 import unicode
 import ./catalog { Catalog, Names, separator }
-import ./rates { Action, Discount, Money, Percentage, Rate, Term }
+import ./rates { Action, Adjustment, Money, Percentage, Rate, Term }
 import ./rules { Rule, Selection, SharedRule, in_line_order }
 import ./sheet { Record }
 import ./work { Day, Id, Span, earliest_day, latest_day }
@@ -67,8 +67,9 @@ spec fn row_gives_term(record: Record, term: Term) -> Bool {
   amount = record.cell("amount")
   term.source == record.cell("source") and match term.action {
     :set(rate) => word == "set" and parse_rate(amount) == rate
-    :discount(percent) => word == "discount" and parse_discount(amount) == percent
+    :discount(percent) => word == "discount" and parse_percent(amount) == percent
     :cap(limit) => word == "cap" and parse_rate(amount) == limit
+    :raise(percent) => word == "raise" and parse_percent(amount) == percent
   }
 }
 
@@ -120,9 +121,10 @@ fn read_action(record: Record) -> Action {
   word = record.cell("action")
   match word.lower_ascii() {
     "set" => :set(read_rate(record))
-    "discount" => :discount(read_discount(record))
+    "discount" => :discount(read_percent(record, "a discount"))
     "cap" => :cap(read_rate(record))
-    else => fail record.mistake("the action \"{word}\" isn't set, discount or cap")
+    "raise" => :raise(read_percent(record, "a raise"))
+    else => fail record.mistake("the action \"{word}\" isn't set, discount, cap or raise")
   }
 }
 
@@ -131,10 +133,10 @@ fn read_rate(record: Record) -> Rate {
   parse_rate(amount) else fail record.mistake("\"{amount}\" isn't a rate such as 450 or 1250.50")
 }
 
-fn read_discount(record: Record) -> Discount {
+fn read_percent(record: Record, noun: Str) -> Adjustment {
   amount = record.cell("amount")
-  parse_discount(amount)
-    else fail record.mistake("\"{amount}\" isn't a discount from 0% to 100%, such as 12.5%")
+  parse_percent(amount)
+    else fail record.mistake("\"{amount}\" isn't {noun} from 0% to 100%, such as 12.5%")
 }
 
 fn parse_rate(text: Str) -> Rate? {
@@ -143,10 +145,10 @@ fn parse_rate(text: Str) -> Rate? {
 }
 
 // The sign is required, since a bare 0.1 could mean 10%, 0.1% or ten cents.
-fn parse_discount(text: Str) -> Discount? {
+fn parse_percent(text: Str) -> Adjustment? {
   number = (try text.strip_suffix("%")).trim()
   if not is_plain_number(number, Percentage.places) { return none }
-  Discount.of(try Percentage.read(number))
+  Adjustment.of(try Percentage.read(number))
 }
 
 // Even zeros count as places, since 1.500 means fifteen hundred in many countries.

@@ -48,19 +48,20 @@ test "a rate that could be misread is refused" {
     == "2: \"{amount}\" isn't a rate such as 450 or 1250.50"
 }
 
-test "a discount that could be misread is refused" {
+test "a percentage that could be misread is refused" {
   amount = each("", "%", "10", "0.1", "-1%", "100.0001%", "1.00001%", "10%%")
-  expect refusal("discount,{amount},,,,,,,")
-    == "2: \"{amount}\" isn't a discount from 0% to 100%, such as 12.5%"
+  (action, noun) = each(("discount", "a discount"), ("raise", "a raise"))
+  expect refusal("{action},{amount},,,,,,,")
+    == "2: \"{amount}\" isn't {noun} from 0% to 100%, such as 12.5%"
 }
 
-test "any amount reads back as it's printed" (rate: Rate, discount: Discount) {
+test "any amount reads back as it's printed" (rate: Rate, percent: Adjustment) {
   expect parse_rate("{rate}") == rate
-  expect parse_discount("{discount}%") == discount
+  expect parse_percent("{percent}%") == percent
 }
 
 test "unknown names are refused" {
-  expect refusal("raise,1,,,,,,,") == `2: the action "raise" isn't set, discount or cap`
+  expect refusal("rise,1,,,,,,,") == `2: the action "rise" isn't set, discount, cap or raise`
   expect refusal("set,1,Acne,,,,,,") == `2: unknown client "Acne"`
   expect refusal("set,1,Acme,Lease,,,,,") == `2: unknown matter "Lease"`
   expect refusal("set,1,,,*,,,,") == `2: unknown seniority "*"`
@@ -116,6 +117,7 @@ const actions: List<(Action, Text, Text)> = [
   (:cap(450), "cap", "450.0"),
   (:discount(12.5), "discount", "12.5%"),
   (:discount(100), "discount", "100 %"),
+  (:raise(2.5), "raise", "2.50%"),
 ]
 
 const dates: List<(Day, Text)> = [(-1, "1969-12-31"), (0, "1970-01-01"), (21_243, "2028-02-29")]

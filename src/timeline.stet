@@ -53,7 +53,8 @@ fn calculation_on(rules: [SharedRule], day: Day) -> Calculation {
 
   var steps: Calculation = []
   for rule in rules {
-    if rule.days.has(day) { rule.term.apply_to(edit steps) }
+    if not rule.days.has(day) { continue }
+    rule.term.apply_to(edit steps) catch _ { panic("overflow.check refuses these rules") }
   }
 
   steps

@@ -11,6 +11,8 @@ pub const latest_day: Day = 2_932_896   // 9999-12-31
 // A range of days, which includes both ends.
 pub data Span { first: Day, last: Day } where first <= last
 
+pub const all_days = Span { first: earliest_day, last: latest_day }
+
 pub fn Span.has(self, day: Day) -> Bool { @first <= day <= @last }
 
 // The categories of which a row can list several names.
