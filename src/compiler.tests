@@ -13,7 +13,7 @@ const firm = Block {
 }
 
 // There are few amounts, so that pieces often can be joined.
-fn some_action(edit rng: random.Rng) -> Action {
+fn some_action(first: Int, edit rng: random.Rng) -> Action {
   actions: List<Action> = [
     :set(100),
     :set(100),
@@ -24,6 +24,8 @@ fn some_action(edit rng: random.Rng) -> Action {
     :cap(90),
     :cap(300),
     :raise(5),
+    :freeze(0, first - 1),
+    :freeze(3, first - 1 - rng.below(3)),
   ]
 
   actions[rng.below(actions.size)]
@@ -40,7 +42,7 @@ fn some_rules(seed: u32) -> List<SharedRule> {
     rules.push(Frozen.of(Rule {
       line,
       term: Term {
-        action: some_action(edit rng),
+        action: some_action(first, edit rng),
         source: if rng.below(4) == 0 { "a" } else { "" },
       },
       clients: some_selection(edit rng),
@@ -59,7 +61,7 @@ fn admits(selection: Selection, id: Id) -> Bool { selection is not :only(ids) or
 // Each term that took effect on this work, with the cents that it left.
 fn model(rules: [SharedRule], work: Work) -> List<(Term, Int)> {
   var steps = List<(Term, Int)>()
-  for rule in rules {
+  for at, rule in rules {
     applies = admits(rule.clients, work.client)
       and admits(rule.matters, work.matter)
       and admits(rule.seniorities, work.seniority)
@@ -74,6 +76,10 @@ fn model(rules: [SharedRule], work: Work) -> List<(Term, Int)> {
       :discount(percent) => (2 * cents * (1_000_000 - percent.units) / 1_000_000 + 1) / 2
       :cap(limit) => min(cents, limit.units)
       :raise(percent) => (2 * cents * (1_000_000 + percent.units) / 1_000_000 + 1) / 2
+      :freeze(allowed, day) => {
+        (_, base) = model(rules[..at], Work { ..work, day }).last() else continue
+        min(cents, (2 * base * (1_000_000 + allowed.units) / 1_000_000 + 1) / 2)
+      }
     }
 
     if after != cents { steps.push((rule.term, after)) }

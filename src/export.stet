@@ -1,12 +1,11 @@
 // Writes rows and gaps as CSV, with the catalog's names.
 import csv
-import time
 import ./catalog { Catalog, Names, separator }
 import ./compiler { Row, compile }
 import ./rates { describe, in_cents }
 import ./rule_index { RuleIndex }
 import ./rules { SharedRule, cents_for, steps_for }
-import ./work { Block, Id, Span, Work }
+import ./work { Block, Id, Span, Work, date_text }
 
 const gaps_header = "client,matter,seniority,office,from,to\n"
 const table_header = "client,matter,seniority,office,from,to,rate,calculation\n"
@@ -183,8 +182,8 @@ fn line(catalog: Catalog, block: Block, last_cells: [Text]) -> Text {
   writer.write_cell(listed(catalog.matters[block.client], block.matters))
   writer.write_cell(listed(catalog.seniorities, block.seniorities))
   writer.write_cell(listed(catalog.offices, block.offices))
-  writer.write_cell(time.Date.from_day_number(block.days.first).text())
-  writer.write_cell(time.Date.from_day_number(block.days.last).text())
+  writer.write_cell(date_text(block.days.first))
+  writer.write_cell(date_text(block.days.last))
   for cell in last_cells { writer.write_cell(cell) }
   writer.take_text()
 }

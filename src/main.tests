@@ -16,6 +16,20 @@ fn with_example(scene: fn()) {
   scenarios.run(main, autostart: false, files: files.map(x => (x.0, x.1.bytes)), scene)
 }
 
+// The example's firm, with just Acme and London.
+fn with_acme(rules: Str, scene: fn()) {
+  with_example(() => {
+    just_acme = example_catalog.cut_text("client,\"Birch").0
+    write_file("catalog.csv", just_acme.replace("office,Paris,\n", ""))
+    write_file("rules.csv", rules)
+    scene()
+  })
+}
+
+fn table_of(rows: Str) -> Text {
+  "client,matter,seniority,office,from,to,rate,calculation\n{rows}\n"
+}
+
 fn refused(message: Str) -> CommandResult {
   CommandResult { exit_code: 2, stderr: "rate-rows: {message}\n" }
 }
@@ -253,13 +267,10 @@ test "a rule that's warned of still applies in its declared order" with scenario
     ),
   )
 
-  with_example(() => {
-    just_acme = example_catalog.cut_text("client,\"Birch").0
-    write_file("catalog.csv", just_acme.replace("office,Paris,\n", ""))
-    write_file("rules.csv", rules)
+  with_acme(rules, () => {
     result = run_command(whole_year)
     expect result.exit_code == exit_code and result.stderr.count(": warning: ") == 1
-    expect result.stdout == "client,matter,seniority,office,from,to,rate,calculation\n{rows}\n"
+    expect result.stdout == table_of(rows)
   })
 }
 
@@ -270,6 +281,48 @@ test "a refused run gives no warning" with scenarios {
       == refused("--out and --unpriced are the same file")
     write_file("rules.csv", example_rules + late_rule + "cap,1,Acne,,,,,,\n")
     expect run_command(whole_year) == refused(`rules.csv:8: unknown client "Acne"`)
+  })
+}
+
+test "a matter can have last year's rates, less 10%" with scenarios {
+  rules = """
+    action,amount,client,matter,seniority,from,as_of,source
+    set,800,,,Partner,,,Standard
+    set,400.10,,,Associate,,,Standard
+    raise,5%,,,,2027-01-01,,Review
+    freeze,0%,Acme,Merger,,,2026-12-31,Addendum
+    discount,10%,Acme,,,,,Letter
+    """
+  rows = """
+    Acme,Merger,Partner,London,2027-01-01,2027-12-31,720.00,set 800.00 (Standard); plus 5% = 840.00 (Review); frozen at 800.00 as of 2026-12-31 (Addendum); less 10% = 720.00 (Letter)
+    Acme,Merger,Associate,London,2027-01-01,2027-12-31,360.09,set 400.10 (Standard); plus 5% = 420.11 (Review); frozen at 400.10 as of 2026-12-31 (Addendum); less 10% = 360.09 (Letter)
+    Acme,Patents,Partner,London,2027-01-01,2027-12-31,756.00,set 800.00 (Standard); plus 5% = 840.00 (Review); less 10% = 756.00 (Letter)
+    Acme,Patents,Associate,London,2027-01-01,2027-12-31,378.10,set 400.10 (Standard); plus 5% = 420.11 (Review); less 10% = 378.10 (Letter)
+    """
+  with_acme(rules, () => {
+    result = run_command(whole_year)
+    expect result.exit_code == 0 and result.stdout == table_of(rows)
+  })
+}
+
+test "each year's freeze builds on the one before" with scenarios {
+  rules = """
+    action,amount,client,from,to,as_of
+    set,800,,,,
+    raise,5%,,2027-01-01,,
+    raise,5%,,2028-04-01,,
+    freeze,3%,Acme,,2027-12-31,2026-12-31
+    freeze,3.00%,Acme,,2028-12-31,2027-12-31
+    """
+  rows = """
+    Acme,Merger|Patents,Partner|Associate,London,2027-07-01,2027-12-31,824.00,set 800.00; plus 5% = 840.00; frozen at 800.00 as of 2026-12-31 plus 3% = 824.00
+    Acme,Merger|Patents,Partner|Associate,London,2028-01-01,2028-03-31,840.00,set 800.00; plus 5% = 840.00
+    Acme,Merger|Patents,Partner|Associate,London,2028-04-01,2028-12-31,848.72,set 800.00; plus 5% = 840.00; plus 5% = 882.00; frozen at 824.00 as of 2027-12-31 plus 3% = 848.72
+    Acme,Merger|Patents,Partner|Associate,London,2029-01-01,2029-01-31,882.00,set 800.00; plus 5% = 840.00; plus 5% = 882.00
+    """
+  with_acme(rules, () => {
+    result = run_command("catalog.csv rules.csv --from 2027-07-01 --to 2029-01-31")
+    expect result.exit_code == 0 and result.stdout == table_of(rows)
   })
 }
 
@@ -289,6 +342,34 @@ test "a raise past the largest rate is refused before any client is written" wit
     expect run_command(whole_year + options)
       == refused("rules.csv:5: this raise takes a rate past the largest, 92233720368547758.07")
     expect read_file("t") is none and read_file("u") is none
+  })
+}
+
+test "a raise past the largest rate is refused if only a freeze reads it" with scenarios {
+  rules = """
+    action,amount,from,to,as_of
+    set,92233720368547758.07,,,
+    raise,1%,,2026-12-31,
+    set,800,2027-01-01,,
+    freeze,0%,,,2026-12-31
+    """
+  with_acme(rules, () => {
+    expect run_command(whole_year)
+      == refused("rules.csv:3: this raise takes a rate past the largest, 92233720368547758.07")
+  })
+}
+
+test "four years of monthly freezes leave one step" with scenarios {
+  var rules = "action,amount,from,as_of\nset,800,,\nraise,5%,2027-01-01,\n"
+  for year in 2023..=2026 {
+    for month in 1..=12 { rules.add("freeze,0%,,{year}-{month.zero_pad(2)}-01\n") }
+  }
+
+  rows = """
+    Acme,Merger|Patents,Partner|Associate,London,2027-01-01,2027-12-31,800.00,set 800.00; plus 5% = 840.00; frozen at 800.00 as of 2023-01-01
+    """
+  with_acme(rules, () => {
+    expect run_command(whole_year) == CommandResult { stdout: table_of(rows) }
   })
 }
 

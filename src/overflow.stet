@@ -1,16 +1,14 @@
 // Finds any raise that takes a rate past the largest, so that it's refused before a row is written.
 //
 // Every day counts, so that the period never decides whether a file is accepted.
+import ./bases { find_bases, rate_on }
 import ./catalog { Catalog }
 import ./compiler { groups_treated_alike }
 import ./rates { Rate, raised }
 import ./rule_index { RuleIndex }
 import ./rules { SharedRule }
 import ./timeline { last_steady_day }
-import ./work { Axis, Block, Day, Span, all_days }
-
-// The raise on this line takes a rate past the largest.
-pub data Overflow { line: Size }
+import ./work { Axis, Block, Span, all_days }
 
 pub fn check(catalog: Catalog, rules: [SharedRule]) {
   by_client = RuleIndex(rules, :client)
@@ -38,7 +36,7 @@ fn has_room(rules: [SharedRule]) -> Bool {
     match rule.term.action {
       :set(rate) => highest = max(highest, rate)
       :raise(percent) => highest = raised(highest, percent) else return false
-      :discount(_) | :cap(_) => {}
+      :discount(_) | :cap(_) | :freeze(_, _) => {}
     }
   }
 
@@ -46,19 +44,10 @@ fn has_room(rules: [SharedRule]) -> Bool {
 }
 
 fn check_days(rules: [SharedRule], days: Span) {
+  bases = find_bases(rules)
   var first: Int = days.first
   while first <= days.last {
-    _ = rate_on(rules, first)
+    _ = rate_on(rules, bases, first)
     first = last_steady_day(rules, Span { first, last: days.last }) + 1
   }
-}
-
-fn rate_on(rules: [SharedRule], day: Day) -> Rate? {
-  var rate: Rate? = none
-  for rule in rules {
-    if not rule.days.has(day) { continue }
-    rate = rule.term.action.apply(rate) catch _ { fail Overflow { line: rule.line } }
-  }
-
-  rate
 }

@@ -1,4 +1,5 @@
 // What a rule does to an hourly rate, and the calculation that a series of rules leaves behind.
+import ./work { Day, date_text }
 
 pub type Money = Decimal(2)
 pub type Rate = Money where it >= 0
@@ -8,13 +9,18 @@ pub type Adjustment = Percentage where 0 <= it <= 100
 pub const largest_rate: Rate = 92_233_720_368_547_758.07
 const hundred_percent = 1_000_000  // In a Percentage's units.
 
-pub type Action = set(Rate) | discount(Adjustment) | cap(Rate) | raise(Adjustment)
+pub type Action =
+  | set(Rate)
+  | discount(Adjustment)
+  | cap(Rate)
+  | raise(Adjustment)
+  | freeze(allowed: Adjustment, as_of: Day)
 
 // An action, and the agreement that it comes from. The source may be empty.
 pub data Term { action: Action, source: Text = "" }
 
-// A term that took effect, and the rate that it left.
-pub data Step { term: Term, rate: Rate }
+// A term that took effect, and the rate that it left. Only a freeze has a base.
+pub data Step { term: Term, base: Rate? = none, rate: Rate }
 
 // The last `set`, and then each term that changed the rate. It's empty if there's no rate.
 pub type Calculation = List<Step>
@@ -24,12 +30,17 @@ pub data TooLarge {}
 
 // The rate in cents that this action leaves. This is the definition, which the code is proved
 // against.
-pub spec fn Action.cents_after(self, before: Int?) -> Int? {
+pub spec fn Action.cents_after(self, before: Int?, base: Int?) -> Int? {
   match self {
     :set(rate) => rate.units
     :discount(percent) => ((try before) * (1_000_000 - percent.units) + 500_000) / 1_000_000
     :cap(limit) => min(try before, limit.units)
     :raise(percent) => cents_plus(try before, percent)
+    :freeze(allowed, _) => if base is some(cents) {
+      min(try before, cents_plus(cents, allowed))
+    } else {
+      before
+    }
   }
 }
 
@@ -38,10 +49,10 @@ spec fn cents_plus(cents: Int, percent: Adjustment) -> Int {
 }
 
 // A step as the definitions have it, in cents that have no upper limit.
-pub spec data ExactStep { term: Term, cents: Int }
+pub spec data ExactStep { term: Term, base: Int?, cents: Int }
 
 pub spec fn in_cents(steps: [Step]) -> [ExactStep] {
-  steps.map(step => ExactStep { term: step.term, cents: step.rate.units })
+  steps.map(step => ExactStep { term: step.term, base: step.base?.units, cents: step.rate.units })
 }
 
 // The rate in cents that a calculation ends with.
@@ -60,6 +71,8 @@ spec fn ExactStep.follows_from(self, before: Int) -> Bool {
     :discount(percent) => @cents < before and is_rounded(@cents, before, -percent.units)
     :cap(limit) => @cents < before and @cents == limit.units
     :raise(percent) => @cents > before and is_rounded(@cents, before, percent.units)
+    :freeze(allowed, _) =>
+      @cents < before and @base is some(base) and is_rounded(@cents, base, allowed.units)
   }
 }
 
@@ -68,10 +81,11 @@ spec fn is_rounded(cents: Int, start: Int, millionths: Int) -> Bool {
   -500_000 <= (cents - start) * 1_000_000 - start * millionths <= 500_000
 }
 
-// The rate that this action leaves, if the rate was `before`.
-pub fn Action.apply(self, before: Rate?) -> Rate? {
-  claim if succeeds { result?.units == @cents_after(before?.units) }
-  claim fails == (@cents_after(before?.units) is some(cents) and cents > largest_rate.units)
+// The rate that this action leaves, if the rate was `before`. Only a freeze looks at the base.
+pub fn Action.apply(self, before: Rate?, base: Rate?) -> Rate? {
+  claim if succeeds { result?.units == @cents_after(before?.units, base?.units) }
+  claim fails
+    == (@cents_after(before?.units, base?.units) is some(cents) and cents > largest_rate.units)
 
   // Only a `set` gives a rate to work that had none, and nothing takes one away.
   claim if succeeds and self is not :set(_) { (result is none) == (before is none) }
@@ -81,12 +95,24 @@ pub fn Action.apply(self, before: Rate?) -> Rate? {
     if self is :raise(_) { now >= was } else { 0 <= now <= was }
   }
 
+  // A client with a freeze never pays more than was allowed, but for half a cent of rounding.
+  claim if succeeds and self is :freeze(allowed, _) and base is some(was) and result is some(now) {
+    (now.units - was.units) * 1_000_000 <= was.units * allowed.units + 500_000
+  }
+
   match self {
     :set(rate) => rate
     :discount(percent) => discounted(try before, percent)
     :cap(limit) => min(try before, limit)
     :raise(percent) => raised(try before, percent) else fail TooLarge {}
+    :freeze(allowed, _) => frozen(try before, base else return before, allowed)
   }
+}
+
+fn frozen(rate: Rate, base: Rate, allowed: Adjustment) -> Rate {
+  if rate <= base { return rate }
+  limit = raised(base, allowed) else return rate  // No rate can reach that limit.
+  min(rate, limit)
 }
 
 fn discounted(rate: Rate, percent: Adjustment) -> Rate {
@@ -99,11 +125,11 @@ pub fn raised(rate: Rate, percent: Adjustment) -> Rate? {
 }
 
 // Applies one more term to a calculation.
-pub fn Term.apply_to(self, edit steps: Calculation) {
+pub fn Term.apply_to(self, edit steps: Calculation, base: Rate?) {
   before = steps.last()?.rate
-  rate = @action.apply(before) else return
+  rate = @action.apply(before, base) else return
   if @action is :set(_) { steps.clear() } else if before == rate { return }
-  steps.push(Step { term: self, rate })
+  steps.push(Step { term: self, base, rate })
 }
 
 // Spells a calculation out, as in "set 500.00 (Standard); less 10% = 450.00 (Acme letter)".
@@ -115,6 +141,11 @@ fn Step.describe(self) -> Text {
     :discount(percent) => "less {percent_text(percent)} = {@rate}"
     :cap(_) => "capped at {@rate}"
     :raise(percent) => "plus {percent_text(percent)} = {@rate}"
+    :freeze(allowed, as_of) => {
+      base = @base else panic("a freeze with no base is never a step")
+      held = "frozen at {base} as of {date_text(as_of)}"
+      if allowed == 0 { held } else { "{held} plus {percent_text(allowed)} = {@rate}" }
+    }
   }
 
   if @term.source.is_empty() { arithmetic } else { "{arithmetic} ({@term.source})" }

@@ -1,6 +1,6 @@
 fn calculate(terms: [Term]) -> Calculation {
   var steps = List<Step>()
-  for term in terms { term.apply_to(edit steps) }
+  for term in terms { term.apply_to(edit steps, none) }
   steps
 }
 

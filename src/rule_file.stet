@@ -7,7 +7,9 @@ import ./rules { Rule, Selection, SharedRule, in_line_order }
 import ./sheet { Record }
 import ./work { Day, Id, Span, earliest_day, latest_day }
 
-const optional_columns: [Str] = ["client", "matter", "seniority", "office", "from", "to", "source"]
+const optional_columns: [Str] = [
+  "client", "matter", "seniority", "office", "from", "to", "as_of", "source",
+]
 
 pub fn read(text: Str, catalog: Catalog) -> List<SharedRule> {
   claim if succeeds { in_line_order(result) }
@@ -50,12 +52,13 @@ spec fn row_lists_matters(
     and cell_lists(record.cell("matter"), catalog.matters[client], matters)
 }
 
-spec fn cell_gives_day(cell: Str, day: Day, if_blank: Day) -> Bool {
+spec fn cell_gives_day(cell: Str, day: Day, if_blank: Int) -> Bool {
   if cell.size == 0 { day == if_blank } else { time.Date.parse(cell)?.day_number() == day }
 }
 
-spec fn row_gives_days(record: Record, days: Span) -> Bool {
-  cell_gives_day(record.cell("from"), days.first, earliest_day)
+spec fn row_gives_days(record: Record, action: Action, days: Span) -> Bool {
+  soonest = if action is :freeze(_, as_of) { as_of + 1 } else { earliest_day }
+  cell_gives_day(record.cell("from"), days.first, soonest)
     and cell_gives_day(record.cell("to"), days.last, latest_day)
 }
 
@@ -65,12 +68,18 @@ claim every day: Day { earliest_day <= day <= latest_day }
 spec fn row_gives_term(record: Record, term: Term) -> Bool {
   word = record.cell("action").lower_ascii()
   amount = record.cell("amount")
-  term.source == record.cell("source") and match term.action {
-    :set(rate) => word == "set" and parse_rate(amount) == rate
-    :discount(percent) => word == "discount" and parse_percent(amount) == percent
-    :cap(limit) => word == "cap" and parse_rate(amount) == limit
-    :raise(percent) => word == "raise" and parse_percent(amount) == percent
-  }
+  as_of = record.cell("as_of")
+  term.source == record.cell("source")
+    and (as_of.size == 0 or word == "freeze")
+    and match term.action {
+      :set(rate) => word == "set" and parse_rate(amount) == rate
+      :discount(percent) => word == "discount" and parse_percent(amount) == percent
+      :cap(limit) => word == "cap" and parse_rate(amount) == limit
+      :raise(percent) => word == "raise" and parse_percent(amount) == percent
+      :freeze(allowed, day) => word == "freeze"
+        and parse_percent(amount) == allowed
+        and time.Date.parse(as_of)?.day_number() == day
+    }
 }
 
 fn of_records(records: [Record], catalog: Catalog) -> List<SharedRule> {
@@ -80,7 +89,7 @@ fn of_records(records: [Record], catalog: Catalog) -> List<SharedRule> {
       rule.line == records[at].line
         and row_gives_term(records[at], rule.term)
         and row_lists_names(records[at], catalog, rule.value)
-        and row_gives_days(records[at], rule.days)
+        and row_gives_days(records[at], rule.term.action, rule.days)
     }
   }
 
@@ -102,7 +111,7 @@ fn read_rule(record: Record, catalog: Catalog) -> Rule {
   }
 
   claim if succeeds { row_lists_names(record, catalog, result) }
-  claim if succeeds { row_gives_days(record, result.days) }
+  claim if succeeds { row_gives_days(record, result.term.action, result.days) }
 
   term = Term { action: read_action(record), source: record.cell("source") }
   clients = read_selection(record, "client", catalog.clients)
@@ -113,19 +122,30 @@ fn read_rule(record: Record, catalog: Catalog) -> Rule {
     matters: read_matters(record, clients, catalog),
     seniorities: read_selection(record, "seniority", catalog.seniorities),
     offices: read_selection(record, "office", catalog.offices),
-    days: read_days(record),
+    days: read_days(record, term.action),
   }
 }
 
 fn read_action(record: Record) -> Action {
   word = record.cell("action")
-  match word.lower_ascii() {
+  action: Action = match word.lower_ascii() {
     "set" => :set(read_rate(record))
     "discount" => :discount(read_percent(record, "a discount"))
     "cap" => :cap(read_rate(record))
     "raise" => :raise(read_percent(record, "a raise"))
-    else => fail record.mistake("the action \"{word}\" isn't set, discount, cap or raise")
+    "freeze" => :freeze(read_percent(record, "an increase"), read_as_of(record))
+    else => fail record.mistake("the action \"{word}\" isn't set, discount, cap, raise or freeze")
   }
+
+  if action is not :freeze(_, _) and not record.cell("as_of").is_empty() {
+    fail record.mistake("only a freeze has an as_of date")
+  }
+
+  action
+}
+
+fn read_as_of(record: Record) -> Day {
+  read_day(record, "as_of") else fail record.mistake("a freeze needs an as_of date")
 }
 
 fn read_rate(record: Record) -> Rate {
@@ -190,9 +210,14 @@ fn read_matters(record: Record, clients: Selection, catalog: Catalog) -> Selecti
   fail record.mistake("a rule that names a matter has to name just one client")
 }
 
-fn read_days(record: Record) -> Span {
-  first = read_day(record, "from") else earliest_day
+fn read_days(record: Record, action: Action) -> Span {
+  soonest: Int = if action is :freeze(_, as_of) { as_of + 1 } else { earliest_day }
+  first: Int = read_day(record, "from") else soonest
   last = read_day(record, "to") else latest_day
+  if min(first, last) < soonest {
+    fail record.mistake("a freeze can only cover days after its as_of date")
+  }
+
   if first > last { fail record.mistake("the rule ends before it begins") }
   Span { first, last }
 }

@@ -15,10 +15,10 @@ const firm = """
 
 const header = "action,amount,client,matter,seniority,office,from,to,source\n"
 
-fn rule(row: Str) -> Rule { read(header + row, catalog.read(firm))[0].value }
+fn rule(row: Str, top: Str = header) -> Rule { read(top + row, catalog.read(firm))[0].value }
 
-fn refusal(row: Str) -> Text {
-  _ = rule(row) catch e { return "{e.line else 0}: {e.message}" }
+fn refusal(row: Str, top: Str = header) -> Text {
+  _ = rule(row, top) catch e { return "{e.line else 0}: {e.message}" }
   "accepted"
 }
 
@@ -50,7 +50,7 @@ test "a rate that could be misread is refused" {
 
 test "a percentage that could be misread is refused" {
   amount = each("", "%", "10", "0.1", "-1%", "100.0001%", "1.00001%", "10%%")
-  (action, noun) = each(("discount", "a discount"), ("raise", "a raise"))
+  (action, noun) = each(("discount", "a discount"), ("raise", "a raise"), ("freeze", "an increase"))
   expect refusal("{action},{amount},,,,,,,")
     == "2: \"{amount}\" isn't {noun} from 0% to 100%, such as 12.5%"
 }
@@ -61,7 +61,8 @@ test "any amount reads back as it's printed" (rate: Rate, percent: Adjustment) {
 }
 
 test "unknown names are refused" {
-  expect refusal("rise,1,,,,,,,") == `2: the action "rise" isn't set, discount, cap or raise`
+  expect refusal("rise,1,,,,,,,")
+    == `2: the action "rise" isn't set, discount, cap, raise or freeze`
   expect refusal("set,1,Acne,,,,,,") == `2: unknown client "Acne"`
   expect refusal("set,1,Acme,Lease,,,,,") == `2: unknown matter "Lease"`
   expect refusal("set,1,,,*,,,,") == `2: unknown seniority "*"`
@@ -77,6 +78,35 @@ test "bad dates are refused" {
   expect refusal("set,1,,,,,2027-02-29,,") == `2: "2027-02-29" isn't a date such as 2027-03-31`
   expect refusal("set,1,,,,,,3/4/2027,") == `2: "3/4/2027" isn't a date such as 2027-03-31`
   expect refusal("set,1,,,,,2027-03-02,2027-03-01,") == "2: the rule ends before it begins"
+}
+
+const freeze_header = "action,amount,from,to,as_of\n"
+
+test "a freeze begins the day after its as_of, unless it names a later one" {
+  (from, first) = each(("", 10), ("1970-01-11", 10), ("1970-01-12", 11))
+  expect rule("Freeze,3%,{from},1970-01-12,1970-01-10", freeze_header)
+    == Rule { line: 2, term: Term { action: :freeze(3, 9) }, days: Span { first, last: 11 } }
+}
+
+test "a freeze needs an as_of, and no other action has one" {
+  expect refusal("freeze,0%,,,,,,,") == "2: a freeze needs an as_of date"
+  expect refusal("freeze,0%,,,", freeze_header) == "2: a freeze needs an as_of date"
+  expect refusal("freeze,0%,,,2026", freeze_header) == `2: "2026" isn't a date such as 2027-03-31`
+  expect refusal("{each("set,1", "cap,1", "discount,1%", "raise,1%")},,,2026-12-31", freeze_header)
+    == "2: only a freeze has an as_of date"
+}
+
+test "a freeze whose days aren't after its as_of is refused" {
+  days = each(
+    "2027-03-01,,2027-03-01",
+    "2027-02-01,2027-04-01,2027-03-01",
+    ",2027-03-01,2027-03-01",
+    "2027-04-01,2027-02-01,2027-03-01",
+    ",,9999-12-31",
+  )
+
+  expect refusal("freeze,0%,2027-01-01,,2026-12-31\nfreeze,0%,{days}", freeze_header)
+    == "3: a freeze can only cover days after its as_of date"
 }
 
 test "ditto marks don't hide a rule in the source above it" {

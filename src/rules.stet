@@ -1,6 +1,6 @@
 // The source rules, and what they mean for any one piece of work.
 import ./rates { ExactStep, Term, adds_up, final_cents }
-import ./work { Axis, Id, Span, Work }
+import ./work { Axis, Day, Id, Span, Work }
 
 pub type Selection = all | only(Set<Id>)
 
@@ -19,9 +19,14 @@ pub data Rule {
   seniorities: Selection = :all,
   offices: Selection = :all,
   days: Span,
-}
+} where term.action is not :freeze(_, as_of) or as_of < days.first
 
 pub fn Rule.is_set(self) -> Bool { @term.action is :set(_) }
+
+// The day that a freeze takes its base from. Other rules have none.
+pub fn Rule.as_of(self) -> Day? {
+  if @term.action is :freeze(_, day) { day } else { none }
+}
 
 // Cutting makes many short lists of rules, which share them.
 pub type SharedRule = Frozen<Rule>
@@ -64,8 +69,10 @@ pub spec fn cents_for(rules: [SharedRule], work: Work) -> Int? {
   claim result is not some(cents) or cents >= 0
 
   rule = rules.last() else return none
-  before = cents_for(rules[..rules.size - 1], work)
-  if rule.applies_to(work) { rule.term.action.cents_after(before) } else { before }
+  above = rules[..rules.size - 1]
+  if not rule.applies_to(work) { return cents_for(above, work) }
+  base = if rule.term.action is :freeze(_, as_of) { cents_for(above, work.on(as_of)) } else { none }
+  rule.term.action.cents_after(cents_for(above, work), base)
 }
 
 // The calculation that the source rules give this work, which ends with the rate that they give.
@@ -84,14 +91,15 @@ pub spec fn steps_for(rules: [SharedRule], work: Work) -> [ExactStep] {
   before = steps_for(above, work)
   if not rule.applies_to(work) { return before }
   cents = cents_for(rules, work) else return before
-  step = ExactStep { term: rule.term, cents }
+  base = if rule.term.action is :freeze(_, as_of) { cents_for(above, work.on(as_of)) } else { none }
+  step = ExactStep { term: rule.term, base, cents }
   if rule.term.action is :set(_) { return [step] }
   if cents_for(above, work) == cents { before } else { before + [step] }
 }
 
-// Leaving out rules that don't apply to some work doesn't change its calculation.
+// Leaving out rules that don't select some work's names doesn't change its calculation.
 pub proof fn narrowing_keeps_steps(rules: [SharedRule], keep: fn(SharedRule) -> Bool, work: Work) {
-  claim if every rule in rules { keep(rule) or not rule.applies_to(work) } {
+  claim if every rule in rules { keep(rule) or not rule.selects_names(work) } {
     steps_for(rules.filter(keep), work) == steps_for(rules, work)
       and cents_for(rules.filter(keep), work) == cents_for(rules, work)
   }

@@ -1,6 +1,7 @@
 // Cuts a block's days apart wherever its calculation changes.
+import ./bases { find_bases }
 import ./pieces { Piece, count_covering, follow_rules, none_repeats }
-import ./rates { Calculation, in_cents }
+import ./rates { Calculation, Rate, in_cents }
 import ./rules { SharedRule, steps_for }
 import ./work { Block, Day, Span, Work }
 
@@ -13,6 +14,7 @@ pub fn cut_days(rules: [SharedRule], block: Block) -> List<Piece> {
 
   claim every work: Work { block.repeats(work) or none_repeats(result, work) }
 
+  bases = find_bases(rules) catch _ { unchecked_overflow() }
   var pieces = List<Piece>(), first: Int = block.days.first
   while first <= block.days.last {
     invariant if pieces.last() is some(previous) {
@@ -29,7 +31,7 @@ pub fn cut_days(rules: [SharedRule], block: Block) -> List<Piece> {
     }
 
     last = last_steady_day(rules, Span { first, last: block.days.last })
-    calculation = calculation_on(rules, first)
+    calculation = calculation_on(rules, bases, first)
 
     // Only neighbors are joined, so days with no rate always keep the priced ones apart.
     if edit pieces.last() is some(previous) and previous.calculation == calculation {
@@ -44,7 +46,7 @@ pub fn cut_days(rules: [SharedRule], block: Block) -> List<Piece> {
   pieces
 }
 
-fn calculation_on(rules: [SharedRule], day: Day) -> Calculation {
+fn calculation_on(rules: [SharedRule], bases: [Rate?], day: Day) -> Calculation {
   claim every work: Work {
     if every rule in rules { rule.applies_to(work) == rule.days.has(day) } {
       in_cents(result) == steps_for(rules, work)
@@ -52,13 +54,15 @@ fn calculation_on(rules: [SharedRule], day: Day) -> Calculation {
   }
 
   var steps: Calculation = []
-  for rule in rules {
+  for at, rule in rules {
     if not rule.days.has(day) { continue }
-    rule.term.apply_to(edit steps) catch _ { panic("overflow.check refuses these rules") }
+    rule.term.apply_to(edit steps, bases[at]) catch _ { unchecked_overflow() }
   }
 
   steps
 }
+
+fn unchecked_overflow() -> never { panic("overflow.check refuses these rules") }
 
 // The last of these days on which just the same rules are in force as on the first.
 pub fn last_steady_day(rules: [SharedRule], days: Span) -> Day {

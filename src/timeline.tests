@@ -36,3 +36,40 @@ test "the period may be the whole calendar" {
   expect timeline([during(0, latest_day, :set(1))], Span { first: earliest_day, last: latest_day })
     == ["-719528 to -1: ", "0 to 2932896: set 1.00"]
 }
+
+test "a freeze takes its base from the rules above it, even outside the period" {
+  expect timeline([
+    during(-9, 99, :set(800)),
+    during(-9, -1, :cap(700)),
+    during(0, 20, :freeze(0, -1)),
+    during(-9, -1, :discount(50)),
+  ]) == ["1 to 20: set 800.00; frozen at 700.00 as of 1969-12-31", "21 to 30: set 800.00"]
+}
+
+test "a freeze's limit is rounded like a raise" {
+  expect timeline([
+    during(0, 0, :set(400.10)),
+    during(1, 30, :set(500)),
+    during(1, 30, :freeze(5, 0)),
+  ]) == ["1 to 30: set 500.00; frozen at 400.10 as of 1970-01-01 plus 5% = 420.11"]
+}
+
+test "a freeze doesn't raise a rate, or give one to work that has none" {
+  expect timeline([during(0, 0, :set(800)), during(1, 9, :set(700)), during(1, 30, :freeze(0, 0))])
+    == ["1 to 9: set 700.00", "10 to 30: "]
+}
+
+test "a freeze with no base does nothing, but free work is a base" {
+  later = [during(1, 30, :set(700)), during(1, 30, :freeze(0, 0))]
+  expect timeline(later) == ["1 to 30: set 700.00"]
+  expect timeline([during(0, 0, :set(0))] + later)
+    == ["1 to 30: set 700.00; frozen at 0.00 as of 1970-01-01"]
+}
+
+test "a freeze whose limit is past the largest rate does nothing" {
+  expect timeline([
+    during(0, 0, :set(90000000000000000)),
+    during(1, 30, :set(92233720368547758.07)),
+    during(1, 30, :freeze(3, 0)),
+  ]) == ["1 to 30: set 92233720368547758.07"]
+}

@@ -8,6 +8,8 @@ pub type Day = time.DayNumber
 pub const earliest_day: Day = -719_528  // 0000-01-01
 pub const latest_day: Day = 2_932_896   // 9999-12-31
 
+pub fn date_text(day: Day) -> Text { time.Date.from_day_number(day).text() }
+
 // A range of days, which includes both ends.
 pub data Span { first: Day, last: Day } where first <= last
 
@@ -20,6 +22,9 @@ pub type Axis = matter | seniority | office
 
 // One combination that the billing system may look up.
 pub data Work { client: Id, matter: Id, seniority: Id, office: Id, day: Day }
+
+// The same matter, seniority and office on another day.
+pub spec fn Work.on(self, day: Day) -> Work { Work { ..self, day } }
 
 pub fn Work.id(self, axis: Axis) -> Id {
   match axis {
