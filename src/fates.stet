@@ -1,4 +1,4 @@
-// Finds out what the `set`s further down do to each rule's work.
+// Finds out what the rules further down do to each rule's work.
 //
 // The work is cut as it is for the table, until the same rules apply to all of a part. The table's
 // own rows can't tell, since a calculation leaves out the rules that were replaced.
@@ -11,9 +11,10 @@ import ./work { Axis, Block, Day, Id, Span, Work }
 
 // What becomes of the work that a rule covers, within the period, that has a rate.
 pub data Fate {
-  is_kept: Bool = false,              // Some of it is covered by no later `set`.
-  first_set: Size? = none,            // The line of the first later `set` that covers any of it.
+  is_kept: Bool = false,  // Some of it is covered by no later `set`.
+  first_set: Size? = none,  // The line of the first later `set` that covers any of it.
   first_firm_wide_set: Size? = none,  // The same, of those that name no client.
+  is_read: Bool = false,  // A later freeze reads the rule, on a day that may be outside the period.
 }
 
 // The fate of two lots of work together.
@@ -22,6 +23,7 @@ fn Fate.combined(self, other: Fate) -> Fate {
     is_kept: @is_kept or other.is_kept,
     first_set: earlier(@first_set, other.first_set),
     first_firm_wide_set: earlier(@first_firm_wide_set, other.first_firm_wide_set),
+    is_read: @is_read or other.is_read,
   }
 }
 
@@ -32,6 +34,8 @@ fn earlier(a: Size?, b: Size?) -> Size? {
 pub type Fates { by_line: Map<Size, Fate> = Map() }
 
 pub fn Fates.of_line(self, line: Size) -> Fate { @by_line.get(line) else Fate {} }
+
+fn Fates.add(edit self, line: Size, fate: Fate) { @by_line[line] = @of_line(line).combined(fate) }
 
 // The claims take a fate apart into facts, each of which one piece of work is enough to show.
 pub type Fact = kept | set_by_line(Size) | firm_wide_set_by_line(Size)
@@ -162,6 +166,7 @@ fn Fates.add_days(edit self, rules: [SharedRule], block: Block) {
         or any work: Work { block.covers(work) and shows(rules, work, line, fact) })
   }
 
+  @add_reads(rules)
   var first: Int = block.days.first
   while first <= block.days.last {
     invariant every line: Size, fact: Fact {
@@ -195,6 +200,16 @@ fn Fates.add_days(edit self, rules: [SharedRule], block: Block) {
   }
 }
 
+// Finds the rules that a freeze reads, for a matter, seniority and office that they all select.
+fn Fates.add_reads(edit self, rules: [SharedRule]) {
+  var days_read = List<Day>()
+  for rule in reverse rules {
+    if days_read.any(day => rule.days.has(day)) { @add(rule.line, Fate { is_read: true }) }
+    if rule.is_set() { days_read.retain(day => not rule.days.has(day)) }
+    if rule.as_of() is some(day) { days_read.push(day) }
+  }
+}
+
 // Adds some work to which just these rules apply.
 fn Fates.add_work(edit self, rules: [SharedRule], work: ProofOnly<Work>) {
   proved require in_line_order(rules) and every rule in rules { rule.applies_to(work) }
@@ -217,7 +232,7 @@ fn Fates.add_work(edit self, rules: [SharedRule], work: ProofOnly<Work>) {
           or (at < rules.size and rules[at].line <= line and shows(rules, work, line, fact)))
     }
 
-    @by_line[rule.line] = @of_line(rule.line).combined(fate)
+    @add(rule.line, fate)
     if rule.is_set() {
       fate.is_kept = false
       fate.first_set = rule.line

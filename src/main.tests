@@ -326,6 +326,29 @@ test "each year's freeze builds on the one before" with scenarios {
   })
 }
 
+test "a replaced rule still gives a freeze its base" with scenarios {
+  rules = """
+    action,amount,client,matter,seniority,from,to,as_of
+    set,800,Acme,,,,,
+    cap,700,Acme,Patents,Associate,,2026-06-30,
+    set,900,,,,2027-01-01,,
+    freeze,0%,Acme,,,2027-01-01,,2026-06-30
+    discount,50%,Acme,,,,2026-12-31,
+    """
+  rows = """
+    Acme,Merger,Partner,London,2027-01-01,2027-12-31,800.00,set 900.00; frozen at 800.00 as of 2026-06-30
+    Acme,Merger,Associate,London,2027-01-01,2027-12-31,800.00,set 900.00; frozen at 800.00 as of 2026-06-30
+    Acme,Patents,Partner,London,2027-01-01,2027-12-31,800.00,set 900.00; frozen at 800.00 as of 2026-06-30
+    Acme,Patents,Associate,London,2027-01-01,2027-12-31,700.00,set 900.00; frozen at 700.00 as of 2026-06-30
+    """
+  with_acme(rules, () => {
+    result = run_command("{whole_year} --flat")
+    expect result.exit_code == 0 and result.stdout == table_of(rows)
+    expect result.stderr
+      == "rate-rows: rules.csv:2: warning: partly replaced by the firm-wide set on line 4\n"
+  })
+}
+
 test "a raise past the largest rate is refused before any client is written" with scenarios {
   options = each("", " --flat", " --out t --unpriced u")
   with_example(() => {

@@ -105,7 +105,10 @@ pub fn find(catalog: Catalog, rules: [SharedRule], period: Span) -> List<Warning
 
 fn reason_for(rule: Rule, fate: Fate, period: Span) -> Reason? {
   if rule.days.first > period.last { return :starts_late }
-  if not fate.is_kept and fate.first_set is some(line) { return :wholly_replaced(line) }
+  if not fate.is_kept and not fate.is_read and fate.first_set is some(line) {
+    return :wholly_replaced(line)
+  }
+
   if rule.clients is :all { return none }
   :partly_replaced(try fate.first_firm_wide_set)
 }

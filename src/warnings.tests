@@ -15,9 +15,10 @@ const listed = """
 const year_2027 = Span { first: 20_819, last: 21_183 }
 
 // The first row is on line 2.
-fn warned(rows: [Str]) -> List<Text> {
+fn warned(rows: [Str], last_columns: Str = "from,to") -> List<Text> {
   firm = catalog.read(listed)
-  agreed = rule_file.read("action,amount,client,matter,seniority,from,to\n" + rows.join("\n"), firm)
+  agreed =
+    rule_file.read("action,amount,client,matter,seniority,{last_columns}\n" + rows.join("\n"), firm)
   find(firm, agreed, year_2027).map(warning => "{warning.line}: {warning.reason.message()}")
 }
 
@@ -72,4 +73,53 @@ test "ordinary rules get no warning" {
 
 test "a set that lists every client isn't firm-wide" {
   expect warned(["set,700,Acme,,,,", "set,800,Acme|Birch,,Partner,,"]) == []
+}
+
+fn warned_with_as_of(rows: [Str]) -> List<Text> { warned(rows, "from,to,as_of") }
+
+test "a rule that a freeze reads isn't wholly replaced, whatever the freeze's days" {
+  days = each(",", ",2026-08-31", "2028-01-01,")
+  others: List<Text> = if days == "2028-01-01," { ["4: starts after the period"] } else { [] }
+  expect warned_with_as_of([
+    "set,800,,,,,,",
+    "set,900,,,,2027-01-01,,",
+    "freeze,0%,Acme,,,{days},2026-06-30",
+  ]) == others
+}
+
+test "a freeze doesn't read a rule for other names or days, or through a set" {
+  replaced = "2: wholly replaced, first by the set on line 3"
+  (rule, set) = each(
+    ("set,800,Birch,,,,,", "set,900,,,,2027-01-01,,"),
+    ("set,800,,,Associate,,,", "set,900,,,,2027-01-01,,"),
+    ("set,800,,,,2026-07-01,,", "set,900,,,,2027-01-01,,"),
+    ("set,800,,,,,,", "set,900,,,,2026-06-30,,"),
+  )
+
+  expect warned_with_as_of([rule, set, "freeze,0%,Acme,,Partner,,2026-12-31,2026-06-30"])
+    == [replaced]
+}
+
+test "several sets may hide a rule from a freeze between them" {
+  above = "set,800,,,,,,\nset,900,,,,2027-01-01,,\nset,1,,,Partner,,2026-12-31,"
+  freeze = "freeze,0%,,,,,,2026-06-30"
+  expect warned_with_as_of([above, freeze]) == []
+  expect warned_with_as_of([above, "set,2,,,Associate,,2026-12-31,", freeze])
+    == ["2: wholly replaced, first by the set on line 3"]
+}
+
+test "a raise or a freeze may be replaced, or start late" {
+  (action, as_of) = each(("raise", ""), ("freeze", "2026-12-31"))
+  expect warned_with_as_of([
+    "{action},1%,,,,,,{as_of}",
+    "set,800,,,,,,",
+    "{action},1%,Acme,,,,,{as_of}",
+    "set,900,,,,2027-07-01,,",
+    "{action},1%,,,,2028-01-01,,{as_of}",
+  ])
+    == [
+      "2: wholly replaced, first by the set on line 3",
+      "4: partly replaced by the firm-wide set on line 5",
+      "6: starts after the period",
+    ]
 }
