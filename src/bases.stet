@@ -9,6 +9,8 @@ import ./work { Day }
 // The raise on this line takes a rate past the largest.
 pub data Overflow { line: Size }
 
+pub fn unchecked_overflow() -> never { panic("overflow.check refuses these rules") }
+
 // Returns a base for each rule, which is none unless it's a freeze that finds a rate.
 pub fn find_bases(rules: [SharedRule]) -> List<Rate?> {
   var bases = List<Rate?>()

@@ -2,10 +2,12 @@
 //
 // The work is cut as it is for the table, until the same rules apply to all of a part. The table's
 // own rows can't tell, since a calculation leaves out the rules that were replaced.
+import ./bases { find_bases, unchecked_overflow }
 import ./catalog { Catalog }
 import ./compiler { groups_treated_alike, selects_except }
+import ./rates { Rate }
 import ./rule_index { RuleIndex }
-import ./rules { SharedRule, in_line_order, is_set_by_any, narrowing_keeps_order }
+import ./rules { SharedRule, in_line_order, is_set_by_any }
 import ./timeline { last_steady_day }
 import ./work { Axis, Block, Day, Id, Span, Work }
 
@@ -14,6 +16,8 @@ pub data Fate {
   is_kept: Bool = false,  // Some of it is covered by no later `set`.
   first_set: Size? = none,  // The line of the first later `set` that covers any of it.
   first_firm_wide_set: Size? = none,  // The same, of those that name no client.
+  first_firm_wide_raise: Size? = none,  // The same, of the raises that name no client.
+  lacks_base: Bool = false,  // The rule is a freeze, and some of it has no base.
   is_read: Bool = false,  // A later freeze reads the rule, on a day that may be outside the period.
 }
 
@@ -23,6 +27,8 @@ fn Fate.combined(self, other: Fate) -> Fate {
     is_kept: @is_kept or other.is_kept,
     first_set: earlier(@first_set, other.first_set),
     first_firm_wide_set: earlier(@first_firm_wide_set, other.first_firm_wide_set),
+    first_firm_wide_raise: earlier(@first_firm_wide_raise, other.first_firm_wide_raise),
+    lacks_base: @lacks_base or other.lacks_base,
     is_read: @is_read or other.is_read,
   }
 }
@@ -167,6 +173,7 @@ fn Fates.add_days(edit self, rules: [SharedRule], block: Block) {
   }
 
   @add_reads(rules)
+  bases = find_bases(rules) catch _ { unchecked_overflow() }
   var first: Int = block.days.first
   while first <= block.days.last {
     invariant every line: Size, fact: Fact {
@@ -177,8 +184,6 @@ fn Fates.add_days(edit self, rules: [SharedRule], block: Block) {
     }
 
     last = last_steady_day(rules, Span { first, last: block.days.last })
-    day: Day = first
-    in_force = rules.filter(rule => rule.days.has(day))
     spec sample = Work {
       client: block.client,
       matter: block.matters[0],
@@ -188,14 +193,13 @@ fn Fates.add_days(edit self, rules: [SharedRule], block: Block) {
     }
 
     prove block.covers(sample)
-    proof narrowing_keeps_order(rules, rule => rule.days.has(day))
     prove every work: Work, line: Size, fact: Fact {
       if block.covers(work) and first <= work.day <= last {
-        shows(in_force, sample, line, fact) == shows(rules, work, line, fact)
+        shows(rules, sample, line, fact) == shows(rules, work, line, fact)
       }
     }
 
-    @add_work(in_force, proof_only(sample))
+    @add_work(rules, bases, first, proof_only(sample))
     first = last + 1
   }
 }
@@ -210,15 +214,15 @@ fn Fates.add_reads(edit self, rules: [SharedRule]) {
   }
 }
 
-// Adds some work to which just these rules apply.
-fn Fates.add_work(edit self, rules: [SharedRule], work: ProofOnly<Work>) {
-  proved require in_line_order(rules) and every rule in rules { rule.applies_to(work) }
+// Adds some work on this day, whose names all these rules select.
+fn Fates.add_work(edit self, rules: [SharedRule], bases: [Rate?], day: Day, work: ProofOnly<Work>) {
+  proved require in_line_order(rules) and every rule in rules { rule.selects_names(work) }
   claim every line: Size, fact: Fact {
     @of_line(line).has(fact)
       == ((old self).of_line(line).has(fact) or shows(rules, work, line, fact))
   }
 
-  if not rules.any(rule => rule.is_set()) { return }  // It has no rate.
+  if not rules.any(rule => rule.is_set() and rule.days.has(day)) { return }  // It has no rate.
 
   var fate = Fate { is_kept: true }
   for at, rule in reverse rules {
@@ -232,7 +236,9 @@ fn Fates.add_work(edit self, rules: [SharedRule], work: ProofOnly<Work>) {
           or (at < rules.size and rules[at].line <= line and shows(rules, work, line, fact)))
     }
 
-    @add(rule.line, fate)
+    if not rule.days.has(day) { continue }
+    @add(rule.line, Fate { ..fate, lacks_base: rule.as_of() is not none and bases[at] is none })
+    if rule.is_firm_wide_raise() { fate.first_firm_wide_raise = rule.line }
     if rule.is_set() {
       fate.is_kept = false
       fate.first_set = rule.line

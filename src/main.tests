@@ -349,6 +349,46 @@ test "a replaced rule still gives a freeze its base" with scenarios {
   })
 }
 
+test "a freeze leaves work that has no base as it was" with scenarios {
+  rules = """
+    action,amount,seniority,from,to,as_of
+    set,800,Partner,,2027-06-30,
+    set,400,Associate,2027-02-01,,
+    raise,10%,,2027-01-01,,
+    freeze,0%,,,,2026-12-31
+    """
+  rows = """
+    Acme,Merger|Patents,Partner,London,2027-01-01,2027-06-30,800.00,set 800.00; plus 10% = 880.00; frozen at 800.00 as of 2026-12-31
+    Acme,Merger|Patents,Associate,London,2027-02-01,2027-12-31,440.00,set 400.00; plus 10% = 440.00
+    """
+  with_acme(rules, () => {
+    result = run_command(whole_year)
+    expect result.exit_code == 1 and result.stdout == table_of(rows)
+    expect result.stderr.starts_with(
+      "rate-rows: rules.csv:5: warning: no rate to freeze on 2026-12-31\n"
+    )
+  })
+}
+
+test "a firm-wide raise goes on top of a client's cap" with scenarios {
+  rules = """
+    action,amount,client,from
+    set,800,,
+    cap,700,Acme,
+    raise,2.50%,,2027-04-01
+    """
+  rows = """
+    Acme,Merger|Patents,Partner|Associate,London,2027-01-01,2027-03-31,700.00,set 800.00; capped at 700.00
+    Acme,Merger|Patents,Partner|Associate,London,2027-04-01,2027-12-31,717.50,set 800.00; capped at 700.00; plus 2.5% = 717.50
+    """
+  with_acme(rules, () => {
+    result = run_command(whole_year)
+    expect result.exit_code == 0 and result.stdout == table_of(rows)
+    expect result.stderr
+      == "rate-rows: rules.csv:3: warning: followed by the firm-wide raise on line 4\n"
+  })
+}
+
 test "a raise past the largest rate is refused before any client is written" with scenarios {
   options = each("", " --flat", " --out t --unpriced u")
   with_example(() => {

@@ -23,6 +23,8 @@ pub data Rule {
 
 pub fn Rule.is_set(self) -> Bool { @term.action is :set(_) }
 
+pub fn Rule.is_firm_wide_raise(self) -> Bool { @term.action is :raise(_) and @clients is :all }
+
 // The day that a freeze takes its base from. Other rules have none.
 pub fn Rule.as_of(self) -> Day? {
   if @term.action is :freeze(_, day) { day } else { none }

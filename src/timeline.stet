@@ -1,5 +1,5 @@
 // Cuts a block's days apart wherever its calculation changes.
-import ./bases { find_bases }
+import ./bases { find_bases, unchecked_overflow }
 import ./pieces { Piece, count_covering, follow_rules, none_repeats }
 import ./rates { Calculation, Rate, in_cents }
 import ./rules { SharedRule, steps_for }
@@ -61,8 +61,6 @@ fn calculation_on(rules: [SharedRule], bases: [Rate?], day: Day) -> Calculation 
 
   steps
 }
-
-fn unchecked_overflow() -> never { panic("overflow.check refuses these rules") }
 
 // The last of these days on which just the same rules are in force as on the first.
 pub fn last_steady_day(rules: [SharedRule], days: Span) -> Day {

@@ -5,9 +5,14 @@ import ./rules {
   Rule, SharedRule, cents_for, deleting_keeps_steps, in_line_order, is_set_by_any,
   only_a_set_gives_a_rate, steps_for, without,
 }
-import ./work { Span, Work }
+import ./work { Day, Span, Work, date_text }
 
-pub type Reason = starts_late | wholly_replaced(set_line: Size) | partly_replaced(set_line: Size)
+pub type Reason =
+  | starts_late
+  | wholly_replaced(set_line: Size)
+  | partly_replaced(set_line: Size)
+  | followed_by_raise(raise_line: Size)
+  | no_base(as_of: Day)
 
 pub data Warning { line: Size, reason: Reason }
 
@@ -16,6 +21,8 @@ pub fn Reason.message(self) -> Text {
     :starts_late => "starts after the period"
     :wholly_replaced(line) => "wholly replaced, first by the set on line {line}"
     :partly_replaced(line) => "partly replaced by the firm-wide set on line {line}"
+    :followed_by_raise(line) => "followed by the firm-wide raise on line {line}"
+    :no_base(as_of) => "no rate to freeze on {date_text(as_of)}"
   }
 }
 
@@ -109,8 +116,15 @@ fn reason_for(rule: Rule, fate: Fate, period: Span) -> Reason? {
     return :wholly_replaced(line)
   }
 
-  if rule.clients is :all { return none }
-  :partly_replaced(try fate.first_firm_wide_set)
+  if rule.clients is :only(_) {
+    if fate.first_firm_wide_set is some(line) { return :partly_replaced(line) }
+    if rule.term.action is :set(_) | :cap(_) | :freeze(_, _)
+        and fate.first_firm_wide_raise is some(line) {
+      return :followed_by_raise(line)
+    }
+  }
+
+  if fate.lacks_base { :no_base(try rule.as_of()) } else { none }
 }
 
 proof fn fate_gives_reason(case: Case, at: Size, fate: Fate) {
@@ -169,7 +183,7 @@ pub proof fn deleting_changes_nothing(
 ) {
   require in_line_order(rules) and at < rules.size and catalog.has_work(work, period)
   require find(catalog, rules, period).has(warning)
-  require warning.line == rules[at].line and warning.reason is not :partly_replaced(_)
+  require warning.line == rules[at].line and warning.reason is :starts_late | :wholly_replaced(_)
 
   claim steps_for(without(rules, at), work) == steps_for(rules, work)
   claim cents_for(without(rules, at), work) == cents_for(rules, work)

@@ -123,3 +123,40 @@ test "a raise or a freeze may be replaced, or start late" {
       "6: starts after the period",
     ]
 }
+
+test "a client's set, cap or freeze is warned of the first firm-wide raise that covers its work" {
+  expect warned_with_as_of([
+    "set,800,,,,,,",
+    each(
+      "set,700,Acme,,Partner,,,",
+      "cap,900,Acme,,Partner,,,",
+      "freeze,0%,Acme,,Partner,,,2026-12-31",
+    ),
+    "raise,1%,Acme|Birch,,,,,",
+    "raise,1%,,,Associate,,,",
+    "raise,1%,,,,,2026-12-31,",
+    "raise,1%,,,,2027-12-31,,",
+    "raise,1%,,,,,,",
+  ]) == ["3: followed by the firm-wide raise on line 7"]
+}
+
+test "a client's discount or raise may come before a firm-wide raise" {
+  expect warned(["set,800,,,,,", "{each("discount", "raise")},1%,Acme,,,,", "raise,5%,,,,,"]) == []
+}
+
+test "a freeze lacks a base only for work that has a rate" {
+  freeze = "freeze,0%,,,,,2027-06-30,2026-12-31"
+  expect warned_with_as_of(["set,800,,,Partner,,,", "set,400,,,Associate,2027-07-01,,", freeze])
+    == []
+  expect warned_with_as_of(["set,800,,,Partner,,,", freeze, "set,400,,,Associate,2027-06-30,,"])
+    == ["3: no rate to freeze on 2026-12-31"]
+}
+
+test "a rule gets the first warning that fits it" {
+  above = "set,800,,,,2027-01-01,,\nfreeze,0%,Acme,,,,,2026-12-31"
+  expect warned_with_as_of([above]) == ["3: no rate to freeze on 2026-12-31"]
+  expect warned_with_as_of([above, "raise,5%,,,,,,"])
+    == ["3: followed by the firm-wide raise on line 4"]
+  expect warned_with_as_of([above, "raise,5%,,,,,,", "set,900,,,Partner,,,"])
+    == ["3: partly replaced by the firm-wide set on line 5"]
+}
