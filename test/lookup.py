@@ -14,12 +14,18 @@ from datetime import date, timedelta
 from fractions import Fraction
 
 CATEGORIES = ["client", "matter", "seniority", "office"]
-RULE_COLUMNS = ["action", "amount", *CATEGORIES, "from", "to", "source"]
+RULE_COLUMNS = ["action", "amount", *CATEGORIES, "from", "to", "as_of", "source"]
+PLAIN_ACTIONS = ["set", "set", "discount", "cap"]
+ALL_ACTIONS = PLAIN_ACTIONS + ["set", "raise", "raise", "freeze", "freeze"]
 
 # There are few of these, so that pieces often can be joined, or differ in their source alone.
 RATES = ["0", "333.33", "450.5", "500"]
-DISCOUNTS = ["0%", "10%", "12.5%", "33.3333%", "50.00%", "100%"]
+PERCENTAGES = ["0%", "10%", "12.5%", "33.3333%", "50.00%", "100%"]
 SOURCES = ["", "", "Standard", 'Letter, "§ 2"', "A|B\tpage 2"]
+
+
+def plus_days(day, count):
+    return str(date.fromisoformat(day) + timedelta(count))
 
 
 class Firm:
@@ -45,12 +51,12 @@ class Firm:
         return [client], self.matters[client], self.seniorities, self.offices, self.days
 
 
-def some_rule(rng, firm, client):
+def some_rule(rng, firm, client, actions):
     def some(names):
         return "|".join(rng.choices(names, k=rng.choice([0, 0, 1, 2])))
 
-    action = rng.choice(["set", "set", "discount", "cap"])
-    amounts = DISCOUNTS if action == "discount" else RATES
+    action = rng.choice(actions)
+    amounts = RATES if action in ("set", "cap") else PERCENTAGES
     first, last = sorted(rng.choices(firm.days, k=2))
     return {
         "action": action,
@@ -61,14 +67,19 @@ def some_rule(rng, firm, client):
         "office": some(firm.offices),
         "from": rng.choice(["", first]),
         "to": rng.choice(["", last]),
+        "as_of": plus_days(first, -rng.randint(1, 2)) if action == "freeze" else "",
         "source": rng.choice(SOURCES),
     }
+
+
+def first_day(row):
+    return row.get("from") or (plus_days(row["as_of"], 1) if row.get("as_of") else "")
 
 
 def matches(row, work):
     """Whether a rule, a row or a gap covers the work. Only a rule may have blank cells."""
     *names, day = work
-    return (row.get("from") or day) <= day <= (row.get("to") or day) and all(
+    return first_day(row) <= day <= (row.get("to") or day) and all(
         not row.get(category) or name in row[category].split("|")
         for category, name in zip(CATEGORIES, names)
     )
@@ -78,10 +89,20 @@ def money(cents):
     return f"{cents // 100}.{cents % 100:02}"
 
 
+def raised(cents, percent):
+    return math.floor(cents * (100 + percent) / 100 + Fraction(1, 2))
+
+
+def expected_base(rules, at, work):
+    """The cents that the rules above this freeze give the same names on its as_of day, or None."""
+    price = expected_price(rules[:at], (*work[:-1], rules[at]["as_of"]))
+    return price and int(Fraction(price[0]) * 100)
+
+
 def expected_price(rules, work):
     """The rate and the calculation, as the table should have them, or None if there's no rate."""
     cents, steps = None, []
-    for rule in rules:
+    for at, rule in enumerate(rules):
         if not matches(rule, work):
             continue
         amount = Fraction(rule["amount"].rstrip("%"))
@@ -93,6 +114,16 @@ def expected_price(rules, work):
             if amount * 100 < cents:
                 cents = int(amount * 100)
                 steps.append(f"capped at {money(cents)}{source}")
+        elif cents is not None and rule["action"] == "raise":
+            if raised(cents, amount) > cents:
+                cents = raised(cents, amount)
+                steps.append(f"plus {float(amount):g}% = {money(cents)}{source}")
+        elif cents is not None and rule["action"] == "freeze":
+            base = expected_base(rules, at, work)
+            if base is not None and raised(base, amount) < cents:
+                cents = raised(base, amount)
+                increase = f" plus {float(amount):g}% = {money(cents)}" if amount else ""
+                steps.append(f"frozen at {money(base)} as of {rule['as_of']}{increase}{source}")
         elif cents is not None:
             lowered = math.floor(cents * (100 - amount) / 100 + Fraction(1, 2))
             if lowered < cents:
@@ -101,10 +132,24 @@ def expected_price(rules, work):
     return None if cents is None else (money(cents), "; ".join(steps))
 
 
-def expected_warning(rules, at, priced, last_day):
+def is_read(rules, at, works):
+    """Whether a freeze further down reads the rule at this position."""
+    for below, freeze in enumerate(rules[at + 1 :], at + 1):
+        if freeze["action"] != "freeze":
+            continue
+        sets = [rule for rule in rules[at + 1 : below] if rule["action"] == "set"]
+        for names in {work[:-1] for work in works}:
+            then = (*names, freeze["as_of"])
+            if matches(freeze, (*names, first_day(freeze))) and matches(rules[at], then):
+                if not any(matches(between, then) for between in sets):
+                    return True
+    return False
+
+
+def expected_warning(rules, at, works, priced, last_day):
     """The warning for the rule at this position, or None. The first rule is on line 2."""
     rule = rules[at]
-    if rule["from"] > last_day:
+    if first_day(rule) > last_day:
         return "starts after the period"
     its_work = [work for work in priced if matches(rule, work)]
     sets = {
@@ -113,10 +158,18 @@ def expected_warning(rules, at, priced, last_day):
         if later["action"] == "set" and any(matches(later, work) for work in its_work)
     }
     if its_work and all(any(matches(later, work) for later in sets.values()) for work in its_work):
-        return f"wholly replaced, first by the set on line {min(sets)}"
+        if not is_read(rules, at, works):
+            return f"wholly replaced, first by the set on line {min(sets)}"
     firm_wide = [line for line, later in sets.items() if not later["client"]]
     if rule["client"] and firm_wide:
         return f"partly replaced by the firm-wide set on line {min(firm_wide)}"
+    if rule["client"] and rule["action"] in ("set", "cap", "freeze"):
+        for line, later in enumerate(rules[at + 1 :], at + 3):
+            if later["action"] == "raise" and not later["client"]:
+                if any(matches(later, work) for work in its_work):
+                    return f"followed by the firm-wide raise on line {line}"
+    if rule["action"] == "freeze" and None in [expected_base(rules, at, work) for work in its_work]:
+        return f"no rate to freeze on {rule['as_of']}"
     return None
 
 
@@ -125,10 +178,10 @@ def check_warnings(firm, rules, works, errors):
     priced = list(itertools.compress(works, prices))
     lines = []
     for at in range(len(rules)):
-        warning = expected_warning(rules, at, priced, firm.days[-1])
+        warning = expected_warning(rules, at, works, priced, firm.days[-1])
         if warning:
             lines.append(f"rate-rows: rules.csv:{at + 2}: warning: {warning}")
-        if warning and not warning.startswith("partly"):
+        if warning and warning.startswith(("starts", "wholly")):
             others = rules[:at] + rules[at + 1 :]
             assert [expected_price(others, work) for work in works] == prices, (rules, at)
     if None in prices:
@@ -181,10 +234,10 @@ def check(firm, rules, works, options=()):
     return run.stderr.decode()
 
 
-def small_firm(seed):
+def small_firm(seed, actions):
     rng, firm = random.Random(seed), Firm([3, 1, 2], seniorities=2, offices=3, days=6)
     clients = rng.choices([None, None, *firm.clients], k=rng.randrange(16))
-    rules = [some_rule(rng, firm, client) for client in clients]
+    rules = [some_rule(rng, firm, client, actions) for client in clients]
     check_all_work(firm, rules)
     firm.days = firm.days[2:4]  # Now some rules end before the period, or start after it.
     check_all_work(firm, rules)
@@ -197,7 +250,7 @@ def check_all_work(firm, rules):
     check_warnings(firm, rules, works, errors)
 
 
-def large_firm(clients):
+def large_firm(clients, actions):
     """A standard rate for each seniority and office, and four exceptions for each client."""
     rng, firm = random.Random(1), Firm([2000] + [10] * (clients - 1), 8, 12, days=730)
     pairs = list(itertools.product(firm.seniorities, firm.offices))[1:]  # One pair is a gap.
@@ -205,11 +258,15 @@ def large_firm(clients):
         {"action": "set", "amount": str(300 + 7 * n), "seniority": seniority, "office": office}
         for n, (seniority, office) in enumerate(pairs)
     ]
-    rules += [some_rule(rng, firm, client) for client in firm.clients * 4 + firm.clients[:1] * 200]
+    named = firm.clients * 4 + firm.clients[:1] * 200
+    rules += [some_rule(rng, firm, client, actions) for client in named]
     sampled = rng.choices(firm.clients, k=200) + firm.clients[:1] * 50
     check(firm, rules, [tuple(map(rng.choice, firm.choices(client))) for client in sampled])
 
 
 for seed in range(100):
-    small_firm(seed)
-large_firm(clients=2000)
+    small_firm(seed, PLAIN_ACTIONS)
+for seed in range(300):
+    small_firm(seed, ALL_ACTIONS)
+large_firm(2000, PLAIN_ACTIONS)
+large_firm(2000, ALL_ACTIONS)

@@ -4,6 +4,7 @@ about as the files do, and not as their square."""
 import os
 import resource
 import subprocess
+from datetime import date, timedelta
 from pathlib import Path
 
 
@@ -34,11 +35,30 @@ def many_replaced_rules(count):
         yield f"matter,M{n},Acme\n", f"cap,400,Acme,M{n},,\nset,450,Acme,M{n},,\n"
 
 
+def many_freezes(count):
+    """Each matter has its own raise, and its own as_of."""
+    for n in range(count):
+        as_of = date(2027, 6, 30) - timedelta(n)
+        rules = f"raise,5%,Acme,M{n},,,2027-01-01\nfreeze,3%,Acme,M{n},,,,{as_of}\n"
+        yield f"matter,M{n},Acme\n", rules
+
+
+def many_chained_freezes(count):
+    """Each matter is under the same sixty freezes, each of which reads those above it."""
+    yield from many_matters(count)
+    for n in range(60):
+        as_of = date(2022, 1, 1) + timedelta(30 * n)
+        yield "", f"raise,2%,,,,,{as_of + timedelta(1)}\nfreeze,1%,,,,,,{as_of}\n"
+
+
 def cpu_seconds(shape, count):
     names, rules = map("".join, zip(*shape(count)))
     basics = "client,Acme,\nmatter,Merger,Acme\nseniority,Partner,\noffice,London,\n"
     Path("catalog.csv").write_text("kind,name,client\n" + basics + names)
-    Path("rules.csv").write_text("action,amount,client,matter,seniority,office\nset,500,,,,\n" + rules)
+    header = "action,amount,client,matter,seniority,office,from,as_of"
+    rows = [header, "set,500", *rules.splitlines()]
+    filled = [row + "," * (header.count(",") - row.count(",")) for row in rows]
+    Path("rules.csv").write_text("\n".join(filled))
 
     period = ["--from", "2027-01-01", "--to", "2027-12-31"]
     before = resource.getrusage(resource.RUSAGE_CHILDREN)
@@ -49,6 +69,7 @@ def cpu_seconds(shape, count):
 
 
 # Twenty times the names would take 20 times as long if the time were linear, and 400 if it were square.
-for shape in [many_matters, many_seniorities, many_offices, many_clients, many_replaced_rules]:
+shapes = [many_matters, many_seniorities, many_offices, many_clients, many_replaced_rules]
+for shape in shapes + [many_freezes, many_chained_freezes]:
     small, large = cpu_seconds(shape, 2_500), cpu_seconds(shape, 50_000)
     assert large < 100 * max(small, 0.01), (shape.__name__, small, large)
