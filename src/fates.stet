@@ -2,10 +2,8 @@
 //
 // The work is cut as it is for the table, until the same rules apply to all of a part. The table's
 // own rows can't tell, since a calculation leaves out the rules that were replaced.
-import ./bases { find_bases, unchecked_overflow }
 import ./catalog { Catalog }
 import ./compiler { groups_treated_alike, selects_except }
-import ./rates { Rate }
 import ./rule_index { RuleIndex }
 import ./rules { SharedRule, in_line_order, is_set_by_any }
 import ./timeline { last_steady_day }
@@ -173,7 +171,6 @@ fn Fates.add_days(edit self, rules: [SharedRule], block: Block) {
   }
 
   @add_reads(rules)
-  bases = find_bases(rules) catch _ { unchecked_overflow() }
   var first: Int = block.days.first
   while first <= block.days.last {
     invariant every line: Size, fact: Fact {
@@ -199,7 +196,7 @@ fn Fates.add_days(edit self, rules: [SharedRule], block: Block) {
       }
     }
 
-    @add_work(rules, bases, first, proof_only(sample))
+    @add_work(rules, first, proof_only(sample))
     first = last + 1
   }
 }
@@ -215,14 +212,14 @@ fn Fates.add_reads(edit self, rules: [SharedRule]) {
 }
 
 // Adds some work on this day, whose names all these rules select.
-fn Fates.add_work(edit self, rules: [SharedRule], bases: [Rate?], day: Day, work: ProofOnly<Work>) {
+fn Fates.add_work(edit self, rules: [SharedRule], day: Day, work: ProofOnly<Work>) {
   proved require in_line_order(rules) and every rule in rules { rule.selects_names(work) }
   claim every line: Size, fact: Fact {
     @of_line(line).has(fact)
       == ((old self).of_line(line).has(fact) or shows(rules, work, line, fact))
   }
 
-  if not rules.any(rule => rule.is_set() and rule.days.has(day)) { return }  // It has no rate.
+  if not has_rate_on(rules, day) { return }
 
   var fate = Fate { is_kept: true }
   for at, rule in reverse rules {
@@ -237,7 +234,8 @@ fn Fates.add_work(edit self, rules: [SharedRule], bases: [Rate?], day: Day, work
     }
 
     if not rule.days.has(day) { continue }
-    @add(rule.line, Fate { ..fate, lacks_base: rule.as_of() is not none and bases[at] is none })
+    lacks_base = rule.as_of() is some(as_of) and not has_rate_on(rules[..at], as_of)
+    @add(rule.line, Fate { ..fate, lacks_base })
     if rule.is_firm_wide_raise() { fate.first_firm_wide_raise = rule.line }
     if rule.is_set() {
       fate.is_kept = false
@@ -245,4 +243,8 @@ fn Fates.add_work(edit self, rules: [SharedRule], bases: [Rate?], day: Day, work
       if rule.clients is :all { fate.first_firm_wide_set = rule.line }
     }
   }
+}
+
+fn has_rate_on(rules: [SharedRule], day: Day) -> Bool {
+  rules.any(rule => rule.is_set() and rule.days.has(day))
 }
