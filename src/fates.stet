@@ -5,7 +5,7 @@
 import ./catalog { Catalog }
 import ./compiler { groups_treated_alike, selects_except }
 import ./rule_index { RuleIndex }
-import ./rules { SharedRule, in_line_order, is_set_by_any }
+import ./rules { SharedRule, all_select, in_line_order, is_set_by_any }
 import ./timeline { last_steady_day }
 import ./work { Axis, Block, Day, Id, Span, Work }
 
@@ -42,24 +42,61 @@ pub fn Fates.of_line(self, line: Size) -> Fate { @by_line.get(line) else Fate {}
 fn Fates.add(edit self, line: Size, fate: Fate) { @by_line[line] = @of_line(line).combined(fate) }
 
 // The claims take a fate apart into facts, each of which one piece of work is enough to show.
-pub type Fact = kept | set_by_line(Size) | firm_wide_set_by_line(Size)
+pub type Fact =
+  | kept
+  | set_by_line(Size)
+  | firm_wide_set_by_line(Size)
+  | firm_wide_raise_by_line(Size)
+  | no_base
+  | read_by_freeze
 
 pub spec fn Fate.has(self, fact: Fact) -> Bool {
   match fact {
     :kept => @is_kept
     :set_by_line(last) => @first_set is some(line) and line <= last
     :firm_wide_set_by_line(last) => @first_firm_wide_set is some(line) and line <= last
+    :firm_wide_raise_by_line(last) => @first_firm_wide_raise is some(line) and line <= last
+    :no_base => @lacks_base
+    :read_by_freeze => @is_read
   }
 }
 
 // This work shows the fact about the rule on this line.
 pub spec fn shows(rules: [SharedRule], work: Work, line: Size, fact: Fact) -> Bool {
-  (any rule in rules { rule.line == line and rule.applies_to(work) }) and match fact {
-    :kept => is_set_by_any(rules, work) and every set in rules { not set.replaces(line, work) }
+  match fact {
+    :read_by_freeze => is_read(rules, work, line)
+    :no_base => is_set_by_any(rules, work) and any rule in rules {
+      rule.line == line
+        and rule.applies_to(work)
+        and rule.term.action is :freeze(_, as_of)
+        and every set in rules {
+          not (set.line < line and set.term.action is :set(_) and set.applies_to(work.on(as_of)))
+        }
+    }
+    else => is_set_by_any(rules, work)
+      and (any rule in rules { rule.line == line and rule.applies_to(work) })
+      and follows(rules, work, line, fact)
+  }
+}
+
+spec fn is_read(rules: [SharedRule], work: Work, line: Size) -> Bool {
+  any rule in rules {
+    rule.line == line and any freeze in rules { freeze.reads(rule.value, rules, work) }
+  }
+}
+
+// The fact says what the rules below this line do to the work.
+spec fn follows(rules: [SharedRule], work: Work, line: Size, fact: Fact) -> Bool {
+  match fact {
+    :kept => every set in rules { not set.replaces(line, work) }
     :set_by_line(last) => any set in rules { set.replaces(line, work) and set.line <= last }
     :firm_wide_set_by_line(last) => any set in rules {
       set.replaces(line, work) and set.line <= last and set.clients is :all
     }
+    :firm_wide_raise_by_line(last) => any raise in rules {
+      raise.raises_after(line, work) and raise.line <= last
+    }
+    :no_base | :read_by_freeze => false
   }
 }
 
@@ -97,7 +134,7 @@ fn narrowed(index: RuleIndex, id: Id) -> List<SharedRule> {
 
   claim every work: Work, line: Size, fact: Fact {
     if every rule in index.rules {
-      rule.selection(index.category).has(id) or not rule.applies_to(work)
+      rule.selection(index.category).has(id) or not rule.selects_names(work)
     } {
       shows(result, work, line, fact) == shows(index.rules, work, line, fact)
     }
@@ -170,25 +207,26 @@ fn Fates.add_days(edit self, rules: [SharedRule], block: Block) {
         or any work: Work { block.covers(work) and shows(rules, work, line, fact) })
   }
 
-  @add_reads(rules)
+  spec names = block.first_work()
+  prove block.covers(names)
+  prove every work: Work, line: Size {
+    if block.covers(work) { is_read(rules, names, line) == is_read(rules, work, line) }
+  }
+
+  @add_reads(rules, proof_only(names))
   var first: Int = block.days.first
   while first <= block.days.last {
     invariant every line: Size, fact: Fact {
       @of_line(line).has(fact)
         == ((old self).of_line(line).has(fact) or any work: Work {
-          block.covers(work) and work.day < first and shows(rules, work, line, fact)
+          block.covers(work)
+            and (work.day < first or fact is :read_by_freeze)
+            and shows(rules, work, line, fact)
         })
     }
 
     last = last_steady_day(rules, Span { first, last: block.days.last })
-    spec sample = Work {
-      client: block.client,
-      matter: block.matters[0],
-      seniority: block.seniorities[0],
-      office: block.offices[0],
-      day: first,
-    }
-
+    spec sample = names.on(first)
     prove block.covers(sample)
     prove every work: Work, line: Size, fact: Fact {
       if block.covers(work) and first <= work.day <= last {
@@ -202,9 +240,34 @@ fn Fates.add_days(edit self, rules: [SharedRule], block: Block) {
 }
 
 // Finds the rules that a freeze reads, for a matter, seniority and office that they all select.
-fn Fates.add_reads(edit self, rules: [SharedRule]) {
+fn Fates.add_reads(edit self, rules: [SharedRule], work: ProofOnly<Work>) {
+  proved require in_line_order(rules) and all_select(rules, work)
+  claim every line: Size, fact: Fact {
+    @of_line(line).has(fact)
+      == ((old self).of_line(line).has(fact)
+        or (fact is :read_by_freeze and is_read(rules, work, line)))
+  }
+
   var days_read = List<Day>()
-  for rule in reverse rules {
+  for at, rule in reverse rules {
+    invariant every day: Day {
+      days_read.has(day) == any below in at..rules.size {
+        rules[below].as_of() == day and every between in at..below {
+          not (rules[between].is_set() and rules[between].days.has(day))
+        }
+      }
+    }
+
+    invariant every line: Size, fact: Fact {
+      @of_line(line).has(fact)
+        == ((old self).of_line(line).has(fact)
+          or (at < rules.size
+            and rules[at].line <= line
+            and fact is :read_by_freeze
+            and is_read(rules, work, line)))
+    }
+
+    prove is_read(rules, work, rule.line) == any day in days_read { rule.days.has(day) }
     if days_read.any(day => rule.days.has(day)) { @add(rule.line, Fate { is_read: true }) }
     if rule.is_set() { days_read.retain(day => not rule.days.has(day)) }
     if rule.as_of() is some(day) { days_read.push(day) }
@@ -213,10 +276,11 @@ fn Fates.add_reads(edit self, rules: [SharedRule]) {
 
 // Adds some work on this day, whose names all these rules select.
 fn Fates.add_work(edit self, rules: [SharedRule], day: Day, work: ProofOnly<Work>) {
-  proved require in_line_order(rules) and every rule in rules { rule.selects_names(work) }
+  proved require in_line_order(rules) and all_select(rules, work) and work.day == day
   claim every line: Size, fact: Fact {
     @of_line(line).has(fact)
-      == ((old self).of_line(line).has(fact) or shows(rules, work, line, fact))
+      == ((old self).of_line(line).has(fact)
+        or (fact is not :read_by_freeze and shows(rules, work, line, fact)))
   }
 
   if not has_rate_on(rules, day) { return }
@@ -224,13 +288,16 @@ fn Fates.add_work(edit self, rules: [SharedRule], day: Day, work: ProofOnly<Work
   var fate = Fate { is_kept: true }
   for at, rule in reverse rules {
     invariant every fact: Fact {
-      at == 0 or fate.has(fact) == shows(rules, work, rules[at - 1].line, fact)
+      at == 0 or fate.has(fact) == follows(rules, work, rules[at - 1].line, fact)
     }
 
     invariant every line: Size, fact: Fact {
       @of_line(line).has(fact)
         == ((old self).of_line(line).has(fact)
-          or (at < rules.size and rules[at].line <= line and shows(rules, work, line, fact)))
+          or (at < rules.size
+            and rules[at].line <= line
+            and fact is not :read_by_freeze
+            and shows(rules, work, line, fact)))
     }
 
     if not rule.days.has(day) { continue }

@@ -44,6 +44,12 @@ claim before write_results(_, firm, agreed) {
     }
 }
 
+claim before write_results(_, firm, agreed) {
+  any overflow.check(names, rules) returned _ {
+    identical(names, firm) and identical(rules, agreed)
+  }
+}
+
 claim never uses files except [files.read, write_results]
 claim never uses io.save_or_print except [write_results]
 

@@ -1,38 +1,128 @@
 // Finds any raise that takes a rate past the largest, so that it's refused before a row is written.
 //
 // Every day counts, so that the period never decides whether a file is accepted.
-import ./bases { find_bases, rate_on }
+import ./bases { Overflow, find_bases, rate_on }
 import ./catalog { Catalog }
-import ./compiler { groups_treated_alike }
+import ./compiler { groups_treated_alike, selects_except }
 import ./rates { Rate, raised }
 import ./rule_index { RuleIndex }
-import ./rules { SharedRule }
+import ./rules { SharedRule, all_select, cents_for, narrowing_keeps_overflow, overflows }
 import ./timeline { last_steady_day }
-import ./work { Axis, Block, Span, all_days }
+import ./work { Axis, Block, Day, Id, Span, Work, all_days }
 
 pub fn check(catalog: Catalog, rules: [SharedRule]) {
+  // It refuses just the rules that have such a raise, and gives that raise's line.
+  claim if succeeds {
+    every work: Work, line: Size {
+      not (catalog.has_work(work, all_days) and overflows(rules, line, work))
+    }
+  }
+
+  claim if fails Overflow { line } {
+    any work: Work {
+      catalog.has_work(work, all_days) and overflows(rules, line, work)
+    }
+  }
+
   by_client = RuleIndex(rules, :client)
   for client in 0..catalog.clients.spellings.size {
+    invariant every work: Work, line: Size {
+      not (work.client < client
+        and catalog.has_work(work, all_days)
+        and overflows(rules, line, work))
+    }
+
     block = catalog.work_of(client, all_days)
-    check_block(by_client.selecting(client), block, [:matter, :seniority, :office])
+    check_block(narrowed(by_client, client), block, [:matter, :seniority, :office])
   }
+}
+
+// The rules that select this name. The rest make no difference to its work.
+fn narrowed(index: RuleIndex, id: Id) -> List<SharedRule> {
+  claim every rule in result {
+    rule.selection(index.category).has(id) and any other in index.rules { identical(rule, other) }
+  }
+
+  claim every work: Work, line: Size {
+    if every rule in index.rules {
+      rule.selection(index.category).has(id) or not rule.selects_names(work)
+    } {
+      overflows(result, line, work) == overflows(index.rules, line, work)
+    }
+  } by {
+    narrowing_keeps_overflow(
+      index.rules,
+      rule => rule.selection(index.category).has(id),
+      line,
+      work,
+    )
+  }
+
+  index.selecting(id)
 }
 
 // Cuts the block on each of these axes, and then by date, but no further than it has to.
 fn check_block(rules: [SharedRule], block: Block, axes: [Axis]) {
+  proved require block.days == all_days
+  proved require every axis: Axis { axes.has(axis) or block.ids(axis).size > 0 }
+  proved require every work: Work {
+    if block.covers(work) {
+      every rule in rules { selects_except(rule.value, axes, work) }
+    }
+  }
+
+  claim if succeeds {
+    every work: Work, line: Size { not (block.covers(work) and overflows(rules, line, work)) }
+  }
+
+  claim if fails Overflow { line } {
+    any work: Work { block.covers(work) and overflows(rules, line, work) }
+  }
+
   if has_room(rules) { return }
 
-  [axis, ..] = axes else return check_days(rules, block.days)
+  [axis, ..] = axes else return check_days(rules, block)
   index = RuleIndex(rules, :axis(axis))
-  for group in groups_treated_alike(index, block.ids(axis)) {
-    check_block(index.selecting(group[0]), block.with_ids(axis, group), axes[1..])
+  groups = groups_treated_alike(index, block.ids(axis))
+  prove every work: Work {
+    if block.covers(work) { groups.count(group => group.has(work.id(axis))) == 1 }
+  }
+
+  for at, group in groups {
+    invariant every work: Work, line: Size {
+      if block.covers(work) and groups[..at].count(done => done.has(work.id(axis))) > 0 {
+        not overflows(rules, line, work)
+      }
+    }
+
+    selecting = narrowed(index, group[0])
+    part = block.with_ids(axis, group)
+    prove every work: Work {
+      part.covers(work) == (block.covers(work) and group.has(work.id(axis)))
+    }
+
+    prove every work: Work, line: Size {
+      if part.covers(work) {
+        overflows(selecting, line, work) == overflows(rules, line, work)
+      }
+    }
+
+    check_block(selecting, part, axes[1..])
   }
 }
 
 // Each `set` could take all the raises below it, as it can for any ordinary rates.
 fn has_room(rules: [SharedRule]) -> Bool {
+  claim every work: Work, line: Size { not (result and overflows(rules, line, work)) }
+
   var highest: Rate = 0
-  for rule in rules {
+  for at, rule in rules {
+    invariant every work: Work {
+      cents_for(rules[..at], work) is not some(cents) or cents <= highest.units
+    }
+
+    invariant every work: Work, line: Size { not overflows(rules[..at], line, work) }
+
     match rule.term.action {
       :set(rate) => highest = max(highest, rate)
       :raise(percent) => highest = raised(highest, percent) else return false
@@ -43,11 +133,36 @@ fn has_room(rules: [SharedRule]) -> Bool {
   true
 }
 
-fn check_days(rules: [SharedRule], days: Span) {
+fn check_days(rules: [SharedRule], block: Block) {
+  proved require block.days == all_days
+  proved require block.matters.size > 0 and block.seniorities.size > 0 and block.offices.size > 0
+  proved require every work: Work {
+    if block.covers(work) { all_select(rules, work) }
+  }
+
+  claim if succeeds {
+    every work: Work, line: Size { not (block.covers(work) and overflows(rules, line, work)) }
+  }
+
+  claim if fails Overflow { line } {
+    any work: Work { block.covers(work) and overflows(rules, line, work) }
+  }
+
+  prove block.covers(block.first_work())
   bases = find_bases(rules)
-  var first: Int = days.first
-  while first <= days.last {
+  var first: Int = block.days.first
+  while first <= block.days.last {
+    invariant every work: Work, line: Size {
+      not (block.covers(work) and work.day < first and overflows(rules, line, work))
+    }
+
+    prove block.covers(block.first_work().on(first))
     _ = rate_on(rules, bases, first)
-    first = last_steady_day(rules, Span { first, last: days.last }) + 1
+    last = last_steady_day(rules, Span { first, last: block.days.last })
+    prove every work: Work, line: Size {
+      if block.covers(work) and first <= work.day <= last { not overflows(rules, line, work) }
+    }
+
+    first = last + 1
   }
 }

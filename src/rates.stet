@@ -48,6 +48,8 @@ spec fn cents_plus(cents: Int, percent: Adjustment) -> Int {
   (cents * (1_000_000 + percent.units) + 500_000) / 1_000_000
 }
 
+pub spec fn is_too_large(rate: Int?) -> Bool { rate is some(cents) and cents > largest_rate.units }
+
 // A step as the definitions have it, in cents that have no upper limit.
 pub spec data ExactStep { term: Term, base: Int?, cents: Int }
 
@@ -84,8 +86,7 @@ spec fn is_rounded(cents: Int, start: Int, millionths: Int) -> Bool {
 // The rate that this action leaves, if the rate was `before`. Only a freeze looks at the base.
 pub fn Action.apply(self, before: Rate?, base: Rate?) -> Rate? {
   claim if succeeds { result?.units == @cents_after(before?.units, base?.units) }
-  claim fails
-    == (@cents_after(before?.units, base?.units) is some(cents) and cents > largest_rate.units)
+  claim fails == is_too_large(@cents_after(before?.units, base?.units))
 
   // Only a `set` gives a rate to work that had none, and nothing takes one away.
   claim if succeeds and self is not :set(_) { (result is none) == (before is none) }

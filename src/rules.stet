@@ -1,5 +1,5 @@
 // The source rules, and what they mean for any one piece of work.
-import ./rates { ExactStep, Term, adds_up, final_cents }
+import ./rates { ExactStep, Term, adds_up, final_cents, is_too_large }
 import ./work { Axis, Day, Id, Span, Work }
 
 pub type Selection = all | only(Set<Id>)
@@ -55,6 +55,10 @@ pub spec fn Rule.applies_to(self, work: Work) -> Bool {
   @selects_names(work) and @days.first <= work.day <= @days.last
 }
 
+pub spec fn all_select(rules: [SharedRule], work: Work) -> Bool {
+  every rule in rules { rule.selects_names(work) }
+}
+
 pub spec fn in_line_order(rules: [SharedRule]) -> Bool {
   every j in 0..rules.size {
     every i in 0..j { rules[i].line < rules[j].line }
@@ -66,6 +70,22 @@ pub spec fn Rule.replaces(self, line: Size, work: Work) -> Bool {
   @term.action is :set(_) and @line > line and @applies_to(work)
 }
 
+// This is a firm-wide raise that's below the line, and covers the work.
+pub spec fn Rule.raises_after(self, line: Size, work: Work) -> Bool {
+  @term.action is :raise(_) and @clients is :all and @line > line and @applies_to(work)
+}
+
+// This is a freeze that reads the rule, for the work's matter, seniority and office.
+pub spec fn Rule.reads(self, rule: Rule, rules: [SharedRule], work: Work) -> Bool {
+  @term.action is :freeze(_, as_of)
+    and @line > rule.line
+    and @selects_names(work)
+    and rule.applies_to(work.on(as_of))
+    and every set in rules {
+      set.line >= @line or not set.replaces(rule.line, work.on(as_of))
+    }
+}
+
 // The rate in cents that the source rules give this work, or none if they give it no rate.
 pub spec fn cents_for(rules: [SharedRule], work: Work) -> Int? {
   claim result is not some(cents) or cents >= 0
@@ -75,6 +95,11 @@ pub spec fn cents_for(rules: [SharedRule], work: Work) -> Int? {
   if not rule.applies_to(work) { return cents_for(above, work) }
   base = if rule.term.action is :freeze(_, as_of) { cents_for(above, work.on(as_of)) } else { none }
   rule.term.action.cents_after(cents_for(above, work), base)
+}
+
+// The base in cents of a freeze that comes below these rules.
+pub spec fn Rule.base_for(self, above: [SharedRule], work: Work) -> Int? {
+  if @term.action is :freeze(_, as_of) { cents_for(above, work.on(as_of)) } else { none }
 }
 
 // The calculation that the source rules give this work, which ends with the rate that they give.
@@ -93,8 +118,7 @@ pub spec fn steps_for(rules: [SharedRule], work: Work) -> [ExactStep] {
   before = steps_for(above, work)
   if not rule.applies_to(work) { return before }
   cents = cents_for(rules, work) else return before
-  base = if rule.term.action is :freeze(_, as_of) { cents_for(above, work.on(as_of)) } else { none }
-  step = ExactStep { term: rule.term, base, cents }
+  step = ExactStep { term: rule.term, base: rule.base_for(above, work), cents }
   if rule.term.action is :set(_) { return [step] }
   if cents_for(above, work) == cents { before } else { before + [step] }
 }
@@ -106,14 +130,40 @@ pub proof fn narrowing_keeps_steps(rules: [SharedRule], keep: fn(SharedRule) -> 
       and cents_for(rules.filter(keep), work) == cents_for(rules, work)
   }
 
-  if rules.size > 0 { narrowing_keeps_steps(rules[..rules.size - 1], keep, work) }
+  if rules.last() is some(last) {
+    above = rules[..rules.size - 1]
+    narrowing_keeps_steps(above, keep, work)
+    if last.term.action is :freeze(_, as_of) { narrowing_keeps_steps(above, keep, work.on(as_of)) }
+  }
 }
 
-pub proof fn narrowing_keeps_order(rules: [SharedRule], keep: fn(SharedRule) -> Bool) {
-  require in_line_order(rules)
-  claim in_line_order(rules.filter(keep))
+// The raise on this line takes the work's rate past the largest.
+pub spec fn overflows(rules: [SharedRule], line: Size, work: Work) -> Bool {
+  rule = rules.last() else return false
+  above = rules[..rules.size - 1]
+  overflows(above, line, work)
+    or (rule.line == line
+      and rule.term.action is :raise(_)
+      and not is_too_large(cents_for(above, work))
+      and is_too_large(cents_for(rules, work)))
+}
 
-  if rules.size > 0 { narrowing_keeps_order(rules[..rules.size - 1], keep) }
+pub proof fn narrowing_keeps_overflow(
+  rules: [SharedRule],
+  keep: fn(SharedRule) -> Bool,
+  line: Size,
+  work: Work,
+) {
+  claim if every rule in rules { keep(rule) or not rule.selects_names(work) } {
+    overflows(rules.filter(keep), line, work) == overflows(rules, line, work)
+  }
+
+  if rules.size > 0 {
+    above = rules[..rules.size - 1]
+    narrowing_keeps_overflow(above, keep, line, work)
+    narrowing_keeps_steps(above, keep, work)
+    narrowing_keeps_steps(rules, keep, work)
+  }
 }
 
 pub spec fn is_set_by_any(rules: [SharedRule], work: Work) -> Bool {
@@ -130,23 +180,52 @@ pub spec fn without(rules: [SharedRule], at: Size) -> [SharedRule] {
   if at < rules.size { rules[..at] + rules[at + 1..] } else { rules }
 }
 
-// A rule makes no difference to work that it doesn't cover, that a later `set` covers, or that has
-// no rate.
-pub proof fn deleting_keeps_steps(rules: [SharedRule], at: Size, work: Work) {
-  claim if at < rules.size
-      and (not rules[at].applies_to(work)
-        or is_set_by_any(rules[at + 1..], work)
-        or not is_set_by_any(rules, work)) {
-    steps_for(without(rules, at), work) == steps_for(rules, work)
-  }
-
-  if at < rules.size {
-    earlier = rules[..rules.size - 1]
-    only_a_set_gives_a_rate(rules, work)
-    only_a_set_gives_a_rate(without(rules, at), work)
-    deleting_keeps_steps(earlier, at, work)
-    if at < earlier.size {
-      prove identical(without(rules, at), without(earlier, at) + [rules[rules.size - 1]])
+// No freeze that could cover this work takes its base from the rule at this position.
+pub spec fn is_in_no_base(rules: [SharedRule], at: Size, work: Work) -> Bool {
+  every below in at + 1..rules.size {
+    if rules[below].term.action is :freeze(_, as_of)
+        and as_of < work.day
+        and rules[below].selects_names(work)
+        and rules[at].applies_to(work.on(as_of)) {
+      is_set_by_any(rules[at + 1..below], work.on(as_of))
     }
   }
+}
+
+// Unless it's in a base, a rule makes no difference to work that it doesn't cover, that a later
+// `set` covers, or that has no rate.
+pub proof fn deleting_keeps_steps(rules: [SharedRule], at: Size, work: Work) {
+  require at < rules.size and is_in_no_base(rules, at, work)
+  require not rules[at].applies_to(work)
+    or is_set_by_any(rules[at + 1..], work)
+    or not is_set_by_any(rules, work)
+
+  claim steps_for(without(rules, at), work) == steps_for(rules, work)
+
+  above = rules[..rules.size - 1]
+  last = rules[rules.size - 1]
+  only_a_set_gives_a_rate(rules, work)
+  if at < above.size {
+    prove identical(without(rules, at), without(above, at) + [last])
+    prove is_in_no_base(above, at, work)
+    if not (last.term.action is :set(_) and last.applies_to(work)) {
+      deleting_keeps_steps(above, at, work)
+    }
+
+    if last.term.action is :freeze(_, as_of) and last.applies_to(work) {
+      deleting_keeps_steps(above, at, work.on(as_of))
+    }
+
+    same_rule_keeps_steps(without(above, at), above, last, work)
+    prove identical(rules, above + [last])
+  }
+}
+
+// What a rule does depends only on its base, and on any calculation that it doesn't replace.
+proof fn same_rule_keeps_steps(a: [SharedRule], b: [SharedRule], rule: SharedRule, work: Work) {
+  require steps_for(a, work) == steps_for(b, work)
+    or (rule.term.action is :set(_) and rule.applies_to(work))
+  require rule.base_for(a, work) == rule.base_for(b, work) or not rule.applies_to(work)
+
+  claim steps_for(a + [rule], work) == steps_for(b + [rule], work)
 }

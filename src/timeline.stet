@@ -1,5 +1,5 @@
 // Cuts a block's days apart wherever its calculation changes.
-import ./bases { find_bases, unchecked_overflow }
+import ./bases { apply_as_on, are_bases, find_bases, unchecked_overflow }
 import ./pieces { Piece, count_covering, follow_rules, none_repeats }
 import ./rates { Calculation, Rate, in_cents }
 import ./rules { SharedRule, steps_for }
@@ -48,13 +48,19 @@ pub fn cut_days(rules: [SharedRule], block: Block) -> List<Piece> {
 
 fn calculation_on(rules: [SharedRule], bases: [Rate?], day: Day) -> Calculation {
   claim every work: Work {
-    if every rule in rules { rule.applies_to(work) == rule.days.has(day) } {
+    if are_bases(bases, rules, work) and apply_as_on(rules, day, work) {
       in_cents(result) == steps_for(rules, work)
     }
   }
 
   var steps: Calculation = []
   for at, rule in rules {
+    invariant every work: Work {
+      if are_bases(bases, rules, work) and apply_as_on(rules, day, work) {
+        in_cents(steps) == steps_for(rules[..at], work)
+      }
+    }
+
     if not rule.days.has(day) { continue }
     rule.term.apply_to(edit steps, bases[at]) catch _ { unchecked_overflow() }
   }

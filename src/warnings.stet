@@ -2,7 +2,7 @@
 import ./catalog { Catalog }
 import ./fates { Fact, Fate, Fates, shows }
 import ./rules {
-  Rule, SharedRule, cents_for, deleting_keeps_steps, in_line_order, is_set_by_any,
+  Rule, SharedRule, cents_for, deleting_keeps_steps, in_line_order, is_in_no_base, is_set_by_any,
   only_a_set_gives_a_rate, steps_for, without,
 }
 import ./work { Day, Span, Work, date_text }
@@ -48,11 +48,28 @@ spec fn Case.is_wholly_replaced(self) -> Bool {
   }
 }
 
+spec fn Case.is_read(self) -> Bool {
+  any work: Work {
+    @catalog.has_work(work, @period) and any freeze in @rules { freeze.reads(@rule, @rules, work) }
+  }
+}
+
+spec fn Case.is_followed_by(self, raise: Rule) -> Bool {
+  any work: Work { @has_work(work) and raise.raises_after(@rule.line, work) }
+}
+
+spec fn Case.above(self) -> [SharedRule] { @rules.filter(other => other.line < @rule.line) }
+
+spec fn Case.lacks_base(self) -> Bool {
+  @rule.term.action is :freeze(_, _)
+    and any work: Work { @has_work(work) and @rule.base_for(@above(), work) is none }
+}
+
 // The definition of the warning that a rule gets, which the code is proved against.
 spec fn Case.calls_for(self, reason: Reason?) -> Bool {
   if @rule.days.first > @period.last {
     reason is some(:starts_late)
-  } else if @is_wholly_replaced() {
+  } else if @is_wholly_replaced() and not @is_read() {
     reason is some(:wholly_replaced(line))
       and (any set in @rules { set.line == line and @loses_work_to(set.value) })
       and every set in @rules { set.line >= line or not @loses_work_to(set.value) }
@@ -65,6 +82,14 @@ spec fn Case.calls_for(self, reason: Reason?) -> Bool {
       and every set in @rules {
         set.line >= line or not (set.clients is :all and @loses_work_to(set.value))
       }
+  } else if @rule.clients is :only(_)
+      and @rule.term.action is :set(_) | :cap(_) | :freeze(_, _)
+      and (any raise in @rules { @is_followed_by(raise.value) }) {
+    reason is some(:followed_by_raise(line))
+      and (any raise in @rules { raise.line == line and @is_followed_by(raise.value) })
+      and every raise in @rules { raise.line >= line or not @is_followed_by(raise.value) }
+  } else if @lacks_base() and @rule.term.action is :freeze(_, as_of) {
+    reason is some(:no_base(day)) and day == as_of
   } else {
     reason is none
   }
@@ -159,6 +184,25 @@ proof fn fate_gives_reason(case: Case, at: Size, fate: Fate) {
     }
   }
 
+  prove fate.has(:read_by_freeze) == case.is_read()
+  prove every work: Work {
+    (cents_for(case.above(), work) is none) == every set in case.rules {
+      not (set.line < case.rule.line and set.term.action is :set(_) and set.applies_to(work))
+    }
+  } by {
+    only_a_set_gives_a_rate(case.above(), work)
+  }
+
+  prove fate.has(:no_base) == case.lacks_base()
+  prove every raise in case.rules {
+    if case.is_followed_by(raise.value) { fate.has(:firm_wide_raise_by_line(raise.line)) }
+  }
+
+  if fate.first_firm_wide_raise is some(line) {
+    prove fate.has(:firm_wide_raise_by_line(line))
+    prove any raise in case.rules { raise.line == line and case.is_followed_by(raise.value) }
+  }
+
   if fate.first_set is some(line) {
     prove fate.has(:set_by_line(line))
     prove any set in case.rules { set.line == line and case.loses_work_to(set.value) }
@@ -192,5 +236,8 @@ pub proof fn deleting_changes_nothing(
   prove not rules[at].applies_to(work)
     or is_set_by_any(rules[at + 1..], work)
     or not is_set_by_any(rules, work)
+  prove rules[at].days.first > period.last
+    or every freeze in rules { not freeze.reads(rules[at].value, rules, work) }
+  prove is_in_no_base(rules, at, work)
   deleting_keeps_steps(rules, at, work)
 }

@@ -51,6 +51,17 @@ pub spec fn Block.covers(self, work: Work) -> Bool {
     and @days.first <= work.day <= @days.last
 }
 
+// Some work that the block covers, if it covers any.
+pub spec fn Block.first_work(self) -> Work {
+  Work {
+    client: @client,
+    matter: @matters.first() else 0,
+    seniority: @seniorities.first() else 0,
+    office: @offices.first() else 0,
+    day: @days.first,
+  }
+}
+
 // The block covers this work and lists one of its names twice, which --flat would write as two
 // lines that overlap.
 pub spec fn Block.repeats(self, work: Work) -> Bool {
