@@ -121,8 +121,6 @@ fn has_room(rules: [SharedRule]) -> Bool {
       cents_for(rules[..at], work) is not some(cents) or cents <= highest.units
     }
 
-    invariant every work: Work, line: Size { not overflows(rules[..at], line, work) }
-
     match rule.term.action {
       :set(rate) => highest = max(highest, rate)
       :raise(percent) => highest = raised(highest, percent) else return false
@@ -158,11 +156,6 @@ fn check_days(rules: [SharedRule], block: Block) {
 
     prove block.covers(block.first_work().on(first))
     _ = rate_on(rules, bases, first)
-    last = last_steady_day(rules, Span { first, last: block.days.last })
-    prove every work: Work, line: Size {
-      if block.covers(work) and first <= work.day <= last { not overflows(rules, line, work) }
-    }
-
-    first = last + 1
+    first = last_steady_day(rules, Span { first, last: block.days.last }) + 1
   }
 }

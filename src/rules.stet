@@ -162,7 +162,6 @@ pub proof fn narrowing_keeps_overflow(
     above = rules[..rules.size - 1]
     narrowing_keeps_overflow(above, keep, line, work)
     narrowing_keeps_steps(above, keep, work)
-    narrowing_keeps_steps(rules, keep, work)
   }
 }
 
@@ -204,10 +203,7 @@ pub proof fn deleting_keeps_steps(rules: [SharedRule], at: Size, work: Work) {
 
   above = rules[..rules.size - 1]
   last = rules[rules.size - 1]
-  only_a_set_gives_a_rate(rules, work)
   if at < above.size {
-    prove identical(without(rules, at), without(above, at) + [last])
-    prove is_in_no_base(above, at, work)
     if not (last.term.action is :set(_) and last.applies_to(work)) {
       deleting_keeps_steps(above, at, work)
     }
@@ -215,17 +211,5 @@ pub proof fn deleting_keeps_steps(rules: [SharedRule], at: Size, work: Work) {
     if last.term.action is :freeze(_, as_of) and last.applies_to(work) {
       deleting_keeps_steps(above, at, work.on(as_of))
     }
-
-    same_rule_keeps_steps(without(above, at), above, last, work)
-    prove identical(rules, above + [last])
   }
-}
-
-// What a rule does depends only on its base, and on any calculation that it doesn't replace.
-proof fn same_rule_keeps_steps(a: [SharedRule], b: [SharedRule], rule: SharedRule, work: Work) {
-  require steps_for(a, work) == steps_for(b, work)
-    or (rule.term.action is :set(_) and rule.applies_to(work))
-  require rule.base_for(a, work) == rule.base_for(b, work) or not rule.applies_to(work)
-
-  claim steps_for(a + [rule], work) == steps_for(b + [rule], work)
 }

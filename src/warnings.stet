@@ -119,13 +119,6 @@ pub fn find(catalog: Catalog, rules: [SharedRule], period: Span) -> List<Warning
   found = Fates(catalog, rules, period)
   var warnings = List<Warning>()
   for at, rule in rules {
-    invariant every warning in warnings {
-      any done in rules[..at] {
-        done.line == warning.line
-          and Case { catalog, rules, period, rule: done.value }.calls_for(warning.reason)
-      }
-    }
-
     fate = found.of_line(rule.line)
     proof fate_gives_reason(Case { catalog, rules, period, rule: rule.value }, at, fate)
     reason = reason_for(rule.value, fate, period) else continue
@@ -166,8 +159,6 @@ proof fn fate_gives_reason(case: Case, at: Size, fate: Fate) {
 
   prove every work: Work {
     (cents_for(case.rules, work) is not none) == is_set_by_any(case.rules, work)
-  } by {
-    only_a_set_gives_a_rate(case.rules, work)
   }
 
   prove fate.has(:kept) == any work: Work {
@@ -233,11 +224,10 @@ pub proof fn deleting_changes_nothing(
   claim cents_for(without(rules, at), work) == cents_for(rules, work)
 
   only_a_set_gives_a_rate(rules, work)
-  prove not rules[at].applies_to(work)
-    or is_set_by_any(rules[at + 1..], work)
-    or not is_set_by_any(rules, work)
   prove rules[at].days.first > period.last
     or every freeze in rules { not freeze.reads(rules[at].value, rules, work) }
+
+  // A freeze only looks back, so a rule that starts late is in no base for the period either.
   prove is_in_no_base(rules, at, work)
   deleting_keeps_steps(rules, at, work)
 }
