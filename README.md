@@ -35,13 +35,48 @@ Both files are CSV in UTF-8, with a header, and their columns may be in any orde
 
 | Column | What it holds |
 |-|-|
-| `action` | `set` replaces the rate, along with any earlier discount or cap. `discount` takes a percentage off, and rounds to the cent, with half a cent going up. `cap` lowers a rate that's above it. Neither of those does anything to work that has no rate yet. |
-| `amount` | A rate such as `450` or `1250.50`, or for a discount, a percentage such as `12.5%`. |
+| `action` | `set` replaces the rate, along with all that came before it. `discount` takes a percentage off and `raise` adds one, and both round to the cent, with half a cent going up. `cap` lowers a rate that's above it, and `freeze` caps it by an earlier day's rate. Only `set` does anything to work that has no rate yet. |
+| `amount` | A rate such as `450` or `1250.50`, or for a discount, a raise or a freeze, a percentage from 0% to 100%, such as `12.5%`. |
 | `client`, `matter`, `seniority`, `office` | Names from the catalog, with `\|` between them, or blank for all. A rule that names a matter has to name just one client. |
 | `from`, `to` | The rule's first and last day, as YYYY-MM-DD, or blank for no limit. |
+| `as_of` | The day that a freeze takes its base from. Every freeze needs one, and no other rule may have one. |
 | `source` | Any text, such as the agreement's name. It's shown in the calculation. |
 
 Only the first two columns are required. [NOTES.md](NOTES.md) has the finer points.
+
+## Raises and freezes
+A freeze's **base** is the rate that the rules above it, earlier freezes included, give the same matter, seniority and office on its `as_of` day, even outside the period. It acts as a cap at the base plus its amount, rounded like a raise. Where there's no base, it does nothing. It covers only days after `as_of`, so a blank `from` means the next day, and a `from` or `to` that isn't after it is refused.
+
+**Put the standard rates and all the firm's raises first, then a client's freezes, earliest first, and then its discount.** When next year's raise comes, add it above the clients' rules, or it goes on top of their frozen rates.
+
+**"2026 rates, less 10%",** for 2027 and 2028:
+
+    action,amount,client,from,to,as_of
+    set,800,,,,
+    raise,5%,,2027-01-01,,
+    raise,5%,,2028-01-01,,
+    freeze,0%,Acme,,2028-12-31,2026-12-31
+    discount,10%,Acme,2027-01-01,2028-12-31,
+
+Acme pays 720.00 in both years. Above the freeze, the discount would come off the raised rate, and give 756.00 in 2027. As it is, that year reads:
+
+    set 800.00; plus 5% = 840.00; frozen at 800.00 as of 2026-12-31; less 10% = 720.00
+
+**"No more than 3% a year",** for 2027 and 2028, takes a freeze for each year:
+
+    action,amount,client,from,to,as_of
+    set,800,,,,
+    raise,5%,,2027-01-01,,
+    raise,5%,,2028-01-01,,
+    freeze,3%,Acme,,2027-12-31,2026-12-31
+    freeze,3%,Acme,,2028-12-31,2027-12-31
+
+Each needs its `to`, or the first would hold 2028 at 824.00 too. The two years read:
+
+    set 800.00; plus 5% = 840.00; frozen at 800.00 as of 2026-12-31 plus 3% = 824.00
+    set 800.00; plus 5% = 840.00; plus 5% = 882.00; frozen at 824.00 as of 2027-12-31 plus 3% = 848.72
+
+A raise that takes a rate past 92233720368547758.07, the largest that `set` accepts, is refused, even on a day outside the period.
 
 ## Warnings
 A rule that looks lost gets one line on standard error, before anything about unpriced work. **Read these before you import the table,** since they change neither it nor the exit code.
@@ -53,8 +88,12 @@ A rule's work is what it covers, within the period, that has a rate. It gets the
 | Warning | What it means | What to do |
 |-|-|-|
 | `starts after the period` | Its first day is after `--to`. | Check the date, such as 2072 for 2027. If it really starts later, leave it. |
-| `wholly replaced, first by the set on line N` | All its work is covered by `set`s further down. N is the first that covers any. | If the term still holds, move it below all those `set`s. If not, delete it, which changes no rate in this period. |
+| `wholly replaced, first by the set on line N` | All its work is covered by `set`s further down, and no freeze reads it. N is the first that covers any. | If the term still holds, move it below all those `set`s. If not, delete it, which changes no rate in this period. |
 | `partly replaced by the firm-wide set on line N` | It names a client, and some of its work is covered by a `set` further down whose client is blank. N is the first of those. | If the client's term should outlast the new standard rate, move that `set` above it. If not, narrow the rule's dates or names to the work that it's still for. |
+| `followed by the firm-wide raise on line N` | It's a set, a cap or a freeze that names a client, and some of its work is covered by a `raise` further down whose client is blank. N is the first of those. | If the client's term should hold against the raise, move the raise above it. If the client's rate should rise too, leave it. |
+| `no rate to freeze on DATE` | It's a freeze, and some of its work has no base, so that work isn't held. DATE is its `as_of`. | Check the date, and that a `set` above the freeze covers that day for all its work. |
+
+A freeze further down, whatever its days, reads a rule if, for some matter, seniority and office that both select, the rule covers the `as_of` day and no `set` between them does. So last year's rates aren't called wholly replaced while a freeze needs them.
 
 Nothing else is warned of, such as a rule that ended before `--from`, a cap that the rate never reaches, or a client's discount that gives way on one of several matters to that client's own `set`.
 
@@ -65,19 +104,21 @@ The proofs begin at the cells of the two files, and stop at the values that each
 
 **Proved of any files that are accepted** (src/catalog.stet, src/rule_file.stet):
 - The catalog has each row's name under its kind, each matter under its client, and no other names.
-- Each row of the rules becomes one rule, in its place, with its action and source, and just the names and days that it lists. So a row with an unknown name or action is never accepted.
+- Each row of the rules becomes one rule, in its place, with its action, source and any `as_of`, and just the names and days that it lists. So a row with an unknown name or action is never accepted. Nor is an `as_of` on another action, or a freeze that has none or covers a day that isn't after it.
 - A rule for one client's matter never reaches another client.
 
 **Proved of any run that writes its results,** for all of the catalog's work in the period, with or without `--flat` (src/main.stet, src/export.stet):
 - Work that has a rate matches exactly one row.
-- That row has the rate that the rules give, to the cent, with discounts and caps in their declared order. Its calculation has the steps that the rules give.
+- That row has the rate that the rules give, to the cent, with all five actions in their declared order. Its calculation has the steps that the rules give, each freeze's base included. Neither depends on the period.
 - No row covers a date or a category that has no rate, or that wasn't asked for.
 - Work that has no rate is on exactly one line of the unpriced list, and no other work is on any.
 - It exits with 0 only if all the work is in the table.
 
-**Proved of the arithmetic** (src/rates.stet):
-- A discount or a cap never raises a rate, takes it below zero, or gives a rate to work that had none.
-- A calculation cites only rules that apply to the work, and begins with a `set`. Each later step lowers the rate to its cap, or to within half a cent of its exact discount.
+**Proved of the arithmetic** (src/rates.stet, src/rules.stet, src/overflow.stet):
+- A discount, a cap or a freeze never raises a rate or takes it below zero, and a raise never lowers one. None of them gives a rate to work that had none.
+- A freeze never leaves a rate above its limit, though a later `raise` or `set` can take it there.
+- A calculation cites only rules that apply to the work, and begins with a `set`. Each later step takes the rate to its cap, or to within half a cent of its exact discount, raise or limit.
+- No result is written if a raise takes any of the catalog's rates past the largest. The check for that finds fault only with such a raise, and gives its line.
 
 **Proved of the warnings that are found** (src/warnings.stet):
 - Each rule gets just the warning that the list above gives it, with the right N, or none. They're in the order of the file.
@@ -93,4 +134,4 @@ It's also proved that no file is changed until both inputs have been accepted, a
 - Saving the files, and the other exit codes. test/places.py checks that a result doesn't replace an input or the other result, and that two spellings of one new file are refused.
 - The order of the rows, and that no two are left that could be joined.
 
-A firm with 2,000 clients, 22,000 matters, 8 seniorities, 12 offices and 8,300 rules takes about a second and a half, and gives 415,000 rows. test/scale.py checks that the time grows in step with the number of clients, matters, seniorities or offices.
+A firm with 2,000 clients, 22,000 matters, 8 seniorities, 12 offices and 8,300 rules takes about a second and a half, and gives 415,000 rows. test/scale.py checks that the time grows in step with the number of clients, matters, seniorities or offices, even if each matter has its own `as_of`, or is under sixty freezes. It grows with the square of the freezes on the same work: 48 that each cover all of that large firm take it to about six seconds.

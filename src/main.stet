@@ -44,6 +44,7 @@ claim before write_results(_, firm, agreed) {
     }
 }
 
+// Nor is one written if a raise takes a rate past the largest.
 claim before write_results(_, firm, agreed) {
   any overflow.check(names, rules) returned _ {
     identical(names, firm) and identical(rules, agreed)
