@@ -134,4 +134,4 @@ It's also proved that no file is changed until both inputs have been accepted, a
 - Saving the files, and the other exit codes. test/places.py checks that a result doesn't replace an input or the other result, and that two spellings of one new file are refused.
 - The order of the rows, and that no two are left that could be joined.
 
-A firm with 2,000 clients, 22,000 matters, 8 seniorities, 12 offices and 8,300 rules takes about a second and a half, and gives 415,000 rows. test/scale.py checks that the time grows in step with the number of clients, matters, seniorities or offices, even if each matter has its own `as_of`, or is under sixty freezes. It grows with the square of the freezes on the same work: 48 that each cover all of that large firm take it to about six seconds.
+A firm with 2,000 clients, 22,000 matters, 8 seniorities, 12 offices and 8,300 rules takes about a second and a half, and gives 415,000 rows. test/scale.py checks that the time grows in step with the number of clients, matters, seniorities or offices, even if each matter has its own `as_of`, or is under sixty freezes. It grows with the square of the freezes on the same work: 48 that each cover all of that large firm take it to about seven seconds.
