@@ -1,8 +1,7 @@
 # Notes
 
 ## Open questions about the spec
-- May a raise, or the increase that a freeze allows, be over 100%? It's "written as for a discount", so for now it's refused.
-- On which work does a raise past the largest rate count? For now, on any of the catalog's, on any day, even if a later rule replaces or lowers that rate. So the period never decides whether a file is accepted. But deleting a rule that's warned of can get the file refused, if only that rule kept a raise under the largest rate.
+- What should happen when `round_to` would take a discount up, or a raise down? 784.00 less 0.1% is nearest to 785.00, and 782.00 plus 0% to 780.00. That would break rule 6, so for now the rate stays as it was, even though it isn't a multiple, and the step is left out with no warning. The next multiple the other way isn't used, since it isn't "the nearest", and may be far more than was agreed.
 
 ## Rules that must always hold
 1. Work that has a rate matches exactly one row of the import table.
@@ -15,11 +14,14 @@
 8. A rule is warned of exactly when the list below says so. Deleting one that's wholly replaced, or starts after the period, changes no rate or calculation in the period.
 9. Every filled line below the header of an accepted file is one row of its own.
 10. A run that exits with 2 has saved nothing.
+11. A step that's shown as rounded ends at a multiple of its `round_to`.
 
 ## Other rules
 - The work to price is every listed matter, at every listed seniority and office, on every day of the period.
 - A row is for one client, and lists its matters, seniorities and offices by name. There's no wildcard, since one would also match an office or a matter that's added later and has no rate.
-- A rate is rounded after each discount or raise, to the nearest cent, with half a cent going up, so that each step can be checked by hand.
+- A rate is rounded once after each discount or raise, so that each step can be checked by hand. It goes from the exact figure to the nearest multiple of `round_to`, or the nearest cent if that's blank, with a half going up. The nearest multiple may be 0.00. A freeze's limit is always rounded to the cent.
+- A `round_to` is written as a rate, and is above zero. Only a discount or a raise may have one. Its step says "to the nearest" whenever the cell is filled, even with 0.01.
+- A raise whose rounded rate is past the largest is refused, for any of the catalog's work, on any day, whatever follows it. So deleting a rule that's warned of can get a file refused. A discount is never refused for that, since it leaves the rate as it was.
 - A `set` starts the rate afresh, and any other action that comes before any `set` does nothing.
 - Pieces are joined only if their calculations read the same, sources included.
 - A rule's work is what it covers, within the period, that has a rate. A rule gets the first of these warnings that fits it, and no other:
