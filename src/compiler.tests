@@ -19,11 +19,14 @@ fn some_action(first: Int, edit rng: random.Rng) -> Action {
     :set(100),
     :set(333.33),
     :set(0),
-    :discount(10),
-    :discount(12.5),
+    :discount(10, none),
+    :discount(12.5, none),
     :cap(90),
     :cap(300),
-    :raise(5),
+    :raise(5, none),
+    :discount(1, 25),
+    :raise(4.5, 5),
+    :raise(0, 40),
     :freeze(0, first - 1),
     :freeze(3, first - 1 - rng.below(3)),
   ]
@@ -58,6 +61,13 @@ fn some_rules(seed: u32) -> List<SharedRule> {
 
 fn admits(selection: Selection, id: Id) -> Bool { selection is not :only(ids) or ids.has(id) }
 
+// The multiple of so many cents that's nearest to a figure in millionths of a cent.
+fn nearest(exact: Int, cents: Int) -> Int {
+  below = exact / 1_000_000 / cents * cents
+  above = below + cents
+  if exact - below * 1_000_000 < above * 1_000_000 - exact { below } else { above }
+}
+
 // Each term that took effect on this work, with the cents that it left.
 fn model(rules: [SharedRule], work: Work) -> List<(Term, Int)> {
   var steps = List<(Term, Int)>()
@@ -73,9 +83,11 @@ fn model(rules: [SharedRule], work: Work) -> List<(Term, Int)> {
     (_, cents) = steps.last() else continue
     after = match rule.term.action {
       :set(_) => cents
-      :discount(percent) => (2 * cents * (1_000_000 - percent.units) / 1_000_000 + 1) / 2
+      :discount(percent, round_to) =>
+        min(cents, nearest(cents * (1_000_000 - percent.units), round_to?.units else 1))
       :cap(limit) => min(cents, limit.units)
-      :raise(percent) => (2 * cents * (1_000_000 + percent.units) / 1_000_000 + 1) / 2
+      :raise(percent, round_to) =>
+        max(cents, nearest(cents * (1_000_000 + percent.units), round_to?.units else 1))
       :freeze(allowed, day) => {
         (_, base) = model(rules[..at], Work { ..work, day }).last() else continue
         min(cents, (2 * base * (1_000_000 + allowed.units) / 1_000_000 + 1) / 2)

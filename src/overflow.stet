@@ -123,8 +123,8 @@ fn has_room(rules: [SharedRule]) -> Bool {
 
     match rule.term.action {
       :set(rate) => highest = max(highest, rate)
-      :raise(percent) => highest = raised(highest, percent) else return false
-      :discount(_) | :cap(_) | :freeze(_, _) => {}
+      :raise(percent, round_to) => highest = raised(highest, percent, round_to) else return false
+      :discount(_, _) | :cap(_) | :freeze(_, _) => {}
     }
   }
 

@@ -5,15 +5,17 @@ pub type Money = Decimal(2)
 pub type Rate = Money where it >= 0
 pub type Percentage = Decimal(4)
 pub type Adjustment = Percentage where 0 <= it <= 100
+pub type Increment = Money where it > 0
 
 pub const largest_rate: Rate = 92_233_720_368_547_758.07
 const hundred_percent = 1_000_000  // In a Percentage's units.
 
+// A discount or a raise that has no `round_to` is rounded to the cent.
 pub type Action =
   | set(Rate)
-  | discount(Adjustment)
+  | discount(Adjustment, round_to: Increment?)
   | cap(Rate)
-  | raise(Adjustment)
+  | raise(Adjustment, round_to: Increment?)
   | freeze(allowed: Adjustment, as_of: Day)
 
 // An action, and the agreement that it comes from. The source may be empty.
@@ -33,19 +35,23 @@ pub data TooLarge {}
 pub spec fn Action.cents_after(self, before: Int?, base: Int?) -> Int? {
   match self {
     :set(rate) => rate.units
-    :discount(percent) => ((try before) * (1_000_000 - percent.units) + 500_000) / 1_000_000
+    :discount(percent, round_to) =>
+      min(try before, cents_plus(try before, -percent.units, round_to))
     :cap(limit) => min(try before, limit.units)
-    :raise(percent) => cents_plus(try before, percent)
+    :raise(percent, round_to) => max(try before, cents_plus(try before, percent.units, round_to))
     :freeze(allowed, _) => if base is some(cents) {
-      min(try before, cents_plus(cents, allowed))
+      min(try before, cents_plus(cents, allowed.units, none))
     } else {
       before
     }
   }
 }
 
-spec fn cents_plus(cents: Int, percent: Adjustment) -> Int {
-  (cents * (1_000_000 + percent.units) + 500_000) / 1_000_000
+// The cents plus so many millionths of them, to the nearest multiple, with a half going up.
+spec fn cents_plus(cents: Int, millionths: Int, round_to: Increment?) -> Int {
+  exact = cents * (1_000_000 + millionths)
+  increment = round_to?.units else return (exact + 500_000) / 1_000_000
+  (exact + increment * 500_000) / (increment * 1_000_000) * increment
 }
 
 pub spec fn is_too_large(rate: Int?) -> Bool { rate is some(cents) and cents > largest_rate.units }
@@ -66,21 +72,26 @@ pub spec fn adds_up(steps: [ExactStep]) -> Bool {
     and every at in 1..steps.size { steps[at].follows_from(steps[at - 1].cents) }
 }
 
-// The step moves the rate the right way, to its cap or to within half a cent of its percentage.
+// The step moves the rate the right way, to its cap or to its percentage, rightly rounded.
 spec fn ExactStep.follows_from(self, before: Int) -> Bool {
   match @term.action {
     :set(_) => false
-    :discount(percent) => @cents < before and is_rounded(@cents, before, -percent.units)
+    :discount(percent, round_to) =>
+      @cents < before and is_rounded(@cents, before, -percent.units, round_to)
     :cap(limit) => @cents < before and @cents == limit.units
-    :raise(percent) => @cents > before and is_rounded(@cents, before, percent.units)
+    :raise(percent, round_to) =>
+      @cents > before and is_rounded(@cents, before, percent.units, round_to)
     :freeze(allowed, _) =>
-      @cents < before and @base is some(base) and is_rounded(@cents, base, allowed.units)
+      @cents < before and @base is some(base) and is_rounded(@cents, base, allowed.units, none)
   }
 }
 
-// These cents are within half a cent of the start plus so many millionths of it.
-spec fn is_rounded(cents: Int, start: Int, millionths: Int) -> Bool {
-  -500_000 <= (cents - start) * 1_000_000 - start * millionths <= 500_000
+// These cents are a multiple of the increment, and are within half of one of the start plus so many
+// millionths of it. Of two that are equally near, only the higher will do.
+spec fn is_rounded(cents: Int, start: Int, millionths: Int, round_to: Increment?) -> Bool {
+  increment = round_to?.units else 1
+  excess = (cents - start) * 1_000_000 - start * millionths
+  cents % increment == 0 and -increment * 500_000 < excess <= increment * 500_000
 }
 
 // The rate that this action leaves, if the rate was `before`. Only a freeze looks at the base.
@@ -93,7 +104,7 @@ pub fn Action.apply(self, before: Rate?, base: Rate?) -> Rate? {
 
   // A raise never lowers a rate, and the others never raise one.
   claim if succeeds and self is not :set(_) and before is some(was) and result is some(now) {
-    if self is :raise(_) { now >= was } else { 0 <= now <= was }
+    if self is :raise(_, _) { now >= was } else { 0 <= now <= was }
   }
 
   // A client with a freeze never pays more than was allowed, but for half a cent of rounding.
@@ -103,26 +114,37 @@ pub fn Action.apply(self, before: Rate?, base: Rate?) -> Rate? {
 
   match self {
     :set(rate) => rate
-    :discount(percent) => discounted(try before, percent)
+    :discount(percent, round_to) => discounted(try before, percent, round_to)
     :cap(limit) => min(try before, limit)
-    :raise(percent) => raised(try before, percent) else fail TooLarge {}
+    :raise(percent, round_to) => raised(try before, percent, round_to) else fail TooLarge {}
     :freeze(allowed, _) => frozen(try before, base else return before, allowed)
   }
 }
 
 fn frozen(rate: Rate, base: Rate, allowed: Adjustment) -> Rate {
   if rate <= base { return rate }
-  limit = raised(base, allowed) else return rate  // No rate can reach that limit.
+  limit = raised(base, allowed, none) else return rate  // No rate can reach that limit.
   min(rate, limit)
 }
 
-fn discounted(rate: Rate, percent: Adjustment) -> Rate {
-  rate.mul_div(hundred_percent - percent.units, hundred_percent, :half_up) else never
+// The nearest multiple may be above the rate, but a discount never raises one.
+fn discounted(rate: Rate, percent: Adjustment, round_to: Increment?) -> Rate {
+  nearest = scaled(rate, hundred_percent - percent.units, round_to) else return rate
+  min(rate, nearest)
 }
 
-// Returns none if that's past the largest rate.
-pub fn raised(rate: Rate, percent: Adjustment) -> Rate? {
-  try rate.mul_div(hundred_percent + percent.units, hundred_percent, :half_up)
+// Returns none if that's past the largest rate. The nearest multiple may be below the rate, but a
+// raise never lowers one.
+pub fn raised(rate: Rate, percent: Adjustment, round_to: Increment?) -> Rate? {
+  max(rate, try scaled(rate, hundred_percent + percent.units, round_to))
+}
+
+// So many millionths of the rate, rounded just once. Returns none if that's past the largest rate.
+fn scaled(rate: Rate, millionths: Int, round_to: Increment?) -> Rate? {
+  increment = round_to else return try rate.mul_div(millionths, hundred_percent, :half_up)
+  exact = i128(rate.units) * millionths
+  multiples = exact.div_round(i128(increment.units) * hundred_percent, :half_up) else never
+  Money.units(try Int.of(multiples * increment.units))
 }
 
 // Applies one more term to a calculation.
@@ -139,9 +161,10 @@ pub fn describe(steps: [Step]) -> Text { steps.map(step => step.describe()).join
 fn Step.describe(self) -> Text {
   arithmetic = match @term.action {
     :set(_) => "set {@rate}"
-    :discount(percent) => "less {percent_text(percent)} = {@rate}"
+    :discount(percent, round_to) =>
+      "less {percent_text(percent)}{rounding_text(round_to)} = {@rate}"
     :cap(_) => "capped at {@rate}"
-    :raise(percent) => "plus {percent_text(percent)} = {@rate}"
+    :raise(percent, round_to) => "plus {percent_text(percent)}{rounding_text(round_to)} = {@rate}"
     :freeze(allowed, as_of) => {
       base = @base else panic("a freeze with no base is never a step")
       held = "frozen at {base} as of {date_text(as_of)}"
@@ -153,3 +176,7 @@ fn Step.describe(self) -> Text {
 }
 
 fn percent_text(percent: Adjustment) -> Text { "{percent.text().without_trailing_zeros()}%" }
+
+fn rounding_text(round_to: Increment?) -> Text {
+  if round_to is some(increment) { " to the nearest {increment}" } else { "" }
+}

@@ -73,9 +73,9 @@ spec fn row_gives_term(record: Record, term: Term) -> Bool {
     and (as_of.size == 0 or word == "freeze")
     and match term.action {
       :set(rate) => word == "set" and parse_rate(amount) == rate
-      :discount(percent) => word == "discount" and parse_percent(amount) == percent
+      :discount(percent, _) => word == "discount" and parse_percent(amount) == percent
       :cap(limit) => word == "cap" and parse_rate(amount) == limit
-      :raise(percent) => word == "raise" and parse_percent(amount) == percent
+      :raise(percent, _) => word == "raise" and parse_percent(amount) == percent
       :freeze(allowed, day) => word == "freeze"
         and parse_percent(amount) == allowed
         and time.Date.parse(as_of)?.day_number() == day
@@ -130,9 +130,9 @@ fn read_action(record: Record) -> Action {
   word = record.cell("action")
   action: Action = match word.lower_ascii() {
     "set" => :set(read_rate(record))
-    "discount" => :discount(read_percent(record, "a discount"))
+    "discount" => :discount(read_percent(record, "a discount"), none)
     "cap" => :cap(read_rate(record))
-    "raise" => :raise(read_percent(record, "a raise"))
+    "raise" => :raise(read_percent(record, "a raise"), none)
     "freeze" => :freeze(read_percent(record, "an increase"), read_as_of(record))
     else => fail record.mistake("the action \"{word}\" isn't set, discount, cap, raise or freeze")
   }

@@ -33,7 +33,7 @@ test "each cell narrows its own category" {
   expect rule("Discount,12.5 %,birch,Merger,Partner,Paris | London,1970-01-02,1970-01-31,Letter")
     == Rule {
       line: 2,
-      term: Term { action: :discount(12.5), source: "Letter" },
+      term: Term { action: :discount(12.5, none), source: "Letter" },
       clients: :only(Set.of([1])),
       matters: :only(Set.of([1])),
       seniorities: :only(Set.of([0])),
@@ -145,9 +145,9 @@ const actions: List<(Action, Text, Text)> = [
   (:set(450), "set", "450"),
   (:set(0.05), "set", "0.05"),
   (:cap(450), "cap", "450.0"),
-  (:discount(12.5), "discount", "12.5%"),
-  (:discount(100), "discount", "100 %"),
-  (:raise(2.5), "raise", "2.50%"),
+  (:discount(12.5, none), "discount", "12.5%"),
+  (:discount(100, none), "discount", "100 %"),
+  (:raise(2.5, none), "raise", "2.50%"),
 ]
 
 const dates: List<(Day, Text)> = [(-1, "1969-12-31"), (0, "1970-01-01"), (21_243, "2028-02-29")]

@@ -23,7 +23,7 @@ pub data Rule {
 
 pub fn Rule.is_set(self) -> Bool { @term.action is :set(_) }
 
-pub fn Rule.is_firm_wide_raise(self) -> Bool { @term.action is :raise(_) and @clients is :all }
+pub fn Rule.is_firm_wide_raise(self) -> Bool { @term.action is :raise(_, _) and @clients is :all }
 
 // The day that a freeze takes its base from. Other rules have none.
 pub fn Rule.as_of(self) -> Day? {
@@ -72,7 +72,7 @@ pub spec fn Rule.replaces(self, line: Size, work: Work) -> Bool {
 
 // This is a firm-wide raise that's below the line, and covers the work.
 pub spec fn Rule.raises_after(self, line: Size, work: Work) -> Bool {
-  @term.action is :raise(_) and @clients is :all and @line > line and @applies_to(work)
+  @term.action is :raise(_, _) and @clients is :all and @line > line and @applies_to(work)
 }
 
 // This is a freeze that reads the rule, for the work's matter, seniority and office.
@@ -143,7 +143,7 @@ pub spec fn overflows(rules: [SharedRule], line: Size, work: Work) -> Bool {
   above = rules[..rules.size - 1]
   overflows(above, line, work)
     or (rule.line == line
-      and rule.term.action is :raise(_)
+      and rule.term.action is :raise(_, _)
       and not is_too_large(cents_for(above, work))
       and is_too_large(cents_for(rules, work)))
 }

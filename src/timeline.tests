@@ -14,7 +14,7 @@ fn timeline(rules: [SharedRule], days: Span = Span { first: 1, last: 30 }) -> Li
 }
 
 test "an exception cuts a range in three, and includes both of its ends" {
-  expect timeline([during(-5, 99, :set(100)), during(10, 10, :discount(10))])
+  expect timeline([during(-5, 99, :set(100)), during(10, 10, :discount(10, none))])
     == ["1 to 9: set 100.00", "10 to 10: set 100.00; less 10% = 90.00", "11 to 30: set 100.00"]
 }
 
@@ -42,7 +42,7 @@ test "a freeze takes its base from the rules above it, even outside the period" 
     during(-9, 99, :set(800)),
     during(-9, -1, :cap(700)),
     during(0, 20, :freeze(0, -1)),
-    during(-9, -1, :discount(50)),
+    during(-9, -1, :discount(50, none)),
   ]) == ["1 to 20: set 800.00; frozen at 700.00 as of 1969-12-31", "21 to 30: set 800.00"]
 }
 
