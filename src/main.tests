@@ -436,6 +436,115 @@ test "four years of monthly freezes leave one step" with scenarios {
   })
 }
 
+test "a raise and a discount each round to their own multiple" with scenarios {
+  rules = """
+    action,amount,matter,client,seniority,round_to,source
+    set,785,,,Partner,,Standard
+    set,410,,,Associate,,Standard
+    raise,4.5%,,,,5,Review
+    discount,12.5%,Merger,Acme,,1,Letter
+    """
+  rows = """
+    Acme,Merger,Partner,London,2027-01-01,2027-12-31,718.00,set 785.00 (Standard); plus 4.5% to the nearest 5.00 = 820.00 (Review); less 12.5% to the nearest 1.00 = 718.00 (Letter)
+    Acme,Merger,Associate,London,2027-01-01,2027-12-31,376.00,set 410.00 (Standard); plus 4.5% to the nearest 5.00 = 430.00 (Review); less 12.5% to the nearest 1.00 = 376.00 (Letter)
+    Acme,Patents,Partner,London,2027-01-01,2027-12-31,820.00,set 785.00 (Standard); plus 4.5% to the nearest 5.00 = 820.00 (Review)
+    Acme,Patents,Associate,London,2027-01-01,2027-12-31,430.00,set 410.00 (Standard); plus 4.5% to the nearest 5.00 = 430.00 (Review)
+    """
+  with_acme(rules, () => {
+    expect run_command(whole_year) == CommandResult { stdout: table_of(rows) }
+  })
+}
+
+test "a step says what it's rounded to whenever the cell is filled" with scenarios {
+  rules = """
+    action,amount,client,matter,seniority,round_to
+    set,450.55,,,,
+    discount,10%,Acme,Merger,Partner,1
+    discount,10%,Acme,Merger,Associate,0.25
+    discount,10%,Acme,Patents,Partner,0.01
+    discount,10%,Acme,Patents,Associate,
+    """
+  rows = """
+    Acme,Merger,Partner,London,2027-01-01,2027-12-31,405.00,set 450.55; less 10% to the nearest 1.00 = 405.00
+    Acme,Merger,Associate,London,2027-01-01,2027-12-31,405.50,set 450.55; less 10% to the nearest 0.25 = 405.50
+    Acme,Patents,Partner,London,2027-01-01,2027-12-31,405.50,set 450.55; less 10% to the nearest 0.01 = 405.50
+    Acme,Patents,Associate,London,2027-01-01,2027-12-31,405.50,set 450.55; less 10% = 405.50
+    """
+  with_acme(rules, () => {
+    expect run_command(whole_year) == CommandResult { stdout: table_of(rows) }
+  })
+}
+
+test "a freeze's base is the rounded rate" with scenarios {
+  rules = """
+    action,amount,client,matter,from,as_of,round_to
+    set,785,,,,,
+    raise,4.5%,,,2027-01-01,,5
+    raise,4.5%,,,2028-01-01,,5
+    freeze,3%,Acme,Merger,,2027-12-31,
+    """
+  rows = """
+    Acme,Merger,Partner|Associate,London,2028-01-01,2028-12-31,844.60,set 785.00; plus 4.5% to the nearest 5.00 = 820.00; plus 4.5% to the nearest 5.00 = 855.00; frozen at 820.00 as of 2027-12-31 plus 3% = 844.60
+    Acme,Patents,Partner|Associate,London,2028-01-01,2028-12-31,855.00,set 785.00; plus 4.5% to the nearest 5.00 = 820.00; plus 4.5% to the nearest 5.00 = 855.00
+    """
+  with_acme(rules, () => {
+    expect run_command("catalog.csv rules.csv --from 2028-01-01 --to 2028-12-31")
+      == CommandResult { stdout: table_of(rows) }
+  })
+}
+
+test "a raise that rounds back to the rate cuts no row" with scenarios {
+  rules = """
+    action,amount,seniority,from,round_to
+    set,1000,Partner,,
+    set,400,Associate,,
+    raise,0.25%,,2027-07-01,5.00
+    """
+  rows = """
+    Acme,Merger|Patents,Partner,London,2027-01-01,2027-06-30,1000.00,set 1000.00
+    Acme,Merger|Patents,Partner,London,2027-07-01,2027-12-31,1005.00,set 1000.00; plus 0.25% to the nearest 5.00 = 1005.00
+    Acme,Merger|Patents,Associate,London,2027-01-01,2027-12-31,400.00,set 400.00
+    """
+  with_acme(rules, () => {
+    expect run_command(whole_year) == CommandResult { stdout: table_of(rows) }
+  })
+}
+
+test "a rounded discount gives no rate to work that has none" with scenarios {
+  rules = """
+    action,amount,seniority,round_to
+    set,785,Partner,
+    discount,15%,,10
+    """
+  rows = """
+    Acme,Merger,Partner,London,2027-01-01,2027-12-31,670.00,set 785.00; less 15% to the nearest 10.00 = 670.00
+    Acme,Patents,Partner,London,2027-01-01,2027-12-31,670.00,set 785.00; less 15% to the nearest 10.00 = 670.00
+    """
+  with_acme(rules, () => {
+    result = run_command("{whole_year} --flat")
+    expect result.exit_code == 1 and result.stdout == table_of(rows)
+    expect result.stderr.contains("Acme,Merger|Patents,Associate,London,2027-01-01,2027-12-31")
+  })
+}
+
+test "a mistake in rounding is refused, with its line" with scenarios {
+  (rows, message) = each(
+    ("set,785,\nraise,4.5%,5\ncap,802,5", "4: only a discount or a raise has a round_to"),
+    (
+      "set,785,\ndiscount,10%,0.00",
+      `3: "0.00" isn't an amount above zero to round to, such as 5 or 0.25`,
+    ),
+    (
+      "set,46116860184273879.03,\nraise,100%,5",
+      "3: this raise takes a rate past the largest, 92233720368547758.07",
+    ),
+  )
+
+  with_acme("action,amount,round_to\n{rows}\n", () => {
+    expect run_command(whole_year) == refused("rules.csv:{message}")
+  })
+}
+
 test "whatever fails, the table is the old one or the new one" with scenarios {
   with_example(() => {
     write_file("table.csv", "old")

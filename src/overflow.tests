@@ -4,9 +4,9 @@ const listed: Str = embed "../example/catalog.csv"
 const set_largest = "set,92233720368547758.07"
 
 // The first row is on line 2.
-fn refused_line(rows: [Str]) -> Size? {
+fn refused_line(rows: [Str], columns: Str = "client,matter,office,from,to") -> Size? {
   firm = catalog.read(listed)
-  agreed = rule_file.read("action,amount,client,matter,office,from,to\n" + rows.join("\n"), firm)
+  agreed = rule_file.read("action,amount,{columns}\n" + rows.join("\n"), firm)
   check(firm, agreed) catch raise { return raise.line }
   none
 }
@@ -33,4 +33,14 @@ test "a raise that never meets the large rate is accepted" {
   expect refused_line(["{set_largest},,,,,2026-12-31", "raise,1%,,,,2027-01-01,"]) is none
   expect refused_line(["{set_largest},,,,,", "cap,800,,,,,", "raise,1%,,,,,"]) is none
   expect refused_line(["raise,1%,,,,,", "{set_largest},,,,,", "raise,0%,,,,,"]) is none
+}
+
+test "a raise is judged by its rounded rate" {
+  expect refused_line(["{set_largest},", "raise,0%,5", "set,1,"], "round_to") == 3
+  expect refused_line(["set,46116860184273879.04,", "raise,100%,1"], "round_to") is none
+}
+
+test "a discount that would round past the largest rate leaves it for the next raise" {
+  expect refused_line(["{set_largest},", "discount,0%,5"], "round_to") is none
+  expect refused_line(["{set_largest},", "discount,0%,5", "raise,1%,"], "round_to") == 4
 }

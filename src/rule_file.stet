@@ -2,13 +2,13 @@
 import time
 import unicode
 import ./catalog { Catalog, Names, separator }
-import ./rates { Action, Adjustment, Money, Percentage, Rate, Term }
+import ./rates { Action, Adjustment, Increment, Money, Percentage, Rate, Term }
 import ./rules { Rule, Selection, SharedRule, in_line_order }
 import ./sheet { Record }
 import ./work { Day, Id, Span, earliest_day, latest_day }
 
 const optional_columns: [Str] = [
-  "client", "matter", "seniority", "office", "from", "to", "as_of", "source",
+  "client", "matter", "seniority", "office", "from", "to", "as_of", "round_to", "source",
 ]
 
 pub fn read(text: Str, catalog: Catalog) -> List<SharedRule> {
@@ -65,17 +65,28 @@ spec fn row_gives_days(record: Record, action: Action, days: Span) -> Bool {
 // So a blank date leaves no day out.
 claim every day: Day { earliest_day <= day <= latest_day }
 
+spec fn cell_gives_increment(cell: Str, round_to: Increment?) -> Bool {
+  increment = round_to else return cell.size == 0
+  cell.size > 0 and parse_rate(cell)?.units == increment.units
+}
+
 spec fn row_gives_term(record: Record, term: Term) -> Bool {
   word = record.cell("action").lower_ascii()
   amount = record.cell("amount")
   as_of = record.cell("as_of")
+  rounding = record.cell("round_to")
   term.source == record.cell("source")
     and (as_of.size == 0 or word == "freeze")
+    and (rounding.size == 0 or word == "discount" or word == "raise")
     and match term.action {
       :set(rate) => word == "set" and parse_rate(amount) == rate
-      :discount(percent, _) => word == "discount" and parse_percent(amount) == percent
+      :discount(percent, round_to) => word == "discount"
+        and parse_percent(amount) == percent
+        and cell_gives_increment(rounding, round_to)
       :cap(limit) => word == "cap" and parse_rate(amount) == limit
-      :raise(percent, _) => word == "raise" and parse_percent(amount) == percent
+      :raise(percent, round_to) => word == "raise"
+        and parse_percent(amount) == percent
+        and cell_gives_increment(rounding, round_to)
       :freeze(allowed, day) => word == "freeze"
         and parse_percent(amount) == allowed
         and time.Date.parse(as_of)?.day_number() == day
@@ -130,9 +141,9 @@ fn read_action(record: Record) -> Action {
   word = record.cell("action")
   action: Action = match word.lower_ascii() {
     "set" => :set(read_rate(record))
-    "discount" => :discount(read_percent(record, "a discount"), none)
+    "discount" => :discount(read_percent(record, "a discount"), read_round_to(record))
     "cap" => :cap(read_rate(record))
-    "raise" => :raise(read_percent(record, "a raise"), none)
+    "raise" => :raise(read_percent(record, "a raise"), read_round_to(record))
     "freeze" => :freeze(read_percent(record, "an increase"), read_as_of(record))
     else => fail record.mistake("the action \"{word}\" isn't set, discount, cap, raise or freeze")
   }
@@ -141,7 +152,19 @@ fn read_action(record: Record) -> Action {
     fail record.mistake("only a freeze has an as_of date")
   }
 
+  if action is not :discount(_, _) | :raise(_, _) and not record.cell("round_to").is_empty() {
+    fail record.mistake("only a discount or a raise has a round_to")
+  }
+
   action
+}
+
+// Returns none for a blank cell.
+fn read_round_to(record: Record) -> Increment? {
+  cell = record.cell("round_to")
+  if cell.is_empty() { return none }
+  if parse_rate(cell) is some(amount) and amount > 0 { return amount }
+  fail record.mistake("\"{cell}\" isn't an amount above zero to round to, such as 5 or 0.25")
 }
 
 fn read_as_of(record: Record) -> Day {

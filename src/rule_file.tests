@@ -109,6 +109,41 @@ test "a freeze whose days aren't after its as_of is refused" {
     == "3: a freeze can only cover days after its as_of date"
 }
 
+const rounding_header = "action,amount,as_of,round_to\n"
+
+test "a discount or a raise may have a round_to" {
+  expect rule("discount,10%,, 0.25 ", rounding_header).term.action == :discount(10, 0.25)
+  expect rule("raise,10%,,{each("5", "5.0", "05.00")}", rounding_header).term.action
+    == :raise(10, 5)
+  expect rule("raise,10%,,0.01", rounding_header).term.action == :raise(10, 0.01)
+  expect rule("raise,10%,, ", rounding_header).term.action == :raise(10, none)
+}
+
+test "a round_to that's zero, or isn't written as a rate, is refused" {
+  cell = each(
+    "0",
+    "0.00",
+    "-5",
+    "+5",
+    "0.001",
+    "1.500",
+    "1,000",
+    "$5",
+    "5%",
+    ".5",
+    "92233720368547758.08",
+  )
+  expect refusal("{each("discount", "raise")},1%,,\"{cell}\"", rounding_header)
+    == "2: \"{cell}\" isn't an amount above zero to round to, such as 5 or 0.25"
+}
+
+test "no other action has a round_to" {
+  expect refusal(
+    "{each("set,1,", "cap,1,", "freeze,1%,2026-12-31")},{each("5", "0", "x")}",
+    rounding_header,
+  ) == "2: only a discount or a raise has a round_to"
+}
+
 test "ditto marks don't hide a rule in the source above it" {
   expect refusal("discount,10%,,,,,,,\"\ncap,700,,,,,,,\"")
     == "2: a quote isn't closed on this line: a cell can't hold a line break"
