@@ -173,16 +173,18 @@ test "a source can't have a line break" {
 data Draft { rule: Rule, cells: List<Text> }
 
 const columns: List<Text> = [
-  "action", "amount", "client", "matter", "seniority", "office", "from", "to", "source",
+  "action", "amount", "client", "matter", "seniority", "office", "from", "to", "round_to", "source",
 ]
 
-const actions: List<(Action, Text, Text)> = [
-  (:set(450), "set", "450"),
-  (:set(0.05), "set", "0.05"),
-  (:cap(450), "cap", "450.0"),
-  (:discount(12.5, none), "discount", "12.5%"),
-  (:discount(100, none), "discount", "100 %"),
-  (:raise(2.5, none), "raise", "2.50%"),
+const actions: List<(Action, Text, Text, Text)> = [
+  (:set(450), "set", "450", ""),
+  (:set(0.05), "set", "0.05", ""),
+  (:cap(450), "cap", "450.0", ""),
+  (:discount(12.5, none), "discount", "12.5%", ""),
+  (:discount(100, none), "discount", "100 %", ""),
+  (:raise(2.5, none), "raise", "2.50%", ""),
+  (:discount(12.5, 0.25), "discount", "12.5%", "0.25"),
+  (:raise(2.5, 5), "raise", "2.5%", "5"),
 ]
 
 const dates: List<(Day, Text)> = [(-1, "1969-12-31"), (0, "1970-01-01"), (21_243, "2028-02-29")]
@@ -210,7 +212,7 @@ fn some_names(names: [Text], edit rng: random.Rng) -> (Selection, Text) {
 }
 
 fn some_draft(edit rng: random.Rng) -> Draft {
-  (action, word, amount) = actions[rng.below(actions.size)]
+  (action, word, amount, round_to) = actions[rng.below(actions.size)]
   (clients, client) = some_names(["Acme", "Birch"], edit rng)
   (matters, matter) = if clients is :only(ids) and ids.keys() is [id] {
     some_names(matters_by_client[id], edit rng)
@@ -234,7 +236,18 @@ fn some_draft(edit rng: random.Rng) -> Draft {
       offices,
       days: Span { first, last },
     },
-    cells: [typed(word, edit rng), amount, client, matter, seniority, office, from, to, source],
+    cells: [
+      typed(word, edit rng),
+      amount,
+      client,
+      matter,
+      seniority,
+      office,
+      from,
+      to,
+      round_to,
+      source,
+    ],
   }
 }
 
@@ -290,6 +303,7 @@ const slips: List<List<Text>> = [
   ["Lyon", "Lyon|Paris", "London Paris", "Partner"],
   ["2027", "2027-02-29", "1970-1-1", "?"],
   ["2028-02-30", "2028-02-29 17:00", "never"],
+  ["0", "5%", "0.005", "5|10"],
 ]
 
 test "a slip in any cell is refused, with its line" (seed: u32) {

@@ -14,13 +14,14 @@ from datetime import date, timedelta
 from fractions import Fraction
 
 CATEGORIES = ["client", "matter", "seniority", "office"]
-RULE_COLUMNS = ["action", "amount", *CATEGORIES, "from", "to", "as_of", "source"]
+RULE_COLUMNS = ["action", "amount", *CATEGORIES, "from", "to", "as_of", "round_to", "source"]
 PLAIN_ACTIONS = ["set", "set", "discount", "cap"]
 ALL_ACTIONS = PLAIN_ACTIONS + ["set", "raise", "raise", "freeze", "freeze"]
 
 # There are few of these, so that pieces often can be joined, or differ in their source alone.
 RATES = ["0", "333.33", "450.5", "500"]
 PERCENTAGES = ["0%", "10%", "12.5%", "33.3333%", "50.00%", "100%"]
+INCREMENTS = ["", "0.01", "0.25", "1", "5", "5.00", "7.77", "200", "1000"]
 SOURCES = ["", "", "Standard", 'Letter, "§ 2"', "A|B\tpage 2"]
 
 
@@ -72,6 +73,12 @@ def some_rule(rng, firm, client, actions):
     }
 
 
+def add_rounding(rng, rules):
+    for rule in rules:
+        if rule["action"] in ("discount", "raise"):
+            rule["round_to"] = rng.choice(INCREMENTS)
+
+
 def first_day(row):
     return row.get("from") or (plus_days(row["as_of"], 1) if row.get("as_of") else "")
 
@@ -89,8 +96,8 @@ def money(cents):
     return f"{cents // 100}.{cents % 100:02}"
 
 
-def raised(cents, percent):
-    return math.floor(cents * (100 + percent) / 100 + Fraction(1, 2))
+def raised(cents, percent, increment=1):
+    return math.floor(cents * (100 + percent) / 100 / increment + Fraction(1, 2)) * increment
 
 
 def expected_base(rules, at, work):
@@ -107,6 +114,8 @@ def expected_price(rules, work):
             continue
         amount = Fraction(rule["amount"].rstrip("%"))
         source = f" ({rule['source']})" if rule.get("source") else ""
+        increment = int(Fraction(rule.get("round_to") or "0.01") * 100)
+        nearest = f" to the nearest {money(increment)}" if rule.get("round_to") else ""
         if rule["action"] == "set":
             cents = int(amount * 100)
             steps = [f"set {money(cents)}{source}"]
@@ -115,9 +124,9 @@ def expected_price(rules, work):
                 cents = int(amount * 100)
                 steps.append(f"capped at {money(cents)}{source}")
         elif cents is not None and rule["action"] == "raise":
-            if raised(cents, amount) > cents:
-                cents = raised(cents, amount)
-                steps.append(f"plus {float(amount):g}% = {money(cents)}{source}")
+            if raised(cents, amount, increment) > cents:
+                cents = raised(cents, amount, increment)
+                steps.append(f"plus {float(amount):g}%{nearest} = {money(cents)}{source}")
         elif cents is not None and rule["action"] == "freeze":
             base = expected_base(rules, at, work)
             if base is not None and raised(base, amount) < cents:
@@ -125,10 +134,10 @@ def expected_price(rules, work):
                 increase = f" plus {float(amount):g}% = {money(cents)}" if amount else ""
                 steps.append(f"frozen at {money(base)} as of {rule['as_of']}{increase}{source}")
         elif cents is not None:
-            lowered = math.floor(cents * (100 - amount) / 100 + Fraction(1, 2))
+            lowered = raised(cents, -amount, increment)
             if lowered < cents:
                 cents = lowered
-                steps.append(f"less {float(amount):g}% = {money(cents)}{source}")
+                steps.append(f"less {float(amount):g}%{nearest} = {money(cents)}{source}")
     return None if cents is None else (money(cents), "; ".join(steps))
 
 
@@ -234,10 +243,12 @@ def check(firm, rules, works, options=()):
     return run.stderr.decode()
 
 
-def small_firm(seed, actions):
+def small_firm(seed, actions, is_rounded=False):
     rng, firm = random.Random(seed), Firm([3, 1, 2], seniorities=2, offices=3, days=6)
     clients = rng.choices([None, None, *firm.clients], k=rng.randrange(16))
     rules = [some_rule(rng, firm, client, actions) for client in clients]
+    if is_rounded:
+        add_rounding(rng, rules)
     check_all_work(firm, rules)
     firm.days = firm.days[2:4]  # Now some rules end before the period, or start after it.
     check_all_work(firm, rules)
@@ -250,7 +261,7 @@ def check_all_work(firm, rules):
     check_warnings(firm, rules, works, errors)
 
 
-def large_firm(clients, actions):
+def large_firm(clients, actions, is_rounded=False):
     """A standard rate for each seniority and office, and four exceptions for each client."""
     rng, firm = random.Random(1), Firm([2000] + [10] * (clients - 1), 8, 12, days=730)
     pairs = list(itertools.product(firm.seniorities, firm.offices))[1:]  # One pair is a gap.
@@ -260,6 +271,8 @@ def large_firm(clients, actions):
     ]
     named = firm.clients * 4 + firm.clients[:1] * 200
     rules += [some_rule(rng, firm, client, actions) for client in named]
+    if is_rounded:
+        add_rounding(rng, rules)
     sampled = rng.choices(firm.clients, k=200) + firm.clients[:1] * 50
     check(firm, rules, [tuple(map(rng.choice, firm.choices(client))) for client in sampled])
 
@@ -268,5 +281,8 @@ for seed in range(100):
     small_firm(seed, PLAIN_ACTIONS)
 for seed in range(300):
     small_firm(seed, ALL_ACTIONS)
+for seed in range(300, 400):
+    small_firm(seed, ALL_ACTIONS, is_rounded=True)
 large_firm(2000, PLAIN_ACTIONS)
 large_firm(2000, ALL_ACTIONS)
+large_firm(2000, ALL_ACTIONS, is_rounded=True)
