@@ -86,12 +86,17 @@ spec fn ExactStep.follows_from(self, before: Int) -> Bool {
   }
 }
 
-// These cents are a multiple of the increment, and are within half of one of the start plus so many
-// millionths of it. Of two that are equally near, only the higher will do.
+// These cents are the multiple of the increment that's nearest to the exact figure.
 spec fn is_rounded(cents: Int, start: Int, millionths: Int, round_to: Increment?) -> Bool {
+  cents % (round_to?.units else 1) == 0 and is_near(cents, start, millionths, round_to)
+}
+
+// These cents are within half an increment of the start plus so many millionths of it. Exactly half
+// may be added, but not taken off.
+spec fn is_near(cents: Int, start: Int, millionths: Int, round_to: Increment?) -> Bool {
   increment = round_to?.units else 1
   excess = (cents - start) * 1_000_000 - start * millionths
-  cents % increment == 0 and -increment * 500_000 < excess <= increment * 500_000
+  -increment * 500_000 < excess <= increment * 500_000
 }
 
 // The rate that this action leaves, if the rate was `before`. Only a freeze looks at the base.
@@ -105,6 +110,22 @@ pub fn Action.apply(self, before: Rate?, base: Rate?) -> Rate? {
   // A raise never lowers a rate, and the others never raise one.
   claim if succeeds and self is not :set(_) and before is some(was) and result is some(now) {
     if self is :raise(_, _) { now >= was } else { 0 <= now <= was }
+  }
+
+  // A rate that's moved with a `round_to` ends at a multiple of it.
+  claim if succeeds
+      and self is :discount(_, some(increment)) | :raise(_, some(increment))
+      and result is some(now) {
+    now == before or now.units % increment.units == 0
+  }
+
+  // Rounding costs neither side more than half an increment, even where the rate stays as it was.
+  claim if succeeds and before is some(was) and result is some(now) {
+    match self {
+      :discount(percent, round_to) => is_near(now.units, was.units, -percent.units, round_to)
+      :raise(percent, round_to) => is_near(now.units, was.units, percent.units, round_to)
+      else => true
+    }
   }
 
   // A client with a freeze never pays more than was allowed, but for half a cent of rounding.
