@@ -35,17 +35,31 @@ Both files are CSV in UTF-8, with a header, and their columns may be in any orde
 
 | Column | What it holds |
 |-|-|
-| `action` | `set` replaces the rate, along with all that came before it. `discount` takes a percentage off and `raise` adds one, and both round to the cent, with half a cent going up. `cap` lowers a rate that's above it, and `freeze` caps it by an earlier day's rate. Only `set` does anything to work that has no rate yet. |
+| `action` | `set` replaces the rate, along with all that came before it. `discount` takes a percentage off and `raise` adds one, and both round to the cent, or to `round_to`, with a half going up. `cap` lowers a rate that's above it, and `freeze` caps it by an earlier day's rate. Only `set` does anything to work that has no rate yet. |
 | `amount` | A rate such as `450` or `1250.50`, or for a discount, a raise or a freeze, a percentage from 0% to 100%, such as `12.5%`. |
 | `client`, `matter`, `seniority`, `office` | Names from the catalog, with `\|` between them, or blank for all. A rule that names a matter has to name just one client. |
 | `from`, `to` | The rule's first and last day, as YYYY-MM-DD, or blank for no limit. |
 | `as_of` | The day that a freeze takes its base from. Every freeze needs one, and no other rule may have one. |
+| `round_to` | An amount above zero, written as a rate, such as `5` or `0.25`, or blank for the cent. Only a discount or a raise may have one. |
 | `source` | Any text, such as the agreement's name. It's shown in the calculation. |
 
 Only the first two columns are required. [NOTES.md](NOTES.md) has the finer points.
 
+## Round rates
+With `round_to`, a discount or a raise gives the multiple of that amount that's nearest to the exact figure. It's rounded just once, and not to the cent first. Later rules, and a freeze's base, start from the rounded rate.
+
+    action,amount,round_to,source
+    set,785,,Standard
+    raise,4.5%,5,Review
+
+That reads:
+
+    set 785.00 (Standard); plus 4.5% to the nearest 5.00 = 820.00 (Review)
+
+**Rounding never makes a discount raise a rate, or a raise lower one.** 784.00 less 0.1% is nearest to 785.00, so the rate stays at 784.00, and the calculation leaves that step out. So a raise of 0% only rounds up, and a discount of 0% only rounds down.
+
 ## Raises and freezes
-A freeze's **base** is the rate that the rules above it, earlier freezes included, give the same matter, seniority and office on its `as_of` day, even outside the period. It acts as a cap at the base plus its amount, rounded like a raise. Where there's no base, it does nothing. It covers only days after `as_of`, so a blank `from` means the next day, and a `from` or `to` that isn't after it is refused.
+A freeze's **base** is the rate that the rules above it, earlier freezes included, give the same matter, seniority and office on its `as_of` day, even outside the period. It acts as a cap at the base plus its amount, rounded to the cent. Where there's no base, it does nothing. It covers only days after `as_of`, so a blank `from` means the next day, and a `from` or `to` that isn't after it is refused.
 
 **Put the standard rates and all the firm's raises first, then a client's freezes, earliest first, and then its discount.** When next year's raise comes, add it above the clients' rules, or it goes on top of their frozen rates.
 
@@ -76,7 +90,7 @@ Each needs its `to`, or the first would hold 2028 at 824.00 too. The two years r
     set 800.00; plus 5% = 840.00; frozen at 800.00 as of 2026-12-31 plus 3% = 824.00
     set 800.00; plus 5% = 840.00; plus 5% = 882.00; frozen at 824.00 as of 2027-12-31 plus 3% = 848.72
 
-A raise that takes a rate past 92233720368547758.07, the largest that `set` accepts, is refused, even on a day outside the period.
+A raise whose rounded rate is past 92233720368547758.07, the largest that `set` accepts, is refused, even on a day outside the period.
 
 ## Warnings
 A rule that looks lost gets one line on standard error, before anything about unpriced work. **Read these before you import the table,** since they change neither it nor the exit code.
@@ -104,7 +118,7 @@ The proofs begin at the cells of the two files, and stop at the values that each
 
 **Proved of any files that are accepted** (src/catalog.stet, src/rule_file.stet):
 - The catalog has each row's name under its kind, each matter under its client, and no other names.
-- Each row of the rules becomes one rule, in its place, with its action, source and any `as_of`, and just the names and days that it lists. So a row with an unknown name or action is never accepted. Nor is an `as_of` on another action, or a freeze that has none or covers a day that isn't after it.
+- Each row of the rules becomes one rule, in its place, with its action, source and any `as_of` or `round_to`, and just the names and days that it lists. So a row with an unknown name or action is never accepted. Nor is an `as_of` on another action, or a freeze that has none or covers a day that isn't after it. Nor is a `round_to` that's zero, or on anything but a discount or a raise.
 - A rule for one client's matter never reaches another client.
 
 **Proved of any run that writes its results,** for all of the catalog's work in the period, with or without `--flat` (src/main.stet, src/export.stet):
@@ -117,7 +131,8 @@ The proofs begin at the cells of the two files, and stop at the values that each
 **Proved of the arithmetic** (src/rates.stet, src/rules.stet, src/overflow.stet):
 - A discount, a cap or a freeze never raises a rate or takes it below zero, and a raise never lowers one. None of them gives a rate to work that had none.
 - A freeze never leaves a rate above its limit, though a later `raise` or `set` can take it there.
-- A calculation cites only rules that apply to the work, and begins with a `set`. Each later step takes the rate to its cap, or to within half a cent of its exact discount, raise or limit.
+- A calculation cites only rules that apply to the work, and begins with a `set`. Each later step takes the rate to its cap, or to the multiple of its `round_to` that's nearest to its exact discount or raise, with a half going up. With no `round_to`, and for a freeze's limit, that's the nearest cent.
+- A discount or a raise leaves a rate within half its `round_to` of the exact figure, even where the rate stays as it was.
 - No result is written if a raise takes any of the catalog's rates past the largest. The check for that finds fault only with such a raise, and gives its line.
 
 **Proved of the warnings that are found** (src/warnings.stet):
