@@ -6,13 +6,16 @@ compared too."""
 import csv
 import itertools
 import math
+import multiprocessing
 import os
 import random
 import subprocess
+import tempfile
 from collections import defaultdict
 from datetime import date, timedelta
 from fractions import Fraction
 
+START = os.getcwd()
 CATEGORIES = ["client", "matter", "seniority", "office"]
 RULE_COLUMNS = ["action", "amount", *CATEGORIES, "from", "to", "as_of", "round_to", "source"]
 PLAIN_ACTIONS = ["set", "set", "discount", "cap"]
@@ -277,12 +280,19 @@ def large_firm(clients, actions, is_rounded=False):
     check(firm, rules, [tuple(map(rng.choice, firm.choices(client))) for client in sampled])
 
 
-for seed in range(100):
-    small_firm(seed, PLAIN_ACTIONS)
-for seed in range(300):
-    small_firm(seed, ALL_ACTIONS)
-for seed in range(300, 400):
-    small_firm(seed, ALL_ACTIONS, is_rounded=True)
-large_firm(2000, PLAIN_ACTIONS)
-large_firm(2000, ALL_ACTIONS)
-large_firm(2000, ALL_ACTIONS, is_rounded=True)
+def in_own_folder(test, *arguments):
+    os.chdir(tempfile.mkdtemp(dir=START))
+    test(*arguments)
+
+
+if __name__ == "__main__":
+    cases = [
+        (large_firm, 2000, PLAIN_ACTIONS),
+        (large_firm, 2000, ALL_ACTIONS),
+        (large_firm, 2000, ALL_ACTIONS, True),
+        *((small_firm, seed, PLAIN_ACTIONS) for seed in range(100)),
+        *((small_firm, seed, ALL_ACTIONS) for seed in range(300)),
+        *((small_firm, seed, ALL_ACTIONS, True) for seed in range(300, 400)),
+    ]
+    with multiprocessing.Pool(4) as pool:
+        pool.starmap(in_own_folder, cases, chunksize=1)
