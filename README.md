@@ -114,11 +114,14 @@ Nothing else is warned of, such as a rule that ended before `--from`, a cap that
 Warnings never go into the files of `--out` and `--unpriced`. If standard error was redirected to one of those, a run that has a warning exits with 3.
 
 ## What's proved, and what's tested
-The proofs begin at the cells of the two files, and stop at the values that each line of the results is made from. They're about runs that finish, so they don't rule out a crash.
+The proofs begin once the two files have been split into cells, and stop before the results are spelled out as text. They're about runs that finish, so they don't rule out a crash.
 
 **Proved of any files that are accepted** (src/catalog.stet, src/rule_file.stet):
 - The catalog has each row's name under its kind, each matter under its client, and no other names.
-- Each row of the rules becomes one rule, in its place, with its action, source and any `as_of` or `round_to`, and just the names and days that it lists. So a row with an unknown name or action is never accepted. Nor is an `as_of` on another action, or a freeze that has none or covers a day that isn't after it. Nor is a `round_to` that's zero, or on anything but a discount or a raise.
+- Each row of the rules becomes one rule, in its place, with its action and source, and just the names and days that it lists. None has an unknown name or action.
+- Each rule has its row's amount and any `round_to`. Reading their digits is only tested.
+- Every freeze has its row's `as_of`, and covers only later days. No other row has an `as_of`.
+- A `round_to` is above zero, and only a discount or a raise has one.
 - A rule for one client's matter never reaches another client.
 
 **Proved of any run that writes its results,** for all of the catalog's work in the period, with or without `--flat` (src/main.stet, src/export.stet):
@@ -130,19 +133,20 @@ The proofs begin at the cells of the two files, and stop at the values that each
 
 **Proved of the arithmetic** (src/rates.stet, src/rules.stet, src/overflow.stet):
 - A discount, a cap or a freeze never raises a rate or takes it below zero, and a raise never lowers one. None of them gives a rate to work that had none.
-- A freeze never leaves a rate above its limit, though a later `raise` or `set` can take it there.
-- A calculation cites only rules that apply to the work, and begins with a `set`. Each later step takes the rate to its cap, or to the multiple of its `round_to` that's nearest to its exact discount or raise, with a half going up. With no `round_to`, and for a freeze's limit, that's the nearest cent.
-- A discount or a raise leaves a rate within half its `round_to` of the exact figure, even where the rate stays as it was.
-- No result is written if a raise takes any of the catalog's rates past the largest. The check for that finds fault only with such a raise, and gives its line.
+- Where it has a base, a freeze never leaves a rate above its limit, though a later `raise` or `set` can take it there.
+- A calculation cites only rules that apply to the work, and begins with a `set`. A cap or a freeze that it shows takes the rate to that rule's limit.
+- A discount or a raise that changes a rate takes it to the multiple of `round_to` that's nearest to the exact figure, with a half going up. With no `round_to`, that's the nearest cent.
+- If a discount or a raise leaves a rate as it was, that rate is within half the `round_to` of the exact figure, but may not be a multiple of it.
+- No result is written if a raise takes any of the catalog's rates past the largest. No other file is refused for that reason, and the line that's named is such a raise.
 
 **Proved of the warnings that are found** (src/warnings.stet):
 - Each rule gets just the warning that the list above gives it, with the right N, or none. They're in the order of the file.
-- Deleting a rule that's warned of as wholly replaced, or as starting after the period, changes no rate or calculation in the period.
+- Deleting a rule that's warned of as wholly replaced, or as starting after the period, changes no rate or calculation in the period. It may change other periods' rates, or let a raise pass the largest rate, so that the file is refused.
 
-It's also proved that no file is changed until both inputs have been accepted, and that a run that exits with 2 has saved nothing.
+**A run that exits with 2 has saved nothing.** It's proved that the tool changes no file until both inputs have been accepted, and never exits with 2 once it has begun to write a result. That it leaves the files alone when it refuses an output, for being an input or the other output, is only tested. The shell's `>` empties its file even if the run is refused, so use `--out` to keep the last table.
 
 **The rest is only tested:**
-- Reading the command line, splitting the files into rows and cells and handing those on, and reading an amount's digits.
+- Reading the command line, splitting the files into rows and cells, matching each cell to its column, and handing the rows to the proved code.
 - That good files are accepted, that other mistakes such as stray quotes and line breaks are refused, that each filled line is one row, and that a refusal or a warning counts lines rightly. src/rule_file.tests and src/sheet.tests try these on drawn files.
 - Spelling out each line's names, dates, rate and calculation as CSV, that the header is the only other line, and that `--flat` leaves one name in each cell. test/lookup.py checks the built program's rates, calculations and unpriced work against a separate model of the rules.
 - Wording and printing the warnings. test/lookup.py checks each whole line against its model.
