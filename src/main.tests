@@ -34,6 +34,12 @@ fn refused(message: Str) -> CommandResult {
   CommandResult { exit_code: 2, stderr: "rate-rows: {message}\n" }
 }
 
+// A run that prices all the work, and gives one warning.
+fn warned(line: Int, message: Str, rows: Str) -> CommandResult {
+  stderr = "rate-rows: rules.csv:{line}: warning: {message}\n"
+  CommandResult { stdout: table_of(rows), stderr }
+}
+
 test "prints the table, and lists the work that has no rate" with scenarios {
   with_example(() => {
     stderr = "rate-rows: this work has no rate:\n{example_gaps}"
@@ -323,6 +329,45 @@ test "each year's freeze builds on the one before" with scenarios {
   with_acme(rules, () => {
     result = run_command("catalog.csv rules.csv --from 2027-07-01 --to 2029-01-31")
     expect result.exit_code == 0 and result.stdout == table_of(rows)
+  })
+}
+
+test "freezes in the wrong order are warned of" with scenarios {
+  rules = """
+    action,amount,client,from,to,as_of
+    set,800,,,,
+    raise,5%,,2027-01-01,,
+    raise,5%,,2028-01-01,,
+    freeze,3%,Acme,,2028-12-31,2027-12-31
+    freeze,3%,Acme,,2027-12-31,2026-12-31
+    """
+  rows = """
+    Acme,Merger|Patents,Partner|Associate,London,2028-01-01,2028-12-31,865.20,set 800.00; plus 5% = 840.00; plus 5% = 882.00; frozen at 840.00 as of 2027-12-31 plus 3% = 865.20
+    """
+  with_acme(rules, () => {
+    expect run_command("catalog.csv rules.csv --from 2028-01-01 --to 2028-12-31")
+      == warned(5, "belongs below the freeze on line 6", rows)
+  })
+}
+
+test "a freeze is out of order only with one that covers its names and its as_of" with scenarios {
+  rules = """
+    action,amount,client,matter,to,as_of
+    set,800,,,,
+    freeze,3%,Acme,Merger,,2027-12-31
+    freeze,3%,Acme,Patents,2027-12-31,2026-12-31
+    freeze,5%,Acme,Merger,,2027-12-31
+    freeze,3%,Acme,Merger,2027-12-31,2027-12-30
+    """
+  rows = "Acme,Merger|Patents,Partner|Associate,London,2028-01-01,2028-12-31,800.00,set 800.00"
+  stderr = """
+    rate-rows: rules.csv:3: warning: belongs below the freeze on line 6
+    rate-rows: rules.csv:5: warning: belongs below the freeze on line 6
+
+    """
+  with_acme(rules, () => {
+    expect run_command("catalog.csv rules.csv --from 2028-01-01 --to 2028-12-31")
+      == CommandResult { stdout: table_of(rows), stderr }
   })
 }
 
