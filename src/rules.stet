@@ -86,6 +86,15 @@ pub spec fn Rule.reads(self, rule: Rule, rules: [SharedRule], work: Work) -> Boo
     }
 }
 
+// This is a freeze that covers the rule's `as_of` day, for the work's matter, seniority and office,
+// but is too far down to count in the rule's base.
+pub spec fn Rule.is_missed_by(self, rule: Rule, work: Work) -> Bool {
+  @term.action is :freeze(_, _)
+    and @line > rule.line
+    and rule.term.action is :freeze(_, as_of)
+    and @applies_to(work.on(as_of))
+}
+
 // The rate in cents that the source rules give this work, or none if they give it no rate.
 pub spec fn cents_for(rules: [SharedRule], work: Work) -> Int? {
   claim result is not some(cents) or cents >= 0

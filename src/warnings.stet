@@ -13,6 +13,7 @@ pub type Reason =
   | partly_replaced(set_line: Size)
   | followed_by_raise(raise_line: Size)
   | no_base(as_of: Day)
+  | belongs_below(freeze_line: Size)
 
 pub data Warning { line: Size, reason: Reason }
 
@@ -23,6 +24,7 @@ pub fn Reason.message(self) -> Text {
     :partly_replaced(line) => "partly replaced by the firm-wide set on line {line}"
     :followed_by_raise(line) => "followed by the firm-wide raise on line {line}"
     :no_base(as_of) => "no rate to freeze on {date_text(as_of)}"
+    :belongs_below(line) => "belongs below the freeze on line {line}"
   }
 }
 
@@ -65,6 +67,10 @@ spec fn Case.lacks_base(self) -> Bool {
     and any work: Work { @has_work(work) and @rule.base_for(@above(), work) is none }
 }
 
+spec fn Case.belongs_below(self, freeze: Rule) -> Bool {
+  any work: Work { @has_work(work) and freeze.is_missed_by(@rule, work) }
+}
+
 // The definition of the warning that a rule gets, which the code is proved against.
 spec fn Case.calls_for(self, reason: Reason?) -> Bool {
   if @rule.days.first > @period.last {
@@ -90,6 +96,10 @@ spec fn Case.calls_for(self, reason: Reason?) -> Bool {
       and every raise in @rules { raise.line >= line or not @is_followed_by(raise.value) }
   } else if @lacks_base() and @rule.term.action is :freeze(_, as_of) {
     reason is some(:no_base(day)) and day == as_of
+  } else if (any freeze in @rules { @belongs_below(freeze.value) }) {
+    reason is some(:belongs_below(line))
+      and (any freeze in @rules { freeze.line == line and @belongs_below(freeze.value) })
+      and every freeze in @rules { freeze.line >= line or not @belongs_below(freeze.value) }
   } else {
     reason is none
   }

@@ -20,6 +20,7 @@ CATEGORIES = ["client", "matter", "seniority", "office"]
 RULE_COLUMNS = ["action", "amount", *CATEGORIES, "from", "to", "as_of", "round_to", "source"]
 PLAIN_ACTIONS = ["set", "set", "discount", "cap"]
 ALL_ACTIONS = PLAIN_ACTIONS + ["set", "raise", "raise", "freeze", "freeze"]
+MOSTLY_FREEZES = ["set", "raise"] + ["freeze"] * 6
 
 # There are few of these, so that pieces often can be joined, or differ in their source alone.
 RATES = ["0", "333.33", "450.5", "500"]
@@ -182,6 +183,11 @@ def expected_warning(rules, at, works, priced, last_day):
                     return f"followed by the firm-wide raise on line {line}"
     if rule["action"] == "freeze" and None in [expected_base(rules, at, work) for work in its_work]:
         return f"no rate to freeze on {rule['as_of']}"
+    if rule["action"] == "freeze":
+        for line, later in enumerate(rules[at + 1 :], at + 3):
+            if later["action"] == "freeze":
+                if any(matches(later, (*work[:-1], rule["as_of"])) for work in its_work):
+                    return f"belongs below the freeze on line {line}"
     return None
 
 
@@ -252,6 +258,21 @@ def small_firm(seed, actions, is_rounded=False):
     rules = [some_rule(rng, firm, client, actions) for client in clients]
     if is_rounded:
         add_rounding(rng, rules)
+    check_two_periods(firm, rules)
+
+
+def layered_firm(seed, actions):
+    """It has few names, and begins with a standard rate, so that many terms are on the same work."""
+    rng, firm = random.Random(seed), Firm([2, 1], seniorities=2, offices=1, days=6)
+    clients = rng.choices([None, *firm.clients], k=rng.randint(2, 8))
+    seniority = rng.choice(["", *firm.seniorities])
+    rules = [{"action": "set", "amount": "333.33", "client": "", "seniority": seniority}]
+    rules += [some_rule(rng, firm, client, actions) for client in clients]
+    add_rounding(rng, rules)
+    check_two_periods(firm, rules)
+
+
+def check_two_periods(firm, rules):
     check_all_work(firm, rules)
     firm.days = firm.days[2:4]  # Now some rules end before the period, or start after it.
     check_all_work(firm, rules)
@@ -293,6 +314,7 @@ if __name__ == "__main__":
         *((small_firm, seed, PLAIN_ACTIONS) for seed in range(100)),
         *((small_firm, seed, ALL_ACTIONS) for seed in range(300)),
         *((small_firm, seed, ALL_ACTIONS, True) for seed in range(300, 400)),
+        *((layered_firm, seed, MOSTLY_FREEZES) for seed in range(200)),
     ]
     with multiprocessing.Pool(4) as pool:
         pool.starmap(in_own_folder, cases, chunksize=1)
