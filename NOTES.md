@@ -30,6 +30,7 @@
   3. It names a client, and some of its work is covered by a `set` further down that names none. The warning names the first such `set`.
   4. It's a set, a cap or a freeze that names a client, and some of its work is covered by a `raise` further down that names none. The warning names the first such raise, even one of 0% or one that comes after another `set`.
   5. It's a freeze, and some of its work has no base.
+  6. It's a freeze, and for the matter, seniority and office of some of its work, a freeze further down covers its `as_of` day. The warning names the first such freeze, even one that changes no rate or ended before the period.
 - Warnings go to standard error, in the order of the file, before anything about unpriced work, and never into a saved result. A refused run gives none. They change no result or exit code, except that one that can't be written gives 3, after both results are out. One can't be written if standard error was redirected to the file of `--out` or `--unpriced`.
 - Names match whatever their case and the spaces around them, but accents count. The results spell them as the catalog does. A name can't contain `|`, and `*` is just a name.
 - Two clients may each have a matter of the same name.

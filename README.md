@@ -106,6 +106,7 @@ A rule's work is what it covers, within the period, that has a rate. It gets the
 | `partly replaced by the firm-wide set on line N` | It names a client, and some of its work is covered by a `set` further down whose client is blank. N is the first of those. | If the client's term should outlast the new standard rate, move that `set` above it. If not, narrow the rule's dates or names to the work that it's still for. |
 | `followed by the firm-wide raise on line N` | It's a set, a cap or a freeze that names a client, and some of its work is covered by a `raise` further down whose client is blank. N is the first of those. | If the client's term should hold against the raise, move the raise above it. If the client's rate should rise too, leave it. |
 | `no rate to freeze on DATE` | It's a freeze, and some of its work has no base, so that work isn't held. DATE is its `as_of`. | Check the date, and that a `set` above the freeze covers that day for all its work. |
+| `belongs below the freeze on line N` | It's a freeze, and for the matter, seniority and office of some of its work, a freeze further down covers its `as_of` day, so its base leaves that freeze out. N is the first of those, even one that changes no rate or has ended. | Move it below line N, so that the freezes are in order of `as_of`, earliest first. |
 
 A freeze further down, whatever its days, reads a rule if, for some matter, seniority and office that both select, the rule covers the `as_of` day and no `set` between them does. So last year's rates aren't called wholly replaced while a freeze needs them.
 

@@ -2,6 +2,7 @@
 //
 // The work is cut as it is for the table, until the same rules apply to all of a part. The table's
 // own rows can't tell, since a calculation leaves out the rules that were replaced.
+import ./bases { are_first_missed, first_missed_freezes, misses_freeze }
 import ./catalog { Catalog }
 import ./compiler { groups_treated_alike, selects_except }
 import ./rule_index { RuleIndex }
@@ -11,11 +12,13 @@ import ./work { Axis, Block, Day, Id, Span, Work }
 
 // What becomes of the work that a rule covers, within the period, that has a rate.
 pub data Fate {
-  is_kept: Bool = false,  // Some of it is covered by no later `set`.
-  first_set: Size? = none,  // The line of the first later `set` that covers any of it.
-  first_firm_wide_set: Size? = none,  // The same, of those that name no client.
+  is_kept: Bool = false,                // Some of it is covered by no later `set`.
+  first_set: Size? = none,              // The line of the first later `set` that covers any of it.
+  first_firm_wide_set: Size? = none,    // The same, of those that name no client.
   first_firm_wide_raise: Size? = none,  // The same, of the raises that name no client.
-  lacks_base: Bool = false,  // The rule is a freeze, and some of it has no base.
+  lacks_base: Bool = false,             // The rule is a freeze, and some of it has no base.
+  // The line of the first later freeze that covers this one's `as_of`, for the names of any of it.
+  first_missed_freeze: Size? = none,
   is_read: Bool = false,  // A later freeze reads the rule, on a day that may be outside the period.
 }
 
@@ -27,6 +30,7 @@ fn Fate.combined(self, other: Fate) -> Fate {
     first_firm_wide_set: earlier(@first_firm_wide_set, other.first_firm_wide_set),
     first_firm_wide_raise: earlier(@first_firm_wide_raise, other.first_firm_wide_raise),
     lacks_base: @lacks_base or other.lacks_base,
+    first_missed_freeze: earlier(@first_missed_freeze, other.first_missed_freeze),
     is_read: @is_read or other.is_read,
   }
 }
@@ -39,7 +43,10 @@ pub type Fates { by_line: Map<Size, Fate> = Map() }
 
 pub fn Fates.of_line(self, line: Size) -> Fate { @by_line.get(line) else Fate {} }
 
-fn Fates.add(edit self, line: Size, fate: Fate) { @by_line[line] = @of_line(line).combined(fate) }
+fn Fates.add(edit self, line: Size, fate: Fate) {
+  edit known = @by_line.get_or_insert(line, Fate {})
+  known = known.combined(fate)
+}
 
 // The claims take a fate apart into facts, each of which one piece of work is enough to show.
 pub type Fact =
@@ -48,6 +55,7 @@ pub type Fact =
   | firm_wide_set_by_line(Size)
   | firm_wide_raise_by_line(Size)
   | no_base
+  | missed_freeze_by_line(Size)
   | read_by_freeze
 
 pub spec fn Fate.has(self, fact: Fact) -> Bool {
@@ -57,6 +65,7 @@ pub spec fn Fate.has(self, fact: Fact) -> Bool {
     :firm_wide_set_by_line(last) => @first_firm_wide_set is some(line) and line <= last
     :firm_wide_raise_by_line(last) => @first_firm_wide_raise is some(line) and line <= last
     :no_base => @lacks_base
+    :missed_freeze_by_line(last) => @first_missed_freeze is some(line) and line <= last
     :read_by_freeze => @is_read
   }
 }
@@ -72,6 +81,9 @@ pub spec fn shows(rules: [SharedRule], work: Work, line: Size, fact: Fact) -> Bo
         and every set in rules {
           not (set.line < line and set.term.action is :set(_) and set.applies_to(work.on(as_of)))
         }
+    }
+    :missed_freeze_by_line(last) => is_set_by_any(rules, work) and any rule in rules {
+      rule.line == line and rule.applies_to(work) and misses_freeze(rules, work, rule.value, last)
     }
     else => is_set_by_any(rules, work)
       and (any rule in rules { rule.line == line and rule.applies_to(work) })
@@ -96,7 +108,7 @@ spec fn follows(rules: [SharedRule], work: Work, line: Size, fact: Fact) -> Bool
     :firm_wide_raise_by_line(last) => any raise in rules {
       raise.raises_after(line, work) and raise.line <= last
     }
-    :no_base | :read_by_freeze => false
+    :no_base | :missed_freeze_by_line(_) | :read_by_freeze => false
   }
 }
 
@@ -214,6 +226,7 @@ fn Fates.add_days(edit self, rules: [SharedRule], block: Block) {
   }
 
   @add_reads(rules, proof_only(names))
+  missed = first_missed_freezes(rules)
   var first: Int = block.days.first
   while first <= block.days.last {
     invariant every line: Size, fact: Fact {
@@ -234,7 +247,7 @@ fn Fates.add_days(edit self, rules: [SharedRule], block: Block) {
       }
     }
 
-    @add_work(rules, first, proof_only(sample))
+    @add_work(rules, missed, first, proof_only(sample))
     first = last + 1
   }
 }
@@ -275,8 +288,15 @@ fn Fates.add_reads(edit self, rules: [SharedRule], work: ProofOnly<Work>) {
 }
 
 // Adds some work on this day, whose names all these rules select.
-fn Fates.add_work(edit self, rules: [SharedRule], day: Day, work: ProofOnly<Work>) {
+fn Fates.add_work(
+  edit self,
+  rules: [SharedRule],
+  missed: [Size?],
+  day: Day,
+  work: ProofOnly<Work>,
+) {
   proved require in_line_order(rules) and all_select(rules, work) and work.day == day
+  proved require are_first_missed(missed, rules, work)
   claim every line: Size, fact: Fact {
     @of_line(line).has(fact)
       == ((old self).of_line(line).has(fact)
@@ -302,7 +322,7 @@ fn Fates.add_work(edit self, rules: [SharedRule], day: Day, work: ProofOnly<Work
 
     if not rule.days.has(day) { continue }
     lacks_base = rule.as_of() is some(as_of) and not has_rate_on(rules[..at], as_of)
-    @add(rule.line, Fate { ..fate, lacks_base })
+    @add(rule.line, Fate { ..fate, lacks_base, first_missed_freeze: missed[at] })
     if rule.is_firm_wide_raise() { fate.first_firm_wide_raise = rule.line }
     if rule.is_set() {
       fate.is_kept = false

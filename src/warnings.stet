@@ -152,7 +152,8 @@ fn reason_for(rule: Rule, fate: Fate, period: Span) -> Reason? {
     }
   }
 
-  if fate.lacks_base { :no_base(try rule.as_of()) } else { none }
+  if fate.lacks_base { return :no_base(try rule.as_of()) }
+  :belongs_below(try fate.first_missed_freeze)
 }
 
 proof fn fate_gives_reason(case: Case, at: Size, fate: Fate) {
@@ -202,6 +203,15 @@ proof fn fate_gives_reason(case: Case, at: Size, fate: Fate) {
   if fate.first_firm_wide_raise is some(line) {
     prove fate.has(:firm_wide_raise_by_line(line))
     prove any raise in case.rules { raise.line == line and case.is_followed_by(raise.value) }
+  }
+
+  prove every freeze in case.rules {
+    if case.belongs_below(freeze.value) { fate.has(:missed_freeze_by_line(freeze.line)) }
+  }
+
+  if fate.first_missed_freeze is some(line) {
+    prove fate.has(:missed_freeze_by_line(line))
+    prove any freeze in case.rules { freeze.line == line and case.belongs_below(freeze.value) }
   }
 
   if fate.first_set is some(line) {

@@ -160,3 +160,29 @@ test "a rule gets the first warning that fits it" {
   expect warned_with_as_of([above, "raise,5%,,,,,,", "set,900,,,Partner,,,"])
     == ["3: partly replaced by the firm-wide set on line 5"]
 }
+
+test "a freeze belongs below the first freeze that covers its as_of, even one that has ended" {
+  expect warned_with_as_of([
+    "set,800,,,,,,",
+    "freeze,3%,Acme,,,,,2026-12-31",
+    "freeze,3%,Birch,,,,2026-12-31,2025-12-31",
+    "freeze,3%,Acme,,,,2026-12-30,2025-12-31",
+    "cap,900,Acme,,,,,",
+    "freeze,3%,Acme,Patents,,2026-12-31,2026-12-31,2025-12-31",
+    "freeze,3%,,,,,,2025-12-31",
+  ]) == ["3: belongs below the freeze on line 7"]
+}
+
+test "a freeze is out of order only for names that it has work for" {
+  freezes = "freeze,3%,,,,,,2026-12-31\nfreeze,3%,,,Associate,,2026-12-31,2025-12-31"
+  expect warned_with_as_of(["set,800,,,Partner,,,", "set,400,,,Associate,,2026-12-31,", freezes])
+    == []
+  expect warned_with_as_of(["set,800,,,Partner,,,", "set,400,,,Associate,,2027-01-01,", freezes])
+    == ["4: belongs below the freeze on line 5"]
+}
+
+test "a freeze that lacks a base is warned of that, and not of its order" {
+  expect warned_with_as_of([
+    "set,800,,,,2027-01-01,,", "freeze,3%,,,,,,2026-12-31", "freeze,3%,,,,,2026-12-31,2025-12-31",
+  ]) == ["3: no rate to freeze on 2026-12-31"]
+}
