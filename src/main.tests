@@ -555,6 +555,47 @@ test "a raise that rounds back to the rate cuts no row" with scenarios {
   })
 }
 
+test "rounding that makes work free is warned of" with scenarios {
+  rules = """
+    action,amount,seniority,round_to
+    set,1000,Partner,
+    set,400,Associate,
+    discount,10%,,1000
+    """
+  rows = """
+    Acme,Merger|Patents,Partner,London,2027-01-01,2027-12-31,1000.00,set 1000.00
+    Acme,Merger|Patents,Associate,London,2027-01-01,2027-12-31,0.00,set 400.00; less 10% to the nearest 1000.00 = 0.00
+    """
+  with_acme(rules, () => {
+    expect run_command(whole_year) == warned(4, "rounding makes some work free", rows)
+  })
+}
+
+test "rounding that cancels a discount is warned of" with scenarios {
+  rules = """
+    action,amount,seniority,round_to
+    set,800,Partner,
+    set,124,Associate,
+    discount,1%,,5
+    """
+  rows = """
+    Acme,Merger|Patents,Partner,London,2027-01-01,2027-12-31,790.00,set 800.00; less 1% to the nearest 5.00 = 790.00
+    Acme,Merger|Patents,Associate,London,2027-01-01,2027-12-31,124.00,set 124.00
+    """
+  with_acme(rules, () => {
+    expect run_command(whole_year) == warned(4, "rounding cancels it for some work", rows)
+  })
+}
+
+test "rounding that cancels a raise is warned of, whatever follows it" with scenarios {
+  rows = """
+    Acme,Merger|Patents,Partner|Associate,London,2027-01-01,2027-12-31,140.00,set 150.00; capped at 140.00
+    """
+  with_acme("action,amount,round_to\nset,150,\nraise,3%,10\ncap,140,\n", () => {
+    expect run_command(whole_year) == warned(3, "rounding cancels it for some work", rows)
+  })
+}
+
 test "a rounded discount gives no rate to work that has none" with scenarios {
   rules = """
     action,amount,seniority,round_to
