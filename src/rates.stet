@@ -54,6 +54,25 @@ spec fn cents_plus(cents: Int, millionths: Int, round_to: Increment?) -> Int {
   (exact + increment * 500_000) / (increment * 1_000_000) * increment
 }
 
+// This action takes the rate to these cents, and with a blank `round_to` it wouldn't.
+spec fn Action.only_rounding_gives(self, before: Int, cents: Int) -> Bool {
+  blank: Action = match self {
+    :discount(percent, _) => :discount(percent, none)
+    :raise(percent, _) => :raise(percent, none)
+    else => self
+  }
+
+  @cents_after(before, none) == cents and blank.cents_after(before, none) != cents
+}
+
+pub spec fn Action.rounding_frees(self, before: Int?) -> Bool {
+  before is some(cents) and @only_rounding_gives(cents, 0)
+}
+
+pub spec fn Action.rounding_cancels(self, before: Int?) -> Bool {
+  before is some(cents) and @only_rounding_gives(cents, cents)
+}
+
 pub spec fn is_too_large(rate: Int?) -> Bool { rate is some(cents) and cents > largest_rate.units }
 
 // A step as the definitions have it, in cents that have no upper limit.

@@ -14,6 +14,8 @@ pub type Reason =
   | followed_by_raise(raise_line: Size)
   | no_base(as_of: Day)
   | belongs_below(freeze_line: Size)
+  | rounded_to_free
+  | canceled_by_rounding
 
 pub data Warning { line: Size, reason: Reason }
 
@@ -25,6 +27,8 @@ pub fn Reason.message(self) -> Text {
     :followed_by_raise(line) => "followed by the firm-wide raise on line {line}"
     :no_base(as_of) => "no rate to freeze on {date_text(as_of)}"
     :belongs_below(line) => "belongs below the freeze on line {line}"
+    :rounded_to_free => "rounding makes some work free"
+    :canceled_by_rounding => "rounding cancels it for some work"
   }
 }
 
@@ -71,6 +75,18 @@ spec fn Case.belongs_below(self, freeze: Rule) -> Bool {
   any work: Work { @has_work(work) and freeze.is_missed_by(@rule, work) }
 }
 
+spec fn Case.is_rounded_to_free(self) -> Bool {
+  any work: Work {
+    @has_work(work) and @rule.term.action.rounding_frees(cents_for(@above(), work))
+  }
+}
+
+spec fn Case.is_canceled_by_rounding(self) -> Bool {
+  any work: Work {
+    @has_work(work) and @rule.term.action.rounding_cancels(cents_for(@above(), work))
+  }
+}
+
 // The definition of the warning that a rule gets, which the code is proved against.
 spec fn Case.calls_for(self, reason: Reason?) -> Bool {
   if @rule.days.first > @period.last {
@@ -100,6 +116,10 @@ spec fn Case.calls_for(self, reason: Reason?) -> Bool {
     reason is some(:belongs_below(line))
       and (any freeze in @rules { freeze.line == line and @belongs_below(freeze.value) })
       and every freeze in @rules { freeze.line >= line or not @belongs_below(freeze.value) }
+  } else if @is_rounded_to_free() {
+    reason is some(:rounded_to_free)
+  } else if @is_canceled_by_rounding() {
+    reason is some(:canceled_by_rounding)
   } else {
     reason is none
   }

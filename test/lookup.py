@@ -21,6 +21,7 @@ RULE_COLUMNS = ["action", "amount", *CATEGORIES, "from", "to", "as_of", "round_t
 PLAIN_ACTIONS = ["set", "set", "discount", "cap"]
 ALL_ACTIONS = PLAIN_ACTIONS + ["set", "raise", "raise", "freeze", "freeze"]
 MOSTLY_FREEZES = ["set", "raise"] + ["freeze"] * 6
+MOSTLY_PERCENTAGES = ["set", "cap", "freeze"] + ["discount", "raise"] * 2
 
 # There are few of these, so that pieces often can be joined, or differ in their source alone.
 RATES = ["0", "333.33", "450.5", "500"]
@@ -106,7 +107,11 @@ def raised(cents, percent, increment=1):
 
 def expected_base(rules, at, work):
     """The cents that the rules above this freeze give the same names on its as_of day, or None."""
-    price = expected_price(rules[:at], (*work[:-1], rules[at]["as_of"]))
+    return expected_cents(rules[:at], (*work[:-1], rules[at]["as_of"]))
+
+
+def expected_cents(rules, work):
+    price = expected_price(rules, work)
     return price and int(Fraction(price[0]) * 100)
 
 
@@ -188,6 +193,13 @@ def expected_warning(rules, at, works, priced, last_day):
             if later["action"] == "freeze":
                 if any(matches(later, (*work[:-1], rule["as_of"])) for work in its_work):
                     return f"belongs below the freeze on line {line}"
+    if rule.get("round_to"):
+        endings = [[], [rule], [{**rule, "round_to": ""}]]
+        rates = [[expected_cents(rules[:at] + last, work) for last in endings] for work in its_work]
+        if any(rounded == 0 != blank for _, rounded, blank in rates):
+            return "rounding makes some work free"
+        if any(rounded == before != blank for before, rounded, blank in rates):
+            return "rounding cancels it for some work"
     return None
 
 
@@ -315,6 +327,7 @@ if __name__ == "__main__":
         *((small_firm, seed, ALL_ACTIONS) for seed in range(300)),
         *((small_firm, seed, ALL_ACTIONS, True) for seed in range(300, 400)),
         *((layered_firm, seed, MOSTLY_FREEZES) for seed in range(200)),
+        *((layered_firm, seed, MOSTLY_PERCENTAGES) for seed in range(200)),
     ]
     with multiprocessing.Pool(4) as pool:
         pool.starmap(in_own_folder, cases, chunksize=1)
