@@ -1,7 +1,7 @@
 # Notes
 
 ## Open questions about the spec
-- What should happen when `round_to` would take a discount up, or a raise down? 784.00 less 0.1% is nearest to 785.00, and 782.00 plus 0% to 780.00. That would break rule 6, so for now the rate stays as it was, even though it isn't a multiple, and the step is left out with no warning. The next multiple the other way isn't used, since it isn't "the nearest", and may be far more than was agreed.
+None.
 
 ## Rules that must always hold
 1. Work that has a rate matches exactly one row of the import table.
@@ -20,6 +20,7 @@
 - The work to price is every listed matter, at every listed seniority and office, on every day of the period.
 - A row is for one client, and lists its matters, seniorities and offices by name. There's no wildcard, since one would also match an office or a matter that's added later and has no rate.
 - A rate is rounded once after each discount or raise, so that each step can be checked by hand. It goes from the exact figure to the nearest multiple of `round_to`, or the nearest cent if that's blank, with a half going up. The nearest multiple may be 0.00. A freeze's limit is always rounded to the cent.
+- Where rounding would take a discount up or a raise down, the rate stays as it was, even though it isn't a multiple, and the step is left out.
 - A `round_to` is written as a rate, and is above zero. Only a discount or a raise may have one. Its step says "to the nearest" whenever the cell is filled, even with 0.01.
 - A raise whose rounded rate is past the largest is refused, for any of the catalog's work, on any day, whatever follows it. So deleting a rule that's warned of can get a file refused. A discount is never refused for that, since it leaves the rate as it was.
 - A `set` starts the rate afresh, and any other action that comes before any `set` does nothing.
@@ -31,6 +32,8 @@
   4. It's a set, a cap or a freeze that names a client, and some of its work is covered by a `raise` further down that names none. The warning names the first such raise, even one of 0% or one that comes after another `set`.
   5. It's a freeze, and some of its work has no base.
   6. It's a freeze, and for the matter, seniority and office of some of its work, a freeze further down covers its `as_of` day. The warning names the first such freeze, even one that changes no rate or ended before the period.
+  7. It has a `round_to`, and takes the rate that the rules above give some of its work to 0.00, where a blank `round_to` wouldn't. What follows it doesn't count.
+  8. It has a `round_to`, and leaves such a rate as it was, where a blank one wouldn't, even if that would pass the largest rate.
 - Warnings go to standard error, in the order of the file, before anything about unpriced work, and never into a saved result. A refused run gives none. They change no result or exit code, except that one that can't be written gives 3, after both results are out. One can't be written if standard error was redirected to the file of `--out` or `--unpriced`.
 - Names match whatever their case and the spaces around them, but accents count. The results spell them as the catalog does. A name can't contain `|`, and `*` is just a name.
 - Two clients may each have a matter of the same name.

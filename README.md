@@ -56,7 +56,7 @@ That reads:
 
     set 785.00 (Standard); plus 4.5% to the nearest 5.00 = 820.00 (Review)
 
-**Rounding never makes a discount raise a rate, or a raise lower one.** 784.00 less 0.1% is nearest to 785.00, so the rate stays at 784.00, and the calculation leaves that step out. So a raise of 0% only rounds up, and a discount of 0% only rounds down.
+**Rounding never makes a discount raise a rate, or a raise lower one.** 784.00 less 0.1% is nearest to 785.00, so the rate stays at 784.00, the calculation leaves that step out, and the rule is [warned of](#warnings). So a raise of 0% only rounds up, and a discount of 0% only rounds down.
 
 ## Raises and freezes
 A freeze's **base** is the rate that the rules above it, earlier freezes included, give the same matter, seniority and office on its `as_of` day, even outside the period. It acts as a cap at the base plus its amount, rounded to the cent. Where there's no base, it does nothing. It covers only days after `as_of`, so a blank `from` means the next day, and a `from` or `to` that isn't after it is refused.
@@ -107,6 +107,8 @@ A rule's work is what it covers, within the period, that has a rate. It gets the
 | `followed by the firm-wide raise on line N` | It's a set, a cap or a freeze that names a client, and some of its work is covered by a `raise` further down whose client is blank. N is the first of those. | If the client's term should hold against the raise, move the raise above it. If the client's rate should rise too, leave it. |
 | `no rate to freeze on DATE` | It's a freeze, and some of its work has no base, so that work isn't held. DATE is its `as_of`. | Check the date, and that a `set` above the freeze covers that day for all its work. |
 | `belongs below the freeze on line N` | It's a freeze, and for the matter, seniority and office of some of its work, a freeze further down covers its `as_of` day, so its base leaves that freeze out. N is the first of those, even one that changes no rate or has ended. | Move it below line N, so that the freezes are in order of `as_of`, earliest first. |
+| `rounding makes some work free` | It has a `round_to`, and takes the rate that the rules above give some of its work to 0.00, where a blank `round_to` wouldn't. What follows it doesn't count. | Check the `round_to`, such as `1000` for `10.00`, and make it smaller or blank. If the work should be free, say so with a `set` of 0. |
+| `rounding cancels it for some work` | It has a `round_to`, and leaves such a rate as it was, where a blank `round_to` wouldn't. | If the term should count for that work, give it a smaller `round_to` or none, in a row of its own if need be. If the round rates matter more, leave it. |
 
 A freeze further down, whatever its days, reads a rule if, for some matter, seniority and office that both select, the rule covers the `as_of` day and no `set` between them does. So last year's rates aren't called wholly replaced while a freeze needs them.
 

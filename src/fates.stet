@@ -1,12 +1,18 @@
-// Finds out what the rules further down do to each rule's work.
+// Finds out what becomes of each rule's work, by its own rounding and by the rules further down.
 //
 // The work is cut as it is for the table, until the same rules apply to all of a part. The table's
 // own rows can't tell, since a calculation leaves out the rules that were replaced.
-import ./bases { are_first_missed, first_missed_freezes, misses_freeze }
+import ./bases {
+  are_bases, are_first_missed, find_bases, first_missed_freezes, misses_freeze, unchecked_overflow,
+}
 import ./catalog { Catalog }
 import ./compiler { groups_treated_alike, selects_except }
+import ./rates { Rate }
 import ./rule_index { RuleIndex }
-import ./rules { SharedRule, all_select, in_line_order, is_set_by_any }
+import ./rules {
+  SharedRule, alike_work_has_one_rate, all_select, cents_above, cents_for, in_line_order,
+  is_set_by_any, lines_above_come_first, narrowing_keeps_cents_above,
+}
 import ./timeline { last_steady_day }
 import ./work { Axis, Block, Day, Id, Span, Work }
 
@@ -19,6 +25,8 @@ pub data Fate {
   lacks_base: Bool = false,             // The rule is a freeze, and some of it has no base.
   // The line of the first later freeze that covers this one's `as_of`, for the names of any of it.
   first_missed_freeze: Size? = none,
+  is_rounded_to_free: Bool = false,  // Only the rule's `round_to` makes it give some of it 0.00.
+  is_canceled_by_rounding: Bool = false,  // Only that makes it leave some of it as it was.
   is_read: Bool = false,  // A later freeze reads the rule, on a day that may be outside the period.
 }
 
@@ -31,6 +39,8 @@ fn Fate.combined(self, other: Fate) -> Fate {
     first_firm_wide_raise: earlier(@first_firm_wide_raise, other.first_firm_wide_raise),
     lacks_base: @lacks_base or other.lacks_base,
     first_missed_freeze: earlier(@first_missed_freeze, other.first_missed_freeze),
+    is_rounded_to_free: @is_rounded_to_free or other.is_rounded_to_free,
+    is_canceled_by_rounding: @is_canceled_by_rounding or other.is_canceled_by_rounding,
     is_read: @is_read or other.is_read,
   }
 }
@@ -56,6 +66,8 @@ pub type Fact =
   | firm_wide_raise_by_line(Size)
   | no_base
   | missed_freeze_by_line(Size)
+  | rounded_to_free
+  | canceled_by_rounding
   | read_by_freeze
 
 pub spec fn Fate.has(self, fact: Fact) -> Bool {
@@ -66,6 +78,8 @@ pub spec fn Fate.has(self, fact: Fact) -> Bool {
     :firm_wide_raise_by_line(last) => @first_firm_wide_raise is some(line) and line <= last
     :no_base => @lacks_base
     :missed_freeze_by_line(last) => @first_missed_freeze is some(line) and line <= last
+    :rounded_to_free => @is_rounded_to_free
+    :canceled_by_rounding => @is_canceled_by_rounding
     :read_by_freeze => @is_read
   }
 }
@@ -84,6 +98,16 @@ pub spec fn shows(rules: [SharedRule], work: Work, line: Size, fact: Fact) -> Bo
     }
     :missed_freeze_by_line(last) => is_set_by_any(rules, work) and any rule in rules {
       rule.line == line and rule.applies_to(work) and misses_freeze(rules, work, rule.value, last)
+    }
+    :rounded_to_free => any rule in rules {
+      rule.line == line
+        and rule.applies_to(work)
+        and rule.term.action.rounding_frees(cents_above(rules, line, work))
+    }
+    :canceled_by_rounding => any rule in rules {
+      rule.line == line
+        and rule.applies_to(work)
+        and rule.term.action.rounding_cancels(cents_above(rules, line, work))
     }
     else => is_set_by_any(rules, work)
       and (any rule in rules { rule.line == line and rule.applies_to(work) })
@@ -108,7 +132,7 @@ spec fn follows(rules: [SharedRule], work: Work, line: Size, fact: Fact) -> Bool
     :firm_wide_raise_by_line(last) => any raise in rules {
       raise.raises_after(line, work) and raise.line <= last
     }
-    :no_base | :missed_freeze_by_line(_) | :read_by_freeze => false
+    else => false
   }
 }
 
@@ -150,6 +174,22 @@ fn narrowed(index: RuleIndex, id: Id) -> List<SharedRule> {
     } {
       shows(result, work, line, fact) == shows(index.rules, work, line, fact)
     }
+  }
+
+  prove every work: Work, line: Size {
+    if every rule in index.rules {
+      rule.selection(index.category).has(id) or not rule.selects_names(work)
+    } {
+      cents_above(index.rules.filter(rule => rule.selection(index.category).has(id)), line, work)
+        == cents_above(index.rules, line, work)
+    }
+  } by {
+    narrowing_keeps_cents_above(
+      index.rules,
+      rule => rule.selection(index.category).has(id),
+      line,
+      work,
+    )
   }
 
   index.selecting(id)
@@ -227,6 +267,15 @@ fn Fates.add_days(edit self, rules: [SharedRule], block: Block) {
 
   @add_reads(rules, proof_only(names))
   missed = first_missed_freezes(rules)
+
+  // Rates are only needed as far down as the last `round_to`.
+  rounded = if rules.find_last_where(rule => rule.term.action.has_round_to()) is some(at) {
+    at + 1
+  } else {
+    0
+  }
+
+  bases = find_bases(rules[..rounded]) catch _ { unchecked_overflow() }
   var first: Int = block.days.first
   while first <= block.days.last {
     invariant every line: Size, fact: Fact {
@@ -241,6 +290,14 @@ fn Fates.add_days(edit self, rules: [SharedRule], block: Block) {
     last = last_steady_day(rules, Span { first, last: block.days.last })
     spec sample = names.on(first)
     prove block.covers(sample)
+    prove every work: Work, line: Size {
+      if block.covers(work) and first <= work.day <= last {
+        cents_above(rules, line, sample) == cents_above(rules, line, work)
+      }
+    } by {
+      alike_work_has_one_rate(rules.filter(rule => rule.line < line), sample, work)
+    }
+
     prove every work: Work, line: Size, fact: Fact {
       if block.covers(work) and first <= work.day <= last {
         shows(rules, sample, line, fact) == shows(rules, work, line, fact)
@@ -248,6 +305,7 @@ fn Fates.add_days(edit self, rules: [SharedRule], block: Block) {
     }
 
     @add_work(rules, missed, first, proof_only(sample))
+    @add_rounding(rules, bases, first, proof_only(sample))
     first = last + 1
   }
 }
@@ -300,7 +358,8 @@ fn Fates.add_work(
   claim every line: Size, fact: Fact {
     @of_line(line).has(fact)
       == ((old self).of_line(line).has(fact)
-        or (fact is not :read_by_freeze and shows(rules, work, line, fact)))
+        or (fact is not :read_by_freeze | :rounded_to_free | :canceled_by_rounding
+          and shows(rules, work, line, fact)))
   }
 
   if not has_rate_on(rules, day) { return }
@@ -316,7 +375,7 @@ fn Fates.add_work(
         == ((old self).of_line(line).has(fact)
           or (at < rules.size
             and rules[at].line <= line
-            and fact is not :read_by_freeze
+            and fact is not :read_by_freeze | :rounded_to_free | :canceled_by_rounding
             and shows(rules, work, line, fact)))
     }
 
@@ -328,6 +387,51 @@ fn Fates.add_work(
       fate.is_kept = false
       fate.first_set = rule.line
       if rule.clients is :all { fate.first_firm_wide_set = rule.line }
+    }
+  }
+}
+
+// Adds what rounding does to some work on this day. The bases go as far as the last `round_to`.
+fn Fates.add_rounding(
+  edit self,
+  rules: [SharedRule],
+  bases: [Rate?],
+  day: Day,
+  work: ProofOnly<Work>,
+) {
+  proved require in_line_order(rules) and all_select(rules, work) and work.day == day
+  proved require bases.size <= rules.size and are_bases(bases, rules[..bases.size], work)
+  proved require every at in bases.size..rules.size { not rules[at].term.action.has_round_to() }
+  claim every line: Size, fact: Fact {
+    @of_line(line).has(fact)
+      == ((old self).of_line(line).has(fact)
+        or (fact is :rounded_to_free | :canceled_by_rounding and shows(rules, work, line, fact)))
+  }
+
+  var rate: Rate? = none
+  for at, base in bases {
+    invariant rate?.units == cents_for(rules[..at], work)
+    invariant every line: Size, fact: Fact {
+      @of_line(line).has(fact)
+        == ((old self).of_line(line).has(fact)
+          or (at > 0
+            and line <= rules[at - 1].line
+            and fact is :rounded_to_free | :canceled_by_rounding
+            and shows(rules, work, line, fact)))
+    }
+
+    rule = rules[at]
+    proof lines_above_come_first(rules, at)
+    prove rate?.units == cents_above(rules, rule.line, work)
+    if not rule.days.has(day) { continue }
+    before = rate
+    rate = rule.term.action.apply(before, base) catch _ { unchecked_overflow() }
+    if rule.term.action.has_round_to()
+        and before is some(was)
+        and rate is some(now)
+        and (now == 0 or now == was)
+        and rule.term.action.is_due_to_rounding(was, now) {
+      @add(rule.line, Fate { is_rounded_to_free: now == 0, is_canceled_by_rounding: now == was })
     }
   }
 }

@@ -551,7 +551,7 @@ test "a raise that rounds back to the rate cuts no row" with scenarios {
     Acme,Merger|Patents,Associate,London,2027-01-01,2027-12-31,400.00,set 400.00
     """
   with_acme(rules, () => {
-    expect run_command(whole_year) == CommandResult { stdout: table_of(rows) }
+    expect run_command(whole_year) == warned(4, "rounding cancels it for some work", rows)
   })
 }
 

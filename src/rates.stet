@@ -161,6 +161,20 @@ pub fn Action.apply(self, before: Rate?, base: Rate?) -> Rate? {
   }
 }
 
+pub fn Action.has_round_to(self) -> Bool { self is :discount(_, some(_)) | :raise(_, some(_)) }
+
+// The action took one rate to the other, and with a blank `round_to` it wouldn't have.
+pub fn Action.is_due_to_rounding(self, before: Rate, after: Rate) -> Bool {
+  proved require @cents_after(before.units, none) == after.units
+  claim result == @only_rounding_gives(before.units, after.units)
+
+  match self {
+    :discount(percent, _) => discounted(before, percent, none) != after
+    :raise(percent, _) => raised(before, percent, none) != after
+    :set(_) | :cap(_) | :freeze(_, _) => false
+  }
+}
+
 fn frozen(rate: Rate, base: Rate, allowed: Adjustment) -> Rate {
   if rate <= base { return rate }
   limit = raised(base, allowed, none) else return rate  // No rate can reach that limit.

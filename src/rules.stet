@@ -146,6 +146,55 @@ pub proof fn narrowing_keeps_steps(rules: [SharedRule], keep: fn(SharedRule) -> 
   }
 }
 
+// The rate in cents that the rules above this line give the work.
+pub spec fn cents_above(rules: [SharedRule], line: Size, work: Work) -> Int? {
+  cents_for(rules.filter(rule => rule.line < line), work)
+}
+
+pub proof fn narrowing_keeps_cents_above(
+  rules: [SharedRule],
+  keep: fn(SharedRule) -> Bool,
+  line: Size,
+  work: Work,
+) {
+  claim if every rule in rules { keep(rule) or not rule.selects_names(work) } {
+    cents_above(rules.filter(keep), line, work) == cents_above(rules, line, work)
+  }
+
+  filters_commute(rules, keep, rule => rule.line < line)
+  narrowing_keeps_steps(rules.filter(rule => rule.line < line), keep, work)
+}
+
+proof fn filters_commute(
+  rules: [SharedRule],
+  a: fn(SharedRule) -> Bool,
+  b: fn(SharedRule) -> Bool,
+) {
+  claim identical(rules.filter(a).filter(b), rules.filter(b).filter(a))
+
+  if rules.size > 0 { filters_commute(rules[..rules.size - 1], a, b) }
+}
+
+pub proof fn lines_above_come_first(rules: [SharedRule], at: Size) {
+  require in_line_order(rules) and at < rules.size
+  claim identical(rules.filter(rule => rule.line < rules[at].line), rules[..at])
+}
+
+// Two pieces of work have one rate, if no rule tells them apart.
+pub proof fn alike_work_has_one_rate(rules: [SharedRule], a: Work, b: Work) {
+  require all_select(rules, a) and all_select(rules, b)
+  require every rule in rules { rule.days.has(a.day) == rule.days.has(b.day) }
+  claim cents_for(rules, a) == cents_for(rules, b)
+
+  if rules.last() is some(last) {
+    above = rules[..rules.size - 1]
+    alike_work_has_one_rate(above, a, b)
+    if last.term.action is :freeze(_, as_of) {
+      alike_work_has_one_rate(above, a.on(as_of), b.on(as_of))
+    }
+  }
+}
+
 // The raise on this line takes the work's rate past the largest.
 pub spec fn overflows(rules: [SharedRule], line: Size, work: Work) -> Bool {
   rule = rules.last() else return false

@@ -173,7 +173,9 @@ fn reason_for(rule: Rule, fate: Fate, period: Span) -> Reason? {
   }
 
   if fate.lacks_base { return :no_base(try rule.as_of()) }
-  :belongs_below(try fate.first_missed_freeze)
+  if fate.first_missed_freeze is some(line) { return :belongs_below(line) }
+  if fate.is_rounded_to_free { return :rounded_to_free }
+  if fate.is_canceled_by_rounding { :canceled_by_rounding } else { none }
 }
 
 proof fn fate_gives_reason(case: Case, at: Size, fate: Fate) {
@@ -216,6 +218,8 @@ proof fn fate_gives_reason(case: Case, at: Size, fate: Fate) {
   }
 
   prove fate.has(:no_base) == case.lacks_base()
+  prove fate.has(:rounded_to_free) == case.is_rounded_to_free()
+  prove fate.has(:canceled_by_rounding) == case.is_canceled_by_rounding()
   prove every raise in case.rules {
     if case.is_followed_by(raise.value) { fate.has(:firm_wide_raise_by_line(raise.line)) }
   }

@@ -186,3 +186,61 @@ test "a freeze that lacks a base is warned of that, and not of its order" {
     "set,800,,,,2027-01-01,,", "freeze,3%,,,,,,2026-12-31", "freeze,3%,,,,,2026-12-31,2025-12-31",
   ]) == ["3: no rate to freeze on 2026-12-31"]
 }
+
+fn warned_with_round_to(rows: [Str]) -> List<Text> { warned(rows, "round_to") }
+
+test "rounding cancels a term if it comes back to the rate, or would go past it" {
+  (rate, term) = each(
+    ("125", "discount,1%"),
+    ("784", "discount,0.1%"),
+    ("780", "raise,0.1%"),
+    ("781", "raise,0.1%"),
+  )
+  expect warned_with_round_to(["set,{rate},,,,", "{term},,,,5"])
+    == ["3: rounding cancels it for some work"]
+}
+
+test "rounding isn't blamed for what a blank round_to would do too" {
+  (rate, term) = each(
+    ("400", "discount,100%"),
+    ("0", "discount,10%"),
+    ("0", "raise,10%"),
+    ("0.01", "discount,60%"),
+    ("782", "raise,0%"),
+    ("125", "discount,0.0001%"),
+  )
+  expect warned_with_round_to(["set,{rate},,,,", "{term},,,,5"]) == []
+}
+
+test "rounding cancels a raise that would otherwise pass the largest rate" {
+  expect warned_with_round_to(["set,92233720368547758.07,,,,", "raise,1%,,,,90000000000000000"])
+    == ["3: rounding cancels it for some work"]
+}
+
+test "rounding is judged on the rate above it, even for work that a later set replaces" {
+  expect warned_with_round_to([
+    "set,800,,,,", "cap,124,,,Associate,", "discount,1%,,,,5", "set,400,,,Associate,",
+  ]) == ["3: wholly replaced, first by the set on line 5", "4: rounding cancels it for some work"]
+  expect warned_with_round_to(["set,800,,,Partner,", "discount,1%,,,,5", "set,124,,,Associate,"])
+    == []
+}
+
+test "rounding is judged on a frozen rate, but only within the period" {
+  to = each("2026-12-31", "2027-01-01")
+  found = warned(
+    [
+      "set,124,,,,,,,",
+      "set,800,,,,2026-07-01,,,",
+      "freeze,0%,,,,,{to},2026-06-30,",
+      "discount,1%,,,,,,,5",
+    ],
+    "from,to,as_of,round_to",
+  )
+  expected: List<Text> = if to == "2027-01-01" {
+    ["5: rounding cancels it for some work"]
+  } else {
+    []
+  }
+
+  expect found == expected
+}
