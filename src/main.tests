@@ -631,6 +631,32 @@ test "a mistake in rounding is refused, with its line" with scenarios {
   })
 }
 
+test "a discount that's pasted twice is warned of, however it's spelled" with scenarios {
+  rules = """
+    action,amount,client,seniority,source
+    set,800,,,Standard
+    discount,10%,Acme,Partner|Associate,Letter
+    discount,10%,Acme,Partner|Associate,Volume
+    discount,10.0%,ACME,associate|partner,Letter
+    """
+  rows = """
+    Acme,Merger|Patents,Partner|Associate,London,2027-01-01,2027-12-31,583.20,set 800.00 (Standard); less 10% = 720.00 (Letter); less 10% = 648.00 (Volume); less 10% = 583.20 (Letter)
+    """
+  with_acme(rules, () => {
+    expect run_command(whole_year) == warned(5, "repeats line 3", rows)
+  })
+}
+
+test "a raise that counts twice for only some of its work is warned of" with scenarios {
+  rows = """
+    Acme,Merger|Patents,Partner,London,2027-01-01,2027-12-31,882.00,set 800.00; plus 5% = 840.00; plus 5% = 882.00
+    Acme,Merger|Patents,Associate,London,2027-01-01,2027-12-31,420.00,set 400.00; plus 5% = 420.00
+    """
+  with_acme("action,amount,seniority\nset,800,\nraise,5%,\nset,400,Associate\nraise,5%,\n", () => {
+    expect run_command(whole_year) == warned(5, "repeats line 3", rows)
+  })
+}
+
 test "whatever fails, the table is the old one or the new one" with scenarios {
   with_example(() => {
     write_file("table.csv", "old")
