@@ -56,10 +56,12 @@ spec fn cell_gives_day(cell: Str, day: Day, if_blank: Int) -> Bool {
   if cell.size == 0 { day == if_blank } else { time.Date.parse(cell)?.day_number() == day }
 }
 
-spec fn row_gives_days(record: Record, action: Action, days: Span) -> Bool {
-  soonest = if action is :freeze(_, as_of) { as_of + 1 } else { earliest_day }
-  cell_gives_day(record.cell("from"), days.first, soonest)
-    and cell_gives_day(record.cell("to"), days.last, latest_day)
+spec fn row_gives_days(record: Record, rule: Rule) -> Bool {
+  soonest = if rule.term.action is :freeze(_, as_of) { as_of + 1 } else { earliest_day }
+  cell_gives_day(record.cell("from"), rule.days.first, soonest)
+    and cell_gives_day(record.cell("to"), rule.days.last, latest_day)
+    and rule.is_from_blank == (record.cell("from").size == 0)
+    and rule.is_to_blank == (record.cell("to").size == 0)
 }
 
 // So a blank date leaves no day out.
@@ -100,7 +102,7 @@ fn of_records(records: [Record], catalog: Catalog) -> List<SharedRule> {
       rule.line == records[at].line
         and row_gives_term(records[at], rule.term)
         and row_lists_names(records[at], catalog, rule.value)
-        and row_gives_days(records[at], rule.term.action, rule.days)
+        and row_gives_days(records[at], rule.value)
     }
   }
 
@@ -122,7 +124,7 @@ fn read_rule(record: Record, catalog: Catalog) -> Rule {
   }
 
   claim if succeeds { row_lists_names(record, catalog, result) }
-  claim if succeeds { row_gives_days(record, result.term.action, result.days) }
+  claim if succeeds { row_gives_days(record, result) }
 
   term = Term { action: read_action(record), source: record.cell("source") }
   clients = read_selection(record, "client", catalog.clients)
@@ -134,6 +136,8 @@ fn read_rule(record: Record, catalog: Catalog) -> Rule {
     seniorities: read_selection(record, "seniority", catalog.seniorities),
     offices: read_selection(record, "office", catalog.offices),
     days: read_days(record, term.action),
+    is_from_blank: record.cell("from").is_empty(),
+    is_to_blank: record.cell("to").is_empty(),
   }
 }
 

@@ -24,7 +24,14 @@ fn refusal(row: Str, top: Str = header) -> Text {
 
 test "a blank cell selects everything" {
   days = Span { first: earliest_day, last: latest_day }
-  expect rule("set,450.5,,,,,,,") == Rule { line: 2, term: Term { action: :set(450.50) }, days }
+  expect rule("set,450.5,,,,,,,") == Rule {
+    line: 2,
+    term: Term { action: :set(450.50) },
+    days,
+    is_from_blank: true,
+    is_to_blank: true,
+  }
+
   expect rule("cap,0,,,,,0000-01-01,9999-12-31,")
     == Rule { line: 2, term: Term { action: :cap(0) }, days }
 }
@@ -84,8 +91,12 @@ const freeze_header = "action,amount,from,to,as_of\n"
 
 test "a freeze begins the day after its as_of, unless it names a later one" {
   (from, first) = each(("", 10), ("1970-01-11", 10), ("1970-01-12", 11))
-  expect rule("Freeze,3%,{from},1970-01-12,1970-01-10", freeze_header)
-    == Rule { line: 2, term: Term { action: :freeze(3, 9) }, days: Span { first, last: 11 } }
+  expect rule("Freeze,3%,{from},1970-01-12,1970-01-10", freeze_header) == Rule {
+    line: 2,
+    term: Term { action: :freeze(3, 9) },
+    days: Span { first, last: 11 },
+    is_from_blank: from == "",
+  }
 }
 
 test "a freeze needs an as_of, and no other action has one" {
@@ -235,6 +246,8 @@ fn some_draft(edit rng: random.Rng) -> Draft {
       seniorities,
       offices,
       days: Span { first, last },
+      is_from_blank: from == "",
+      is_to_blank: to == "",
     },
     cells: [
       typed(word, edit rng),

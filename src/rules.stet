@@ -19,6 +19,9 @@ pub data Rule {
   seniorities: Selection = :all,
   offices: Selection = :all,
   days: Span,
+  // A blank date covers the same days as the earliest or the latest, but isn't the same cell.
+  is_from_blank: Bool = false,
+  is_to_blank: Bool = false,
 } where term.action is not :freeze(_, as_of) or as_of < days.first
 
 pub fn Rule.is_set(self) -> Bool { @term.action is :set(_) }
@@ -93,6 +96,17 @@ pub spec fn Rule.is_missed_by(self, rule: Rule, work: Work) -> Bool {
     and @line > rule.line
     and rule.term.action is :freeze(_, as_of)
     and @applies_to(work.on(as_of))
+}
+
+// This is a discount or a raise whose cells all read the same as those of the rule above it.
+pub spec fn Rule.is_copy_of(self, earlier: Rule) -> Bool {
+  @term.action is :discount(_, _) | :raise(_, _)
+    and @line > earlier.line
+    and @term == earlier.term
+    and (@clients, @matters) == (earlier.clients, earlier.matters)
+    and (@seniorities, @offices) == (earlier.seniorities, earlier.offices)
+    and @days == earlier.days
+    and (@is_from_blank, @is_to_blank) == (earlier.is_from_blank, earlier.is_to_blank)
 }
 
 // The rate in cents that the source rules give this work, or none if they give it no rate.

@@ -16,6 +16,7 @@ pub type Reason =
   | belongs_below(freeze_line: Size)
   | rounded_to_free
   | canceled_by_rounding
+  | repeats(earlier_line: Size)
 
 pub data Warning { line: Size, reason: Reason }
 
@@ -29,6 +30,7 @@ pub fn Reason.message(self) -> Text {
     :belongs_below(line) => "belongs below the freeze on line {line}"
     :rounded_to_free => "rounding makes some work free"
     :canceled_by_rounding => "rounding cancels it for some work"
+    :repeats(line) => "repeats line {line}"
   }
 }
 
@@ -87,6 +89,14 @@ spec fn Case.is_canceled_by_rounding(self) -> Bool {
   }
 }
 
+spec fn Case.repeats(self, earlier: Rule) -> Bool {
+  @rule.is_copy_of(earlier) and any work: Work {
+    @has_work(work) and every set in @rules {
+      set.line >= @rule.line or not set.replaces(earlier.line, work)
+    }
+  }
+}
+
 // The definition of the warning that a rule gets, which the code is proved against.
 spec fn Case.calls_for(self, reason: Reason?) -> Bool {
   if @rule.days.first > @period.last {
@@ -120,6 +130,10 @@ spec fn Case.calls_for(self, reason: Reason?) -> Bool {
     reason is some(:rounded_to_free)
   } else if @is_canceled_by_rounding() {
     reason is some(:canceled_by_rounding)
+  } else if (any earlier in @rules { @repeats(earlier.value) }) {
+    reason is some(:repeats(line))
+      and (any earlier in @rules { earlier.line == line and @repeats(earlier.value) })
+      and every earlier in @rules { earlier.line <= line or not @repeats(earlier.value) }
   } else {
     reason is none
   }

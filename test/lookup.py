@@ -84,6 +84,24 @@ def add_rounding(rng, rules):
             rule["round_to"] = rng.choice(INCREMENTS)
 
 
+def add_copies(rng, firm, rules, count):
+    """Pastes some rules again, anywhere, and changes how one cell is spelled or what it says."""
+    for _ in range(count):
+        rule = defaultdict(str, rng.choice(rules))
+        changes = [
+            {"amount": f"{float(rule['amount'][:-1]):.4f}%"} if "%" in rule["amount"] else {},
+            {column: "|".join(rule[column].split("|")[::-1]) for column in CATEGORIES},
+            {"seniority": rule["seniority"] or "|".join(firm.seniorities)},
+            {"office": "" if rule["office"] else firm.offices[0]},
+            {"from": first_day(rule) or "0000-01-01"},
+            {"to": rule["to"] or "9999-12-31"},
+            {"source": rule["source"].lower()},
+        ]
+        if rule["action"] in ("discount", "raise"):
+            changes += [{"action": "raise"}, {"round_to": f"{float(rule['round_to'] or 0.01):.2f}"}]
+        rules.insert(rng.randint(1, len(rules)), {**rule, **rng.choice(changes)})
+
+
 def first_day(row):
     return row.get("from") or (plus_days(row["as_of"], 1) if row.get("as_of") else "")
 
@@ -164,6 +182,17 @@ def is_read(rules, at, works):
     return False
 
 
+def as_read(rule):
+    """The rule's filled cells, apart from how they're spelled."""
+
+    def value(column, cell):
+        if column in ("amount", "round_to"):
+            return Fraction(cell.rstrip("%"))
+        return set(cell.split("|")) if column in CATEGORIES else cell
+
+    return {column: value(column, cell) for column, cell in rule.items() if cell}
+
+
 def expected_warning(rules, at, works, priced, last_day):
     """The warning for the rule at this position, or None. The first rule is on line 2."""
     rule = rules[at]
@@ -200,6 +229,12 @@ def expected_warning(rules, at, works, priced, last_day):
             return "rounding makes some work free"
         if any(rounded == before != blank for before, rounded, blank in rates):
             return "rounding cancels it for some work"
+    if rule["action"] in ("discount", "raise"):
+        for above in reversed(range(at)):
+            if as_read(rules[above]) == as_read(rule):
+                between = [other for other in rules[above:at] if other["action"] == "set"]
+                if not all(any(matches(other, work) for other in between) for work in its_work):
+                    return f"repeats line {above + 2}"
     return None
 
 
@@ -273,7 +308,7 @@ def small_firm(seed, actions, is_rounded=False):
     check_two_periods(firm, rules)
 
 
-def layered_firm(seed, actions):
+def layered_firm(seed, actions, copies=0):
     """It has few names, and begins with a standard rate, so that many terms are on the same work."""
     rng, firm = random.Random(seed), Firm([2, 1], seniorities=2, offices=1, days=6)
     clients = rng.choices([None, *firm.clients], k=rng.randint(2, 8))
@@ -281,6 +316,7 @@ def layered_firm(seed, actions):
     rules = [{"action": "set", "amount": "333.33", "client": "", "seniority": seniority}]
     rules += [some_rule(rng, firm, client, actions) for client in clients]
     add_rounding(rng, rules)
+    add_copies(rng, firm, rules, copies)
     check_two_periods(firm, rules)
 
 
@@ -328,6 +364,7 @@ if __name__ == "__main__":
         *((small_firm, seed, ALL_ACTIONS, True) for seed in range(300, 400)),
         *((layered_firm, seed, MOSTLY_FREEZES) for seed in range(200)),
         *((layered_firm, seed, MOSTLY_PERCENTAGES) for seed in range(200)),
+        *((layered_firm, seed, MOSTLY_PERCENTAGES, 6) for seed in range(200, 400)),
     ]
     with multiprocessing.Pool(4) as pool:
         pool.starmap(in_own_folder, cases, chunksize=1)
