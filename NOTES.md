@@ -34,6 +34,7 @@ None.
   6. It's a freeze, and for the matter, seniority and office of some of its work, a freeze further down covers its `as_of` day. The warning names the first such freeze, even one that changes no rate or ended before the period.
   7. It has a `round_to`, and takes the rate that the rules above give some of its work to 0.00, where a blank `round_to` wouldn't. What follows it doesn't count.
   8. It has a `round_to`, and leaves such a rate as it was, where a blank one wouldn't, even if that would pass the largest rate.
+  9. It's a discount or a raise, a rule above it has the same action, amount, `round_to`, names, `from`, `to` and source, and some of its work is covered by no `set` between them. The warning names the nearest such rule. Cells are compared as they're read, but a blank equals only a blank, and not 0.01, 0000-01-01, 9999-12-31 or a list of every name.
 - Warnings go to standard error, in the order of the file, before anything about unpriced work, and never into a saved result. A refused run gives none. They change no result or exit code, except that one that can't be written gives 3, after both results are out. One can't be written if standard error was redirected to the file of `--out` or `--unpriced`.
 - Names match whatever their case and the spaces around them, but accents count. The results spell them as the catalog does. A name can't contain `|`, and `*` is just a name.
 - Two clients may each have a matter of the same name.

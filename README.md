@@ -109,8 +109,11 @@ A rule's work is what it covers, within the period, that has a rate. It gets the
 | `belongs below the freeze on line N` | It's a freeze, and for the matter, seniority and office of some of its work, a freeze further down covers its `as_of` day, so its base leaves that freeze out. N is the first of those, even one that changes no rate or has ended. | Move it below line N, so that the freezes are in order of `as_of`, earliest first. |
 | `rounding makes some work free` | It has a `round_to`, and takes the rate that the rules above give some of its work to 0.00, where a blank `round_to` wouldn't. What follows it doesn't count. | Check the `round_to`, such as `1000` for `10.00`, and make it smaller or blank. If the work should be free, say so with a `set` of 0. |
 | `rounding cancels it for some work` | It has a `round_to`, and leaves such a rate as it was, where a blank `round_to` wouldn't. | If the term should count for that work, give it a smaller `round_to` or none, in a row of its own if need be. If the round rates matter more, leave it. |
+| `repeats line N` | It's a discount or a raise, a rule above it has the same action, amount, `round_to`, names, `from`, `to` and source, and some of its work is covered by no `set` between them. N is the nearest such rule. | If it was pasted twice, delete it. If it's only for the work of a `set` between them, narrow it to that. If both terms were agreed, give each its own source. |
 
 A freeze further down, whatever its days, reads a rule if, for some matter, seniority and office that both select, the rule covers the `as_of` day and no `set` between them does. So last year's rates aren't called wholly replaced while a freeze needs them.
+
+A repeat's cells are compared as they're read, so `10%` is `10.0%`, and `A|B` is `b|a`. A blank equals only a blank, and sources have to match exactly, apart from the spaces around them.
 
 Nothing else is warned of, such as a rule that ended before `--from`, a cap that the rate never reaches, or a client's discount that gives way on one of several matters to that client's own `set`.
 

@@ -18,17 +18,21 @@ import ./work { Axis, Block, Day, Id, Span, Work }
 
 // What becomes of the work that a rule covers, within the period, that has a rate.
 pub data Fate {
-  is_kept: Bool = false,                // Some of it is covered by no later `set`.
-  first_set: Size? = none,              // The line of the first later `set` that covers any of it.
-  first_firm_wide_set: Size? = none,    // The same, of those that name no client.
+  is_kept: Bool = false,  // Some of it is covered by no later `set`.
+  first_set: Size? = none,  // The line of the first later `set` that covers any of it.
+  first_firm_wide_set: Size? = none,  // The same, of those that name no client.
   first_firm_wide_raise: Size? = none,  // The same, of the raises that name no client.
-  lacks_base: Bool = false,             // The rule is a freeze, and some of it has no base.
+  last_set: Size = 0,  // The line of the last `set` that's the first to cover any of it, or 0.
+  lacks_base: Bool = false,  // The rule is a freeze, and some of it has no base.
   // The line of the first later freeze that covers this one's `as_of`, for the names of any of it.
   first_missed_freeze: Size? = none,
   is_rounded_to_free: Bool = false,  // Only the rule's `round_to` makes it give some of it 0.00.
   is_canceled_by_rounding: Bool = false,  // Only that makes it leave some of it as it was.
   is_read: Bool = false,  // A later freeze reads the rule, on a day that may be outside the period.
 }
+
+// Some of the work is covered by no later `set` as far down as this line.
+pub fn Fate.is_kept_past(self, line: Size) -> Bool { @is_kept or line < @last_set }
 
 // The fate of two lots of work together.
 fn Fate.combined(self, other: Fate) -> Fate {
@@ -37,6 +41,7 @@ fn Fate.combined(self, other: Fate) -> Fate {
     first_set: earlier(@first_set, other.first_set),
     first_firm_wide_set: earlier(@first_firm_wide_set, other.first_firm_wide_set),
     first_firm_wide_raise: earlier(@first_firm_wide_raise, other.first_firm_wide_raise),
+    last_set: max(@last_set, other.last_set),
     lacks_base: @lacks_base or other.lacks_base,
     first_missed_freeze: earlier(@first_missed_freeze, other.first_missed_freeze),
     is_rounded_to_free: @is_rounded_to_free or other.is_rounded_to_free,
@@ -61,6 +66,7 @@ fn Fates.add(edit self, line: Size, fate: Fate) {
 // The claims take a fate apart into facts, each of which one piece of work is enough to show.
 pub type Fact =
   | kept
+  | kept_past_line(Size)
   | set_by_line(Size)
   | firm_wide_set_by_line(Size)
   | firm_wide_raise_by_line(Size)
@@ -73,6 +79,7 @@ pub type Fact =
 pub spec fn Fate.has(self, fact: Fact) -> Bool {
   match fact {
     :kept => @is_kept
+    :kept_past_line(last) => @is_kept_past(last)
     :set_by_line(last) => @first_set is some(line) and line <= last
     :firm_wide_set_by_line(last) => @first_firm_wide_set is some(line) and line <= last
     :firm_wide_raise_by_line(last) => @first_firm_wide_raise is some(line) and line <= last
@@ -125,6 +132,7 @@ spec fn is_read(rules: [SharedRule], work: Work, line: Size) -> Bool {
 spec fn follows(rules: [SharedRule], work: Work, line: Size, fact: Fact) -> Bool {
   match fact {
     :kept => every set in rules { not set.replaces(line, work) }
+    :kept_past_line(last) => every set in rules { set.line > last or not set.replaces(line, work) }
     :set_by_line(last) => any set in rules { set.replaces(line, work) and set.line <= last }
     :firm_wide_set_by_line(last) => any set in rules {
       set.replaces(line, work) and set.line <= last and set.clients is :all
@@ -386,6 +394,7 @@ fn Fates.add_work(
     if rule.is_set() {
       fate.is_kept = false
       fate.first_set = rule.line
+      fate.last_set = rule.line
       if rule.clients is :all { fate.first_firm_wide_set = rule.line }
     }
   }

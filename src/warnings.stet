@@ -1,5 +1,6 @@
 // Finds the rules that were probably meant to count for more than they do.
 import ./catalog { Catalog }
+import ./copies { is_nearest_original, nearest_originals }
 import ./fates { Fact, Fate, Fates, shows }
 import ./rules {
   Rule, SharedRule, cents_for, deleting_keeps_steps, in_line_order, is_in_no_base, is_set_by_any,
@@ -161,18 +162,33 @@ pub fn find(catalog: Catalog, rules: [SharedRule], period: Span) -> List<Warning
   }
 
   found = Fates(catalog, rules, period)
+  originals = nearest_originals(rules)
   var warnings = List<Warning>()
   for at, rule in rules {
+    invariant every j in 0..warnings.size {
+      at > 0
+        and warnings[j].line <= rules[at - 1].line
+        and every i in 0..j { warnings[i].line < warnings[j].line }
+    }
+
     fate = found.of_line(rule.line)
-    proof fate_gives_reason(Case { catalog, rules, period, rule: rule.value }, at, fate)
-    reason = reason_for(rule.value, fate, period) else continue
+    repeated = repeated_line(rule.value, originals[at], found)
+    spec case = Case { catalog, rules, period, rule: rule.value }
+    proof original_gives_repeat(case, at, originals[at], found)
+    proof fate_gives_reason(case, at, fate, repeated)
+    reason = reason_for(rule.value, fate, repeated, period) else continue
     warnings.push(Warning { line: rule.line, reason })
   }
 
   warnings
 }
 
-fn reason_for(rule: Rule, fate: Fate, period: Span) -> Reason? {
+// A copy has the same work as its original, so it counts twice for any that's kept past it.
+fn repeated_line(rule: Rule, original: Size?, found: Fates) -> Size? {
+  if found.of_line(try original).is_kept_past(rule.line) { original } else { none }
+}
+
+fn reason_for(rule: Rule, fate: Fate, repeated: Size?, period: Span) -> Reason? {
   if rule.days.first > period.last { return :starts_late }
   if not fate.is_kept and not fate.is_read and fate.first_set is some(line) {
     return :wholly_replaced(line)
@@ -189,10 +205,59 @@ fn reason_for(rule: Rule, fate: Fate, period: Span) -> Reason? {
   if fate.lacks_base { return :no_base(try rule.as_of()) }
   if fate.first_missed_freeze is some(line) { return :belongs_below(line) }
   if fate.is_rounded_to_free { return :rounded_to_free }
-  if fate.is_canceled_by_rounding { :canceled_by_rounding } else { none }
+  if fate.is_canceled_by_rounding { return :canceled_by_rounding }
+  :repeats(try repeated)
 }
 
-proof fn fate_gives_reason(case: Case, at: Size, fate: Fate) {
+spec fn Case.is_nearest_repeated(self, line: Size?) -> Bool {
+  (line is none or any earlier in @rules { earlier.line == line and @repeats(earlier.value) })
+    and every earlier in @rules {
+      if @repeats(earlier.value) { line is some(nearest) and earlier.line <= nearest }
+    }
+}
+
+proof fn original_gives_repeat(case: Case, at: Size, original: Size?, found: Fates) {
+  require in_line_order(case.rules)
+    and at < case.rules.size
+    and identical(case.rules[at].value, case.rule)
+  require is_nearest_original(original, case.rules, case.rule)
+  require every line: Size, fact: Fact {
+    found.of_line(line).has(fact) == any work: Work {
+      case.catalog.has_work(work, case.period) and shows(case.rules, work, line, fact)
+    }
+  }
+
+  claim case.is_nearest_repeated(repeated_line(case.rule, original, found))
+
+  prove every work: Work {
+    (cents_for(case.rules, work) is not none) == is_set_by_any(case.rules, work)
+  } by {
+    only_a_set_gives_a_rate(case.rules, work)
+  }
+
+  if original is some(line) {
+    prove every work: Work {
+      (any rule in case.rules { rule.line == line and rule.applies_to(work) })
+        == case.rule.applies_to(work)
+    }
+
+    prove every set in case.rules { set.line != case.rule.line or not set.is_set() }
+    prove every work: Work {
+      (case.catalog.has_work(work, case.period)
+          and shows(case.rules, work, line, :kept_past_line(case.rule.line)))
+        == (case.has_work(work) and every set in case.rules {
+          set.line >= case.rule.line or not set.replaces(line, work)
+        })
+    }
+
+    prove found.of_line(line).has(:kept_past_line(case.rule.line)) == any work: Work {
+      case.has_work(work)
+        and every set in case.rules { set.line >= case.rule.line or not set.replaces(line, work) }
+    }
+  }
+}
+
+proof fn fate_gives_reason(case: Case, at: Size, fate: Fate, repeated: Size?) {
   require in_line_order(case.rules)
     and at < case.rules.size
     and identical(case.rules[at].value, case.rule)
@@ -202,7 +267,8 @@ proof fn fate_gives_reason(case: Case, at: Size, fate: Fate) {
     }
   }
 
-  claim case.calls_for(reason_for(case.rule, fate, case.period))
+  require case.is_nearest_repeated(repeated)
+  claim case.calls_for(reason_for(case.rule, fate, repeated, case.period))
 
   prove every work: Work {
     (cents_for(case.rules, work) is not none) == is_set_by_any(case.rules, work)

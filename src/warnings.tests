@@ -244,3 +244,53 @@ test "rounding is judged on a frozen rate, but only within the period" {
 
   expect found == expected
 }
+
+fn warned_of_pair(first: Str, second: Str) -> List<Text> {
+  warned(["set,800,,,,,,,", first, second], "from,to,round_to,source")
+}
+
+test "a repeat's cells are compared as they're read" {
+  expect warned_of_pair(
+    "raise,10%,Acme,Merger|Patents,Partner,2027-02-01,,5,Letter",
+    "RAISE,10.00 %,acme|ACME,patents | merger,partner, 2027-02-01 , ,5.0, Letter ",
+  ) == ["4: repeats line 3"]
+}
+
+test "a rule that differs in any cell is no repeat, and a blank equals only a blank" {
+  other = each(
+    "raise,10%,Acme,,,,,,Letter",
+    "discount,10.0001%,Acme,,,,,,Letter",
+    "discount,10%,Acme|Birch,,,,,,Letter",
+    "discount,10%,Acme,Merger|Patents,,,,,Letter",
+    "discount,10%,Acme,,Partner|Associate,,,,Letter",
+    "discount,10%,Acme,,,0000-01-01,,,Letter",
+    "discount,10%,Acme,,,,9999-12-31,,Letter",
+    "discount,10%,Acme,,,,,0.01,Letter",
+    "discount,10%,Acme,,,,,,letter",
+    "discount,10%,Acme,,,,,,",
+  )
+
+  expect warned_of_pair("discount,10%,Acme,,,,,,Letter", other) == []
+}
+
+test "a repeat names the nearest copy, and a cap is no repeat" {
+  (discount, cap) = ("discount,10%,,,,,", "cap,700,,,,,")
+  expect warned(["set,800,,,,,", discount, cap, discount, cap, discount])
+    == ["5: repeats line 3", "7: repeats line 5"]
+}
+
+test "a rule is no repeat if the sets between cover all its work" {
+  (above, raise) =
+    ("set,800,,,,,,\nraise,5%,,,,,,\nfreeze,9%,,,,,2026-12-31,2026-06-30", "raise,5%,,,,,,")
+  partners = "set,900,,,Partner,,,"
+  expect warned_with_as_of([above, partners, "set,400,,,Associate,2027-01-01,,", raise]) == []
+  expect warned_with_as_of([above, partners, "set,400,,,Associate,2027-01-02,,", raise])
+    == ["7: repeats line 3"]
+}
+
+test "a repeat needs some work, and gives way to the other warnings" {
+  ended = "discount,10%,,,,,2026-12-31"
+  expect warned(["set,800,,,,,", ended, ended]) == []
+  expect warned_with_round_to(["set,127,,,,", "discount,1%,,,,5", "discount,1%,,,,5"])
+    == ["4: rounding cancels it for some work"]
+}

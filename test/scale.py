@@ -51,6 +51,14 @@ def many_chained_freezes(count):
         yield "", f"raise,2%,,,,,{as_of + timedelta(1)}\nfreeze,1%,,,,,,{as_of}\n"
 
 
+def many_repeats(count):
+    """Each matter has its own discount, and then they're all pasted again."""
+    for n in range(count):
+        yield f"matter,M{n},Acme\n", f"discount,10%,Acme,M{n}\n"
+    for n in range(count):
+        yield "", f"discount,10%,Acme,M{n}\n"
+
+
 def cpu_seconds(shape, count):
     names, rules = map("".join, zip(*shape(count)))
     basics = "client,Acme,\nmatter,Merger,Acme\nseniority,Partner,\noffice,London,\n"
@@ -70,6 +78,6 @@ def cpu_seconds(shape, count):
 
 # Twenty times the names would take 20 times as long if the time were linear, and 400 if it were square.
 shapes = [many_matters, many_seniorities, many_offices, many_clients, many_replaced_rules]
-for shape in shapes + [many_freezes, many_chained_freezes]:
+for shape in shapes + [many_freezes, many_chained_freezes, many_repeats]:
     small, large = cpu_seconds(shape, 2_500), cpu_seconds(shape, 50_000)
     assert large < 100 * max(small, 0.01), (shape.__name__, small, large)
