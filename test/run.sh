@@ -52,6 +52,15 @@ diff "$example/rules.csv" rules.csv
 expect_exit 2 "$PROGRAM" catalog.csv rules.csv $year --unpriced out
 expect_exit 2 "$PROGRAM" catalog.csv rules.csv $year --out err
 
+# Neither a warning nor a refusal is added to an input.
+cp late.csv kept.csv
+for option in '--unpriced u.csv' ''; do
+  expect_exit 2 sh -c '"$@" 2>> late.csv' sh "$PROGRAM" catalog.csv late.csv $year $option
+  diff kept.csv late.csv
+  test ! -s out
+  test ! -e u.csv
+done
+
 expect_exit 2 "$PROGRAM" catalog.csv missing $year
 expect_text err 'no such file or folder'
 
