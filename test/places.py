@@ -4,12 +4,20 @@ deliver both of them and leave its inputs alone, or else be refused and write ne
 import itertools
 import os
 import subprocess
+import tempfile
 from pathlib import Path
 
 EXAMPLE = Path(__file__).resolve().parent.parent / "example"
 TABLE, GAPS = ((EXAMPLE / name).read_text() for name in ["table.csv", "unpriced.csv"])
 INPUTS = {name: (EXAMPLE / name).read_text() for name in ["catalog.csv", "rules.csv"]}
 COMMAND = [os.environ["PROGRAM"], *INPUTS, "--from", "2027-01-01", "--to", "2027-12-31"]
+FAULTS = {
+    "none": lambda spoiled, other: None,
+    "a mistake in it": lambda spoiled, other: spoiled.write_text("nonsense\n"),
+    "a mistake in the other": lambda spoiled, other: other.write_text("nonsense\n"),
+    "the other is missing": lambda spoiled, other: other.unlink(),
+    "the other is a loop": lambda spoiled, other: (other.unlink(), other.symlink_to(other.name)),
+}
 
 
 def check(out, unpriced, stdout, stderr):
@@ -27,10 +35,32 @@ def check(out, unpriced, stdout, stderr):
     assert all(after[name] == text for name, text in INPUTS.items()), case
 
     # The two streams may share a file, as they do after 2>&1.
-    if table in INPUTS or gaps in INPUTS or (table == gaps and options):
+    if {table, gaps, stderr} & set(INPUTS) or (table == gaps and options):
         assert code == 2 and not any(TABLE in text or GAPS in text for text in after.values()), case
     else:
         assert code == 1 and TABLE in after[table] and GAPS in after[gaps], case
+
+
+def check_silence(spoiled, given_as, opened_as, fault, options):
+    """Standard error goes to an input, so nothing is printed or saved, whatever else is wrong."""
+    with tempfile.TemporaryDirectory(dir=".") as name:
+        folder = Path(name)
+        for file, text in INPUTS.items():
+            (folder / file).write_text(text)
+        (folder / "soft").symlink_to(spoiled)
+        os.link(folder / spoiled, folder / "hard")
+        [other] = set(INPUTS) - {spoiled}
+        FAULTS[fault](folder / spoiled, folder / other)
+
+        def contents():
+            return {path: path.read_bytes() for path in folder.iterdir() if path.is_file()}
+
+        before = contents()
+        command = [given_as or word if word == spoiled else word for word in COMMAND] + options
+        with open(folder / spoiled) as stdin, open(folder / (opened_as or spoiled), "a") as errors:
+            streams = {"stdin": stdin, "stdout": subprocess.PIPE, "stderr": errors}
+            run = subprocess.run(command, cwd=folder, **streams)
+        assert (run.returncode, run.stdout, contents()) == (2, b"", before), (run, opened_as, fault)
 
 
 def check_new(out, unpriced):
@@ -76,8 +106,13 @@ def check_pipe(*options):
 
 os.symlink("a", "link")
 named = [None, "a", "b", "link", *INPUTS]
-for places in itertools.product(named, named, ["a", "c", *INPUTS], ["a", "b"]):
+for places in itertools.product(named, named, ["a", "c", *INPUTS], ["a", "b", *INPUTS]):
     check(*places)
+
+aliases = [None, "soft", "hard"]
+outputs = [[], *(["--out", out, "--unpriced", "u"] for out in ["t", "u", "nowhere/t", "hard"])]
+for case in itertools.product(INPUTS, [*aliases, "/dev/stdin"], aliases, FAULTS, outputs):
+    check_silence(*case)
 
 os.makedirs("sub/deep")
 links = {"here": ".", "far": "sub/deep", "to_n": "n", "sub/to_link": "../to_n"}
