@@ -10,11 +10,12 @@ None.
 4. All the work that has no rate is listed, once.
 5. A row's calculation is true of all the work that the row covers.
 6. A discount, a cap or a freeze never raises a rate or takes it below zero. A freeze never leaves one above its limit, and a raise never lowers one. Only a `set` gives a rate to work that had none.
-7. A mistake in the input is refused, with its line, and nothing is written. It never widens or drops a rule.
+7. A mistake in the input is refused, with its line unless rule 12 forbids saying so, and nothing is written. It never widens or drops a rule.
 8. A rule is warned of exactly when the list below says so. Deleting one that's wholly replaced, or starts after the period, changes no rate or calculation in the period.
 9. Every filled line below the header of an accepted file is one row of its own.
 10. A run that exits with 2 has saved nothing.
 11. A step that's shown as rounded ends at a multiple of its `round_to`.
+12. Given a good command line, the program never changes an input. If standard error is redirected to one, it exits with 2, and prints and saves nothing.
 
 ## Other rules
 - The work to price is every listed matter, at every listed seniority and office, on every day of the period.

@@ -21,6 +21,8 @@ It exits with 0 if all the work has a rate, 1 if some has none (the table is sti
 
 A run that exits with 2 has saved nothing. That includes one whose `--out` and `--unpriced` are the same file, however they're spelled or linked. Three such clashes can't be told while the file isn't there yet: names that the disk takes for one, such as `n.csv` and `N.csv` where it ignores case; a folder that's mounted in two places; and a link that's made during the run. Then the table is saved, the unpriced work isn't, and the run exits with 3.
 
+**If standard error is redirected to the catalog or the rules, by any name, the run is refused silently,** since any message would spoil that file. So after `2>> rules.csv`, it exits with 2, and prints and saves nothing, even if an input has a mistake. Pipes and terminals don't count. A mistake in the command line itself is still reported there, and the shell's `2>` empties its file before the tool starts.
+
 ## The input
 Both files are CSV in UTF-8, with a header, and their columns may be in any order. A quoted cell may hold commas and doubled quotes, but **no cell may hold a line break** (LF or CR), since two stray quotes could then swallow the rows between them. Such a row is refused, at the line where it begins.
 

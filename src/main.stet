@@ -92,6 +92,14 @@ fn lead_to_same_place(first: Path, second: Path) -> Bool {
   }
 }
 
+// An input that can't be examined is passed over, since the other may still be the one.
+fn is_stderr_an_input(options: Options) -> Bool {
+  errors = redirection("/dev/stderr") else return false
+  [options.catalog, options.rules].any(input => io.is_same_file(input.path(), errors) catch _ {
+    false
+  })
+}
+
 fn refuse_overwriting(options: Options) {
   table_file = destination(options.out, "/dev/stdout")
   gaps_file = destination(options.unpriced, "/dev/stderr")
@@ -253,7 +261,13 @@ fn main() -> u8 {
   // A run that's refused has saved nothing.
   claim result != 2 or io.save_or_print never called
 
+  // A run only begins once standard error has been found not to be an input.
+  claim before run(_) { is_stderr_an_input returned false }
+  claim if is_stderr_an_input returned true { result == 2 and io.report never called }
+
   options = cli.read<Options>("rate-rows") catch e { return cli.report(e) }
+  if is_stderr_an_input(options) { return 2 }  // Even a refusal would be added to that file.
+
   is_all_priced = run(options) catch failure {
     return match failure {
       :bad_input(message) => report_error(2, message)
