@@ -42,3 +42,11 @@ standard = [
     for n in range(96)
 ]
 check([*standard, *RAISES, *caps("matter")], matter=10_000, seniority=8, office=12)
+
+# Seniorities and offices are cut and joined in the same way.
+standard = [{"action": "set", "amount": 300 + 5 * n, "office": n} for n in range(96)]
+check([*standard, *RAISES, *caps("seniority")], seniority=10_000, office=96)
+
+days = [f"2027-{month:02}-{day:02}" for month in range(1, 13) for day in (1, 8, 15, 22)]
+standard = [{"action": "set", "amount": 300 + 10 * n, "from": day} for n, day in enumerate(days)]
+check([*standard, *RAISES, *caps("office")], office=10_000)
