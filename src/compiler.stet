@@ -3,7 +3,7 @@
 // A client's matters are grouped by the rules that select them, then each group's seniorities, then
 // its offices, and last its days are cut. On the way back, pieces are joined on each axis in turn.
 // Work with no rate is cut and joined like the rest, so the pieces always make up the whole block.
-import ./pieces { Piece, count_covering, follow_rules, join, none_repeats }
+import ./pieces { Joiner, Piece, count_covering, follow_rules, none_repeats }
 import ./rates { Calculation, Rate, in_cents }
 import ./rule_index { RuleIndex }
 import ./rules { Rule, SharedRule, cents_for, narrowing_keeps_steps, steps_for }
@@ -146,22 +146,22 @@ fn cut(rules: [SharedRule], block: Block, axes: [Axis]) -> List<Piece> {
   claim every work: Work { block.repeats(work) or none_repeats(result, work) }
 
   [axis, ..] = axes else return cut_days(rules, block)
-  var pieces = List<Piece>()
+  var joiner = Joiner(axis)
   index = RuleIndex(rules, :axis(axis))
   groups = groups_treated_alike(index, block.ids(axis))
   for at, group in groups {
     invariant every work: Work {
-      count_covering(pieces, work)
+      count_covering(joiner.parts, work)
         == if block.covers(work) { groups[..at].count(done => done.has(work.id(axis))) } else { 0 }
     }
 
     invariant every work: Work {
       if every rule in rules { selects_except(rule.value, axes, work) } {
-        follow_rules(pieces, rules, work)
+        follow_rules(joiner.parts, rules, work)
       }
     }
 
-    invariant every work: Work { block.repeats(work) or none_repeats(pieces, work) }
+    invariant every work: Work { block.repeats(work) or none_repeats(joiner.parts, work) }
 
     sample = group[0]
     selecting = index.selecting(sample)
@@ -177,10 +177,18 @@ fn cut(rules: [SharedRule], block: Block, axes: [Axis]) -> List<Piece> {
     }
 
     prove every work: Work { block.repeats(work) or not part.repeats(work) }
-    pieces.append(cut(selecting, part, axes[1..]))
+    joiner.add_all(cut(selecting, part, axes[1..]))
   }
 
-  join(pieces, axis)
+  prove every work: Work {
+    groups.count(group => group.has(work.id(axis))) == Int(block.ids(axis).has(work.id(axis)))
+  }
+
+  prove every work: Work {
+    count_covering(joiner.parts, work) == Int(block.covers(work))
+  }
+
+  joiner.finish()
 }
 
 // Groups the names so that each rule selects all of a group, or none of it.

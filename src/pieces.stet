@@ -20,23 +20,6 @@ pub spec fn follow_rules(pieces: [Piece], rules: [SharedRule], work: Work) -> Bo
   }
 }
 
-// Joins the pieces that have one calculation, and differ only in their names on this axis.
-// A joined piece takes the place of its first part, and has its names in the catalog's order.
-pub fn join(take pieces: List<Piece>, axis: Axis) -> List<Piece> {
-  claim every work: Work { says_the_same(result, old pieces, work) }
-  claim every work: Work { adds_no_repeat(result, old pieces, work) }
-
-  var joined = merge(pieces, axis)
-  spec merged = joined
-  for edit piece in joined { piece.block.ids(axis).sort() }
-
-  prove every work: Work {
-    every at, piece in joined { piece.block.covers(work) == merged[at].block.covers(work) }
-  }
-
-  joined
-}
-
 // Joining doesn't list one of this work's names twice, unless the work was in two pieces.
 pub spec fn adds_no_repeat(joined: [Piece], parts: [Piece], work: Work) -> Bool {
   if count_covering(parts, work) <= 1 and none_repeats(parts, work) {
@@ -59,37 +42,65 @@ pub spec fn says_the_same(joined: [Piece], parts: [Piece], work: Work) -> Bool {
     }
 }
 
-fn merge(take pieces: List<Piece>, axis: Axis) -> List<Piece> {
-  claim every work: Work { says_the_same(result, old pieces, work) }
-  claim every work: Work { adds_no_repeat(result, old pieces, work) }
+// Joins the pieces that have one calculation, and differ only in their names on one axis. It takes
+// them as they're cut, since a large client may have a million, which join into a thousand.
+pub type Joiner {
+  axis: Axis,
+  joined: List<Piece> = [],
+  places: Map<Piece, Size> = Map(),
+  pub readonly parts: ProofOnly<List<Piece>> = proof_only([]),  // All that it has been given.
+}
+  claim every key, place in @places {
+    place < @joined.size and key == @joined[place].without(@axis)
+  }
 
-  var joined = List<Piece>(), places = Map<Piece, Size>()
-  for at, piece in take pieces {
-    invariant every key, place in places {
-      place < joined.size and key == joined[place].without(axis)
+  claim every work: Work { says_the_same(@joined, @parts, work) }
+  claim every work: Work { adds_no_repeat(@joined, @parts, work) }
+
+pub fn Joiner.new(axis: Axis) -> Joiner { Joiner { axis } }
+
+pub fn Joiner.add_all(edit self, take pieces: List<Piece>) {
+  claim identical(@parts[..], old @parts + old pieces)
+
+  for piece in take pieces { @add(piece) }
+}
+
+fn Joiner.add(edit self, take piece: Piece) {
+  claim identical(@parts[..], old @parts + [old piece])
+
+  @parts = proof_only(@parts + [piece])
+  rest = piece.without(@axis)
+  if @places.get(rest) is some(place) {
+    spec before = @joined[place]
+    @joined[place].block.ids(@axis).extend(piece.block.ids(@axis))
+    prove every work: Work {
+      @joined[place].block.covers(work) == (before.block.covers(work) or piece.block.covers(work))
     }
 
-    invariant every work: Work { says_the_same(joined, (old pieces)[..at], work) }
-    invariant every work: Work { adds_no_repeat(joined, (old pieces)[..at], work) }
-
-    rest = piece.without(axis)
-    if places.get(rest) is some(place) {
-      spec before = joined[place]
-      joined[place].block.ids(axis).extend(piece.block.ids(axis))
-      prove every work: Work {
-        joined[place].block.covers(work) == (before.block.covers(work) or piece.block.covers(work))
+    prove every work: Work {
+      if @joined[place].block.repeats(work) {
+        before.block.repeats(work)
+          or piece.block.repeats(work)
+          or (before.block.covers(work) and piece.block.covers(work))
       }
+    }
+  } else {
+    @places[rest] = @joined.size
+    @joined.push(piece)
+  }
+}
 
-      prove every work: Work {
-        if joined[place].block.repeats(work) {
-          before.block.repeats(work)
-            or piece.block.repeats(work)
-            or (before.block.covers(work) and piece.block.covers(work))
-        }
-      }
-    } else {
-      places[rest] = joined.size
-      joined.push(piece)
+// A joined piece takes the place of its first part, and has its names in the catalog's order.
+pub fn Joiner.finish(take self) -> List<Piece> {
+  claim every work: Work { says_the_same(result, old @parts, work) }
+  claim every work: Work { adds_no_repeat(result, old @parts, work) }
+
+  var joined = take @joined
+  for edit piece in joined { piece.block.ids(@axis).sort() }
+
+  prove every work: Work {
+    every at, piece in joined {
+      piece.block.covers(work) == (old @joined)[at].block.covers(work)
     }
   }
 

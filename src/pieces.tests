@@ -18,6 +18,12 @@ fn piece(seniorities: [Id], offices: [Id], rate: Rate? = 100) -> Piece {
   }
 }
 
+fn join(pieces: [Piece], axis: Axis) -> List<Piece> {
+  var joiner = Joiner(axis)
+  joiner.add_all(pieces)
+  joiner.finish()
+}
+
 test "pieces that differ on one axis are joined, with their names in order" {
   expect join([piece([0], [1, 3]), piece([1], [0]), piece([0], [0])], :office)
     == [piece([0], [0, 1, 3]), piece([1], [0])]
