@@ -121,6 +121,11 @@ Nothing else is warned of, such as a rule that ended before `--from`, a cap that
 
 Warnings never go into the files of `--out` and `--unpriced`. If standard error was redirected to one of those, a run that has a warning exits with 3.
 
+## Limits
+- **A mistyped year, amount or `round_to` that's still valid may pass with no warning,** such as a cap for 2017 that was meant for 2027, or one of 70 for 700.
+- **Names that look alike may differ by an invisible character,** such as a zero-width space. If the catalog lists both, a rule for one misses the other.
+- **Many dated rules on the same work are slow, even those that have ended.** The time grows with their square. With 2,000 clients, a year of weekly `set`s for one office takes seconds, and a year of daily ones most of a minute.
+
 ## What's proved, and what's tested
 The proofs begin once the two files have been split into cells, and stop before the results are spelled out as text. They're about runs that finish, so they don't rule out a crash.
 
@@ -148,7 +153,7 @@ The proofs begin once the two files have been split into cells, and stop before 
 - No result is written if a raise takes any of the catalog's rates past the largest. No other file is refused for that reason, and the line that's named is such a raise.
 
 **Proved of the warnings that are found** (src/warnings.stet):
-- Each rule gets just the warning that the list above gives it, with the right N, or none. They're in the order of the file.
+- Each rule gets just the warning that the list above gives it, with the right N, or none. They're in the order of the file. A repeat is judged on the rules as they were read, so that `10%` reads as `10.0%` does is only tested.
 - Deleting a rule that's warned of as wholly replaced, or as starting after the period, changes no rate or calculation in the period. It may change other periods' rates, or let a raise pass the largest rate, so that the file is refused.
 
 **A run that exits with 2 has saved nothing.** It's proved that the tool changes no file until both inputs have been accepted, and never exits with 2 once it has begun to write a result. That it leaves the files alone when it refuses an output, for being an input or the other output, is only tested. The shell's `>` empties its file even if the run is refused, so use `--out` to keep the last table.
@@ -159,6 +164,9 @@ The proofs begin once the two files have been split into cells, and stop before 
 - Spelling out each line's names, dates, rate and calculation as CSV, that the header is the only other line, and that `--flat` leaves one name in each cell. test/lookup.py checks the built program's rates, calculations and unpriced work against a separate model of the rules.
 - Wording and printing the warnings. test/lookup.py checks each whole line against its model.
 - Saving the files, and the other exit codes. test/places.py checks that a result doesn't replace an input or the other result, and that two spellings of one new file are refused.
+- That no input is changed, and that a run whose standard error is an input is refused silently. test/places.py tries that through links, and with mistaken and missing files.
 - The order of the rows, and that no two are left that could be joined.
 
 A firm with 2,000 clients, 22,000 matters, 8 seniorities, 12 offices and 8,300 rules takes about a second and a half, and gives 415,000 rows. test/scale.py checks that the time grows in step with the number of clients, matters, seniorities or offices, even if each matter has its own `as_of`, or is under sixty freezes. It grows with the square of the freezes on the same work: 48 that each cover all of that large firm take it to about seven seconds.
+
+Memory goes by the size of the inputs, the unpriced work and the largest client's rows. One client whose 10,000 matters each have their own cap, among twenty amounts, takes about 35 MB at 8 seniorities and 12 offices. test/memory.py checks that it stays under 200 MB. Caps that each have their own source can't be joined, so they give far more rows, and can still take gigabytes.
