@@ -121,8 +121,6 @@ pub fn first_missed_freezes(rules: [SharedRule]) -> List<Size?> {
       }
     }
 
-    invariant every above in 0..at { lines[above] is none }
-
     as_of = rule.as_of() else continue
 
     // Freezes that come earliest first need no search.

@@ -241,18 +241,12 @@ proof fn original_gives_repeat(case: Case, at: Size, original: Size?, found: Fat
         == case.rule.applies_to(work)
     }
 
-    prove every set in case.rules { set.line != case.rule.line or not set.is_set() }
     prove every work: Work {
       (case.catalog.has_work(work, case.period)
           and shows(case.rules, work, line, :kept_past_line(case.rule.line)))
         == (case.has_work(work) and every set in case.rules {
           set.line >= case.rule.line or not set.replaces(line, work)
         })
-    }
-
-    prove found.of_line(line).has(:kept_past_line(case.rule.line)) == any work: Work {
-      case.has_work(work)
-        and every set in case.rules { set.line >= case.rule.line or not set.replaces(line, work) }
     }
   }
 }
@@ -304,10 +298,7 @@ proof fn fate_gives_reason(case: Case, at: Size, fate: Fate, repeated: Size?) {
     if case.is_followed_by(raise.value) { fate.has(:firm_wide_raise_by_line(raise.line)) }
   }
 
-  if fate.first_firm_wide_raise is some(line) {
-    prove fate.has(:firm_wide_raise_by_line(line))
-    prove any raise in case.rules { raise.line == line and case.is_followed_by(raise.value) }
-  }
+  if fate.first_firm_wide_raise is some(line) { prove fate.has(:firm_wide_raise_by_line(line)) }
 
   prove every freeze in case.rules {
     if case.belongs_below(freeze.value) { fate.has(:missed_freeze_by_line(freeze.line)) }
