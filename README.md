@@ -124,7 +124,7 @@ Warnings never go into the files of `--out` and `--unpriced`. If standard error 
 ## Limits
 - **A mistyped year, amount or `round_to` that's still valid may pass with no warning,** such as a cap for 2017 that was meant for 2027, or one of 70 for 700.
 - **Names that look alike may differ by an invisible character,** such as a zero-width space. If the catalog lists both, a rule for one misses the other.
-- **Many dated rules on the same work are slow, even those that have ended.** The time grows with their square. With 2,000 clients, a year of weekly `set`s for one office takes seconds, and a year of daily ones most of a minute.
+- **Many dated rules on the same work are slow, even those that have ended.** The time grows with their square. With 2,000 clients, a year of weekly `set`s for one office takes seconds, and a year of daily ones a minute or so.
 
 ## What's proved, and what's tested
 The proofs begin once the two files have been split into cells, and stop before the results are spelled out as text. They're about runs that finish, so they don't rule out a crash.
@@ -153,7 +153,7 @@ The proofs begin once the two files have been split into cells, and stop before 
 - No result is written if a raise takes any of the catalog's rates past the largest. No other file is refused for that reason, and the line that's named is such a raise.
 
 **Proved of the warnings that are found** (src/warnings.stet):
-- Each rule gets just the warning that the list above gives it, with the right N, or none. They're in the order of the file. A repeat is judged on the rules as they were read, so that `10%` reads as `10.0%` does is only tested.
+- Each rule gets just the warning that the list above gives it, with the right N, or none. They're in the order of the file. That two spellings of an amount are read alike, and so make a repeat, is only tested.
 - Deleting a rule that's warned of as wholly replaced, or as starting after the period, changes no rate or calculation in the period. It may change other periods' rates, or let a raise pass the largest rate, so that the file is refused.
 
 **A run that exits with 2 has saved nothing.** It's proved that the tool changes no file until both inputs have been accepted, and never exits with 2 once it has begun to write a result. That it leaves the files alone when it refuses an output, for being an input or the other output, is only tested. The shell's `>` empties its file even if the run is refused, so use `--out` to keep the last table.

@@ -95,8 +95,8 @@ fn lead_to_same_place(first: Path, second: Path) -> Bool {
 // An input that can't be examined is passed over, since the other may still be the one.
 fn is_stderr_an_input(options: Options) -> Bool {
   errors = redirection("/dev/stderr") else return false
-  [options.catalog, options.rules].any(input => io.is_same_file(input.path(), errors) catch _ {
-    false
+  [options.catalog, options.rules].any(input => {
+    io.is_same_file(input.path(), errors) catch _ { false }
   })
 }
 
