@@ -70,7 +70,7 @@ pub fn Catalog.work_of(self, client: Id, days: Span) -> Block {
     result.covers(work) == (work.client == client and @has_work(work, days))
   }
 
-  claim every work: Work { not result.repeats(work) }
+  claim every work: Work { not result.lists_twice(work) }
 
   Block {
     client,

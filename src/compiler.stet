@@ -3,7 +3,7 @@
 // A client's matters are grouped by the rules that select them, then each group's seniorities, then
 // its offices, and last its days are cut. On the way back, pieces are joined on each axis in turn.
 // Work with no rate is cut and joined like the rest, so the pieces always make up the whole block.
-import ./pieces { Joiner, Piece, count_covering, follow_rules, none_repeats }
+import ./pieces { Joiner, Piece, count_covering, follow_rules, none_lists_twice }
 import ./rates { Calculation, Rate, in_cents }
 import ./rule_index { RuleIndex }
 import ./rules { Rule, SharedRule, cents_for, narrowing_keeps_steps, steps_for }
@@ -50,7 +50,7 @@ pub fn compile(by_client: RuleIndex, block: Block) -> Compiled {
 
   // No row lists a name twice, unless the block did.
   claim every work: Work {
-    block.repeats(work) or every row in result.rows { not row.block.repeats(work) }
+    block.lists_twice(work) or every row in result.rows { not row.block.lists_twice(work) }
   }
 
   claim terminates
@@ -67,7 +67,7 @@ pub fn compile(by_client: RuleIndex, block: Block) -> Compiled {
   pieces.sort_with((a, b) => a.block.comes_before(b.block))
   prove every work: Work { follow_rules(pieces, rules, work) }
   prove every work: Work { count_covering(pieces, work) == Int(block.covers(work)) }
-  prove every work: Work { block.repeats(work) or none_repeats(pieces, work) }
+  prove every work: Work { block.lists_twice(work) or none_lists_twice(pieces, work) }
   prove every work: Work {
     every piece in pieces {
       if piece.block.covers(work) {
@@ -143,7 +143,7 @@ fn cut(rules: [SharedRule], block: Block, axes: [Axis]) -> List<Piece> {
     }
   }
 
-  claim every work: Work { block.repeats(work) or none_repeats(result, work) }
+  claim every work: Work { block.lists_twice(work) or none_lists_twice(result, work) }
 
   [axis, ..] = axes else return cut_days(rules, block)
   var joiner = Joiner(axis)
@@ -161,7 +161,9 @@ fn cut(rules: [SharedRule], block: Block, axes: [Axis]) -> List<Piece> {
       }
     }
 
-    invariant every work: Work { block.repeats(work) or none_repeats(joiner.parts, work) }
+    invariant every work: Work {
+      block.lists_twice(work) or none_lists_twice(joiner.parts, work)
+    }
 
     sample = group[0]
     selecting = index.selecting(sample)
@@ -176,7 +178,7 @@ fn cut(rules: [SharedRule], block: Block, axes: [Axis]) -> List<Piece> {
       narrowing_keeps_steps(rules, rule => rule.selection(index.category).has(sample), work)
     }
 
-    prove every work: Work { block.repeats(work) or not part.repeats(work) }
+    prove every work: Work { block.lists_twice(work) or not part.lists_twice(work) }
     joiner.add_all(cut(selecting, part, axes[1..]))
   }
 

@@ -74,7 +74,7 @@ pub fn write_table<E>(
 fn write_rows<E>(catalog: Catalog, rows: [Row], is_flat: Bool, add: fn(Str) fails E) {
   claim if succeeds {
     every work: Work {
-      if every row in rows { not row.block.repeats(work) } {
+      if every row in rows { not row.block.lists_twice(work) } {
         rows_written(work) == rows.count(row => row.block.covers(work))
       }
     }
@@ -82,7 +82,7 @@ fn write_rows<E>(catalog: Catalog, rows: [Row], is_flat: Bool, add: fn(Str) fail
 
   for at, row in rows {
     invariant every work: Work {
-      if every each in rows { not each.block.repeats(work) } {
+      if every each in rows { not each.block.lists_twice(work) } {
         rows_written(work) == rows[..at].count(done => done.block.covers(work))
       }
     }
@@ -99,7 +99,7 @@ fn write_rows<E>(catalog: Catalog, rows: [Row], is_flat: Bool, add: fn(Str) fail
 fn write_flat<E>(catalog: Catalog, row: Row, add: fn(Str) fails E) {
   claim if succeeds {
     every work: Work {
-      row.block.repeats(work) or rows_written(work) == Int(row.block.covers(work))
+      row.block.lists_twice(work) or rows_written(work) == Int(row.block.covers(work))
     }
   }
 
@@ -135,7 +135,7 @@ spec fn is_written_before(block: Block, matter_at: Int, seniority_at: Int, offic
       or (block.seniorities.get(seniority_at) == work.seniority and is_office_done)
     is_done = block.matters[..matter_at].has(work.matter)
       or (block.matters.get(matter_at) == work.matter and is_seniority_done)
-    block.repeats(work) or rows_written(work) == Int(block.covers(work) and is_done)
+    block.lists_twice(work) or rows_written(work) == Int(block.covers(work) and is_done)
   }
 }
 

@@ -9,8 +9,8 @@ pub spec fn count_covering(pieces: [Piece], work: Work) -> Int {
   pieces.count(piece => piece.block.covers(work))
 }
 
-pub spec fn none_repeats(pieces: [Piece], work: Work) -> Bool {
-  every piece in pieces { not piece.block.repeats(work) }
+pub spec fn none_lists_twice(pieces: [Piece], work: Work) -> Bool {
+  every piece in pieces { not piece.block.lists_twice(work) }
 }
 
 // Any piece that covers this work has the calculation that the rules give it.
@@ -21,9 +21,9 @@ pub spec fn follow_rules(pieces: [Piece], rules: [SharedRule], work: Work) -> Bo
 }
 
 // Joining doesn't list one of this work's names twice, unless the work was in two pieces.
-pub spec fn adds_no_repeat(joined: [Piece], parts: [Piece], work: Work) -> Bool {
-  if count_covering(parts, work) <= 1 and none_repeats(parts, work) {
-    none_repeats(joined, work)
+pub spec fn adds_no_name_twice(joined: [Piece], parts: [Piece], work: Work) -> Bool {
+  if count_covering(parts, work) <= 1 and none_lists_twice(parts, work) {
+    none_lists_twice(joined, work)
   } else {
     true
   }
@@ -55,7 +55,7 @@ pub type Joiner {
   }
 
   claim every work: Work { says_the_same(@joined, @parts, work) }
-  claim every work: Work { adds_no_repeat(@joined, @parts, work) }
+  claim every work: Work { adds_no_name_twice(@joined, @parts, work) }
 
 pub fn Joiner.new(axis: Axis) -> Joiner { Joiner { axis } }
 
@@ -78,9 +78,9 @@ fn Joiner.add(edit self, take piece: Piece) {
     }
 
     prove every work: Work {
-      if @joined[place].block.repeats(work) {
-        before.block.repeats(work)
-          or piece.block.repeats(work)
+      if @joined[place].block.lists_twice(work) {
+        before.block.lists_twice(work)
+          or piece.block.lists_twice(work)
           or (before.block.covers(work) and piece.block.covers(work))
       }
     }
@@ -93,7 +93,7 @@ fn Joiner.add(edit self, take piece: Piece) {
 // A joined piece takes the place of its first part, and has its names in the catalog's order.
 pub fn Joiner.finish(take self) -> List<Piece> {
   claim every work: Work { says_the_same(result, old @parts, work) }
-  claim every work: Work { adds_no_repeat(result, old @parts, work) }
+  claim every work: Work { adds_no_name_twice(result, old @parts, work) }
 
   var joined = take @joined
   for edit piece in joined { piece.block.ids(@axis).sort() }

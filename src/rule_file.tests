@@ -210,7 +210,7 @@ fn typed(word: Str, edit rng: random.Rng) -> Text {
   }
 }
 
-// Up to three of these names, with repeats.
+// Up to three of these names, which may list one twice.
 fn some_names(names: [Text], edit rng: random.Rng) -> (Selection, Text) {
   var ids = Set<Id>(), words = List<Text>()
   for _ in 0..rng.below(4) {

@@ -99,7 +99,7 @@ pub spec fn Rule.is_missed_by(self, rule: Rule, work: Work) -> Bool {
 }
 
 // This is a discount or a raise whose cells all read the same as those of the rule above it.
-pub spec fn Rule.is_copy_of(self, earlier: Rule) -> Bool {
+pub spec fn Rule.repeats_cells_of(self, earlier: Rule) -> Bool {
   @term.action is :discount(_, _) | :raise(_, _)
     and @line > earlier.line
     and @term == earlier.term

@@ -1,6 +1,6 @@
 // Cuts a block's days apart wherever its calculation changes.
 import ./bases { apply_as_on, are_bases, find_bases, unchecked_overflow }
-import ./pieces { Piece, count_covering, follow_rules, none_repeats }
+import ./pieces { Piece, count_covering, follow_rules, none_lists_twice }
 import ./rates { Calculation, Rate, in_cents }
 import ./rules { SharedRule, steps_for }
 import ./work { Block, Day, Span, Work }
@@ -12,7 +12,7 @@ pub fn cut_days(rules: [SharedRule], block: Block) -> List<Piece> {
     if every rule in rules { rule.selects_names(work) } { follow_rules(result, rules, work) }
   }
 
-  claim every work: Work { block.repeats(work) or none_repeats(result, work) }
+  claim every work: Work { block.lists_twice(work) or none_lists_twice(result, work) }
 
   bases = find_bases(rules) catch _ { unchecked_overflow() }
   var pieces = List<Piece>(), first: Int = block.days.first

@@ -1,6 +1,6 @@
 // Finds the rules that were probably meant to count for more than they do.
 import ./catalog { Catalog }
-import ./copies { is_nearest_original, nearest_originals }
+import ./repeats { is_nearest_with_same_cells, nearest_with_same_cells }
 import ./fates { Fact, Fate, Fates, shows }
 import ./rules {
   Rule, SharedRule, cents_for, deleting_keeps_steps, in_line_order, is_in_no_base, is_set_by_any,
@@ -91,7 +91,7 @@ spec fn Case.is_canceled_by_rounding(self) -> Bool {
 }
 
 spec fn Case.repeats(self, earlier: Rule) -> Bool {
-  @rule.is_copy_of(earlier) and any work: Work {
+  @rule.repeats_cells_of(earlier) and any work: Work {
     @has_work(work) and every set in @rules {
       set.line >= @rule.line or not set.replaces(earlier.line, work)
     }
@@ -162,7 +162,7 @@ pub fn find(catalog: Catalog, rules: [SharedRule], period: Span) -> List<Warning
   }
 
   found = Fates(catalog, rules, period)
-  originals = nearest_originals(rules)
+  candidates = nearest_with_same_cells(rules)
   var warnings = List<Warning>()
   for at, rule in rules {
     invariant every j in 0..warnings.size {
@@ -172,9 +172,9 @@ pub fn find(catalog: Catalog, rules: [SharedRule], period: Span) -> List<Warning
     }
 
     fate = found.of_line(rule.line)
-    repeated = repeated_line(rule.value, originals[at], found)
+    repeated = repeated_line(rule.value, candidates[at], found)
     spec case = Case { catalog, rules, period, rule: rule.value }
-    proof original_gives_repeat(case, at, originals[at], found)
+    proof same_cells_give_repeat(case, at, candidates[at], found)
     proof fate_gives_reason(case, at, fate, repeated)
     reason = reason_for(rule.value, fate, repeated, period) else continue
     warnings.push(Warning { line: rule.line, reason })
@@ -183,9 +183,10 @@ pub fn find(catalog: Catalog, rules: [SharedRule], period: Span) -> List<Warning
   warnings
 }
 
-// A copy has the same work as its original, so it counts twice for any that's kept past it.
-fn repeated_line(rule: Rule, original: Size?, found: Fates) -> Size? {
-  if found.of_line(try original).is_kept_past(rule.line) { original } else { none }
+// The candidate is the line of the nearest rule above with the same cells. The two have the same
+// work, so this one is a repeat if any of the candidate's is kept past it.
+fn repeated_line(rule: Rule, candidate: Size?, found: Fates) -> Size? {
+  if found.of_line(try candidate).is_kept_past(rule.line) { candidate } else { none }
 }
 
 fn reason_for(rule: Rule, fate: Fate, repeated: Size?, period: Span) -> Reason? {
@@ -216,18 +217,18 @@ spec fn Case.is_nearest_repeated(self, line: Size?) -> Bool {
     }
 }
 
-proof fn original_gives_repeat(case: Case, at: Size, original: Size?, found: Fates) {
+proof fn same_cells_give_repeat(case: Case, at: Size, candidate: Size?, found: Fates) {
   require in_line_order(case.rules)
     and at < case.rules.size
     and identical(case.rules[at].value, case.rule)
-  require is_nearest_original(original, case.rules, case.rule)
+  require is_nearest_with_same_cells(candidate, case.rules, case.rule)
   require every line: Size, fact: Fact {
     found.of_line(line).has(fact) == any work: Work {
       case.catalog.has_work(work, case.period) and shows(case.rules, work, line, fact)
     }
   }
 
-  claim case.is_nearest_repeated(repeated_line(case.rule, original, found))
+  claim case.is_nearest_repeated(repeated_line(case.rule, candidate, found))
 
   prove every work: Work {
     (cents_for(case.rules, work) is not none) == is_set_by_any(case.rules, work)
@@ -235,7 +236,7 @@ proof fn original_gives_repeat(case: Case, at: Size, original: Size?, found: Fat
     only_a_set_gives_a_rate(case.rules, work)
   }
 
-  if original is some(line) {
+  if candidate is some(line) {
     prove every work: Work {
       (any rule in case.rules { rule.line == line and rule.applies_to(work) })
         == case.rule.applies_to(work)

@@ -273,7 +273,7 @@ test "a rule that differs in any cell is no repeat, and a blank equals only a bl
   expect warned_of_pair("discount,10%,Acme,,,,,,Letter", other) == []
 }
 
-test "a repeat names the nearest copy, and a cap is no repeat" {
+test "a repeat names the nearest rule that it repeats, and a cap is no repeat" {
   (discount, cap) = ("discount,10%,,,,,", "cap,700,,,,,")
   expect warned(["set,800,,,,,", discount, cap, discount, cap, discount])
     == ["5: repeats line 3", "7: repeats line 5"]

@@ -64,7 +64,7 @@ pub spec fn Block.first_work(self) -> Work {
 
 // The block covers this work and lists one of its names twice, which --flat would write as two
 // lines that overlap.
-pub spec fn Block.repeats(self, work: Work) -> Bool {
+pub spec fn Block.lists_twice(self, work: Work) -> Bool {
   @covers(work)
     and (@matters.count_of(work.matter) > 1
       or @seniorities.count_of(work.seniority) > 1

@@ -84,7 +84,7 @@ def add_rounding(rng, rules):
             rule["round_to"] = rng.choice(INCREMENTS)
 
 
-def add_copies(rng, firm, rules, count):
+def add_repeats(rng, firm, rules, count):
     """Pastes some rules again, anywhere, and changes how one cell is spelled or what it says."""
     for _ in range(count):
         rule = defaultdict(str, rng.choice(rules))
@@ -308,7 +308,7 @@ def small_firm(seed, actions, is_rounded=False):
     check_two_periods(firm, rules)
 
 
-def layered_firm(seed, actions, copies=0):
+def layered_firm(seed, actions, repeats=0):
     """It has few names, and begins with a standard rate, so that many terms are on the same work."""
     rng, firm = random.Random(seed), Firm([2, 1], seniorities=2, offices=1, days=6)
     clients = rng.choices([None, *firm.clients], k=rng.randint(2, 8))
@@ -316,7 +316,7 @@ def layered_firm(seed, actions, copies=0):
     rules = [{"action": "set", "amount": "333.33", "client": "", "seniority": seniority}]
     rules += [some_rule(rng, firm, client, actions) for client in clients]
     add_rounding(rng, rules)
-    add_copies(rng, firm, rules, copies)
+    add_repeats(rng, firm, rules, repeats)
     check_two_periods(firm, rules)
 
 

@@ -1,4 +1,6 @@
-// Finds the discounts and raises that are given twice, without comparing every two rules.
+// Finds the discounts and raises that repeat the cells of a rule above them, without comparing
+// every two rules. Whether one is warned of depends on the `set`s between, which warnings.stet
+// looks at.
 import ./rates { Term }
 import ./rules { Rule, Selection, SharedRule, in_line_order }
 import ./work { Id, Span }
@@ -63,23 +65,28 @@ proof fn lists_tell_selections(a: List<Id>?, of_a: Selection, b: List<Id>?, of_b
   }
 }
 
-// This is the line of the nearest rule that the rule is a copy of, or none if there isn't one.
-pub spec fn is_nearest_original(line: Size?, rules: [SharedRule], rule: Rule) -> Bool {
-  (line is none or any earlier in rules { earlier.line == line and rule.is_copy_of(earlier.value) })
+// This is the line of the nearest rule whose cells the rule repeats, or none if there isn't one.
+pub spec fn is_nearest_with_same_cells(line: Size?, rules: [SharedRule], rule: Rule) -> Bool {
+  (line is none or any earlier in rules {
+    earlier.line == line and rule.repeats_cells_of(earlier.value)
+  })
     and every earlier in rules {
-      if rule.is_copy_of(earlier.value) { line is some(nearest) and earlier.line <= nearest }
+      if rule.repeats_cells_of(earlier.value) { line is some(nearest) and earlier.line <= nearest }
     }
 }
 
-// Returns a line for each rule, which is none unless it's a copy.
-pub fn nearest_originals(rules: [SharedRule]) -> List<Size?> {
+// Returns a line for each rule, which is none unless it repeats another's cells.
+pub fn nearest_with_same_cells(rules: [SharedRule]) -> List<Size?> {
   proved require in_line_order(rules)
   claim result.size == rules.size
-  claim every at, rule in rules { is_nearest_original(result[at], rules, rule.value) }
+  claim every at, rule in rules { is_nearest_with_same_cells(result[at], rules, rule.value) }
 
   var lines = List<Size?>(), last_places = Map<Cells, Size>()
   for at, rule in rules {
-    invariant every done in 0..at { is_nearest_original(lines[done], rules, rules[done].value) }
+    invariant every done in 0..at {
+      is_nearest_with_same_cells(lines[done], rules, rules[done].value)
+    }
+
     invariant every cells, place in last_places {
       place < at and cells.are_those_of(rules[place].value)
     }
@@ -100,16 +107,16 @@ pub fn nearest_originals(rules: [SharedRule]) -> List<Size?> {
 
     cells = cells_of(rule.value)
     prove every done in 0..at {
-      rule.is_copy_of(rules[done].value) == cells.are_those_of(rules[done].value)
+      rule.repeats_cells_of(rules[done].value) == cells.are_those_of(rules[done].value)
     }
 
     place = last_places.put(cells, at)
     prove every done in 0..at {
-      if rule.is_copy_of(rules[done].value) { place is some(nearest) and done <= nearest }
+      if rule.repeats_cells_of(rules[done].value) { place is some(nearest) and done <= nearest }
     }
 
     line = place.map(nearest => rules[nearest].line)
-    prove is_nearest_original(line, rules, rule.value)
+    prove is_nearest_with_same_cells(line, rules, rule.value)
     lines.push(line)
   }
 
