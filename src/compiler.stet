@@ -3,12 +3,13 @@
 // A client's matters are grouped by the rules that select them, then each group's seniorities, then
 // its offices, and last its days are cut. On the way back, pieces are joined on each axis in turn.
 // Work with no rate is cut and joined like the rest, so the pieces always make up the whole block.
+import ./cutting { Cut, narrowed, selects_except }
 import ./pieces { Joiner, Piece, count_covering, follow_rules, none_lists_twice }
 import ./rates { Calculation, Rate, in_cents }
 import ./rule_index { RuleIndex }
-import ./rules { Rule, SharedRule, cents_for, narrowing_keeps_steps, steps_for }
+import ./rules { SharedRule, cents_for, steps_for }
 import ./timeline { cut_days }
-import ./work { Axis, Block, Id, Work }
+import ./work { Axis, Block, Work }
 
 // A row of the import table.
 pub data Row { block: Block, rate: Rate, calculation: Calculation }
@@ -55,14 +56,7 @@ pub fn compile(by_client: RuleIndex, block: Block) -> Compiled {
 
   claim terminates
 
-  for_client = by_client.selecting(block.client)
-  var pieces = cut(for_client, block, [:matter, :seniority, :office])
-  prove every work: Work {
-    if work.client == block.client { steps_for(for_client, work) == steps_for(rules, work) }
-  } by {
-    narrowing_keeps_steps(rules, rule => rule.selection(by_client.category).has(block.client), work)
-  }
-
+  var pieces = cut_block(narrowed(by_client, block.client), block, [:matter, :seniority, :office])
   prove every work: Work { follow_rules(pieces, rules, work) }
   pieces.sort_with((a, b) => a.block.comes_before(b.block))
   prove every work: Work { follow_rules(pieces, rules, work) }
@@ -126,16 +120,8 @@ fn set_gaps_apart(pieces: [Piece]) -> Compiled {
   compiled
 }
 
-// The rule selects this work's client, and its names on every axis but these.
-pub spec fn selects_except(rule: Rule, axes: [Axis], work: Work) -> Bool {
-  rule.clients.has(work.client)
-    and (axes.has(:matter) or rule.matters.has(work.matter))
-    and (axes.has(:seniority) or rule.seniorities.has(work.seniority))
-    and (axes.has(:office) or rule.offices.has(work.office))
-}
-
 // Cuts the block on each of these axes, and then by date.
-fn cut(rules: [SharedRule], block: Block, axes: [Axis]) -> List<Piece> {
+fn cut_block(rules: [SharedRule], block: Block, axes: [Axis]) -> List<Piece> {
   claim every work: Work { count_covering(result, work) == Int(block.covers(work)) }
   claim every work: Work {
     if every rule in rules { selects_except(rule.value, axes, work) } {
@@ -147,12 +133,10 @@ fn cut(rules: [SharedRule], block: Block, axes: [Axis]) -> List<Piece> {
 
   [axis, ..] = axes else return cut_days(rules, block)
   var joiner = Joiner(axis)
-  index = RuleIndex(rules, :axis(axis))
-  groups = groups_treated_alike(index, block.ids(axis))
-  for at, group in groups {
+  cut = Cut(rules, block, axis)
+  for at in 0..cut.part_count() {
     invariant every work: Work {
-      count_covering(joiner.parts, work)
-        == if block.covers(work) { groups[..at].count(done => done.has(work.id(axis))) } else { 0 }
+      count_covering(joiner.parts, work) == cut.times_covered(at, work)
     }
 
     invariant every work: Work {
@@ -165,25 +149,8 @@ fn cut(rules: [SharedRule], block: Block, axes: [Axis]) -> List<Piece> {
       block.lists_twice(work) or none_lists_twice(joiner.parts, work)
     }
 
-    sample = group[0]
-    selecting = index.selecting(sample)
-    part = block.with_ids(axis, group)
-    prove every work: Work {
-      part.covers(work) == (block.covers(work) and group.has(work.id(axis)))
-    }
-
-    prove every work: Work {
-      if group.has(work.id(axis)) { steps_for(selecting, work) == steps_for(rules, work) }
-    } by {
-      narrowing_keeps_steps(rules, rule => rule.selection(index.category).has(sample), work)
-    }
-
-    prove every work: Work { block.lists_twice(work) or not part.lists_twice(work) }
-    joiner.add_all(cut(selecting, part, axes[1..]))
-  }
-
-  prove every work: Work {
-    groups.count(group => group.has(work.id(axis))) == Int(block.ids(axis).has(work.id(axis)))
+    part = cut.part(at)
+    joiner.add_all(cut_block(part.rules, part.block, axes[1..]))
   }
 
   prove every work: Work {
@@ -191,22 +158,4 @@ fn cut(rules: [SharedRule], block: Block, axes: [Axis]) -> List<Piece> {
   }
 
   joiner.finish()
-}
-
-// Groups the names so that each rule selects all of a group, or none of it.
-pub fn groups_treated_alike(index: RuleIndex, ids: [Id]) -> List<List<Id>> {
-  claim every id: Id { result.count(group => group.has(id)) == Int(ids.has(id)) }
-  claim every group in result {
-    every id: Id { group.count_of(id) <= ids.count_of(id) }
-  }
-
-  claim every group in result {
-    group.size > 0 and every id in group {
-      every rule in index.rules {
-        rule.selection(index.category).has(id) == rule.selection(index.category).has(group[0])
-      }
-    }
-  }
-
-  ids.group_by(id => copy index.naming(id)).values()
 }

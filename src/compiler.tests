@@ -2,7 +2,7 @@
 import random
 import ./rates { Action, Money, Percentage, Term }
 import ./rules { Rule, Selection }
-import ./work { Span, Work }
+import ./work { Id, Span, Work }
 
 const firm = Block {
   client: 0,

@@ -6,12 +6,12 @@ import ./bases {
   are_bases, are_first_missed, find_bases, first_missed_freezes, misses_freeze, unchecked_overflow,
 }
 import ./catalog { Catalog }
-import ./compiler { groups_treated_alike, selects_except }
+import ./cutting { Cut, is_drawn_from, narrowed, selects_except, stand_in_for }
 import ./rates { Rate }
 import ./rule_index { RuleIndex }
 import ./rules {
   SharedRule, alike_work_has_one_rate, all_select, cents_above, cents_for, in_line_order,
-  is_set_by_any, lines_above_come_first, narrowing_keeps_cents_above,
+  is_set_by_any, lines_above_come_first,
 }
 import ./timeline { last_steady_day }
 import ./work { Axis, Block, Day, Id, Span, Work }
@@ -162,45 +162,12 @@ pub fn Fates.new(catalog: Catalog, rules: [SharedRule], period: Span) -> Fates {
     }
 
     block = catalog.work_of(client, period)
-    fates.add_block(narrowed(by_client, client), block, [:matter, :seniority, :office])
+    for_client = narrowed(by_client, client)
+    proof stand_ins_show_the_same(for_client, rules, block)
+    fates.add_block(for_client, block, [:matter, :seniority, :office])
   }
 
   fates
-}
-
-// The rules that select this name. The rest make no difference to what its work shows.
-fn narrowed(index: RuleIndex, id: Id) -> List<SharedRule> {
-  proved require in_line_order(index.rules)
-  claim in_line_order(result)
-  claim every rule in result {
-    rule.selection(index.category).has(id) and any other in index.rules { identical(rule, other) }
-  }
-
-  claim every work: Work, line: Size, fact: Fact {
-    if every rule in index.rules {
-      rule.selection(index.category).has(id) or not rule.selects_names(work)
-    } {
-      shows(result, work, line, fact) == shows(index.rules, work, line, fact)
-    }
-  }
-
-  prove every work: Work, line: Size {
-    if every rule in index.rules {
-      rule.selection(index.category).has(id) or not rule.selects_names(work)
-    } {
-      cents_above(index.rules.filter(rule => rule.selection(index.category).has(id)), line, work)
-        == cents_above(index.rules, line, work)
-    }
-  } by {
-    narrowing_keeps_cents_above(
-      index.rules,
-      rule => rule.selection(index.category).has(id),
-      line,
-      work,
-    )
-  }
-
-  index.selecting(id)
 }
 
 // Cuts the block on each of these axes, and then by date.
@@ -220,35 +187,31 @@ fn Fates.add_block(edit self, rules: [SharedRule], block: Block, axes: [Axis]) {
   }
 
   [axis, ..] = axes else return @add_days(rules, block)
-  index = RuleIndex(rules, :axis(axis))
-  groups = groups_treated_alike(index, block.ids(axis))
-  prove every work: Work {
-    if block.covers(work) { groups.count(group => group.has(work.id(axis))) == 1 }
-  }
-
-  for at, group in groups {
+  cut = Cut(rules, block, axis)
+  for at in 0..cut.part_count() {
     invariant every line: Size, fact: Fact {
       @of_line(line).has(fact)
         == ((old self).of_line(line).has(fact) or any work: Work {
-          block.covers(work)
-            and shows(rules, work, line, fact)
-            and groups[..at].count(done => done.has(work.id(axis))) > 0
+          cut.times_covered(at, work) > 0 and shows(rules, work, line, fact)
         })
     }
 
-    selecting = narrowed(index, group[0])
-    part = block.with_ids(axis, group)
-    prove every work: Work {
-      part.covers(work) == (block.covers(work) and group.has(work.id(axis)))
-    }
+    part = cut.part(at)
+    proof stand_ins_show_the_same(part.rules, rules, part.block)
+    @add_block(part.rules, part.block, axes[1..])
+  }
+}
 
-    prove every work: Work, line: Size, fact: Fact {
-      if part.covers(work) {
-        shows(selecting, work, line, fact) == shows(rules, work, line, fact)
-      }
-    }
+proof fn stand_ins_show_the_same(few: [SharedRule], rules: [SharedRule], block: Block) {
+  require is_drawn_from(few, rules)
+  require every work: Work {
+    if block.covers(work) { stand_in_for(few, rules, work) }
+  }
 
-    @add_block(selecting, part, axes[1..])
+  claim every work: Work, line: Size, fact: Fact {
+    if block.covers(work) {
+      shows(few, work, line, fact) == shows(rules, work, line, fact)
+    }
   }
 }
 

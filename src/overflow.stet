@@ -3,10 +3,10 @@
 // Every day counts, so that the period never decides whether a file is accepted.
 import ./bases { Overflow, find_bases, rate_on }
 import ./catalog { Catalog }
-import ./compiler { groups_treated_alike, selects_except }
+import ./cutting { Cut, narrowed, selects_except }
 import ./rates { Rate, raised }
 import ./rule_index { RuleIndex }
-import ./rules { SharedRule, all_select, cents_for, narrowing_keeps_overflow, overflows }
+import ./rules { SharedRule, all_select, cents_for, overflows }
 import ./timeline { last_steady_day }
 import ./work { Axis, Block, Day, Id, Span, Work, all_days }
 
@@ -37,30 +37,6 @@ pub fn check(catalog: Catalog, rules: [SharedRule]) {
   }
 }
 
-// The rules that select this name. The rest make no difference to its work.
-fn narrowed(index: RuleIndex, id: Id) -> List<SharedRule> {
-  claim every rule in result {
-    rule.selection(index.category).has(id) and any other in index.rules { identical(rule, other) }
-  }
-
-  claim every work: Work, line: Size {
-    if every rule in index.rules {
-      rule.selection(index.category).has(id) or not rule.selects_names(work)
-    } {
-      overflows(result, line, work) == overflows(index.rules, line, work)
-    }
-  } by {
-    narrowing_keeps_overflow(
-      index.rules,
-      rule => rule.selection(index.category).has(id),
-      line,
-      work,
-    )
-  }
-
-  index.selecting(id)
-}
-
 // Cuts the block on each of these axes, and then by date, but no further than it has to.
 fn check_block(rules: [SharedRule], block: Block, axes: [Axis]) {
   proved require block.days == all_days
@@ -82,32 +58,14 @@ fn check_block(rules: [SharedRule], block: Block, axes: [Axis]) {
   if has_room(rules) { return }
 
   [axis, ..] = axes else return check_days(rules, block)
-  index = RuleIndex(rules, :axis(axis))
-  groups = groups_treated_alike(index, block.ids(axis))
-  prove every work: Work {
-    if block.covers(work) { groups.count(group => group.has(work.id(axis))) == 1 }
-  }
-
-  for at, group in groups {
+  cut = Cut(rules, block, axis)
+  for at in 0..cut.part_count() {
     invariant every work: Work, line: Size {
-      if block.covers(work) and groups[..at].count(done => done.has(work.id(axis))) > 0 {
-        not overflows(rules, line, work)
-      }
+      not (cut.times_covered(at, work) > 0 and overflows(rules, line, work))
     }
 
-    selecting = narrowed(index, group[0])
-    part = block.with_ids(axis, group)
-    prove every work: Work {
-      part.covers(work) == (block.covers(work) and group.has(work.id(axis)))
-    }
-
-    prove every work: Work, line: Size {
-      if part.covers(work) {
-        overflows(selecting, line, work) == overflows(rules, line, work)
-      }
-    }
-
-    check_block(selecting, part, axes[1..])
+    part = cut.part(at)
+    check_block(part.rules, part.block, axes[1..])
   }
 }
 

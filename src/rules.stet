@@ -146,47 +146,9 @@ pub spec fn steps_for(rules: [SharedRule], work: Work) -> [ExactStep] {
   if cents_for(above, work) == cents { before } else { before + [step] }
 }
 
-// Leaving out rules that don't select some work's names doesn't change its calculation.
-pub proof fn narrowing_keeps_steps(rules: [SharedRule], keep: fn(SharedRule) -> Bool, work: Work) {
-  claim if every rule in rules { keep(rule) or not rule.selects_names(work) } {
-    steps_for(rules.filter(keep), work) == steps_for(rules, work)
-      and cents_for(rules.filter(keep), work) == cents_for(rules, work)
-  }
-
-  if rules.last() is some(last) {
-    above = rules[..rules.size - 1]
-    narrowing_keeps_steps(above, keep, work)
-    if last.term.action is :freeze(_, as_of) { narrowing_keeps_steps(above, keep, work.on(as_of)) }
-  }
-}
-
 // The rate in cents that the rules above this line give the work.
 pub spec fn cents_above(rules: [SharedRule], line: Size, work: Work) -> Int? {
   cents_for(rules.filter(rule => rule.line < line), work)
-}
-
-pub proof fn narrowing_keeps_cents_above(
-  rules: [SharedRule],
-  keep: fn(SharedRule) -> Bool,
-  line: Size,
-  work: Work,
-) {
-  claim if every rule in rules { keep(rule) or not rule.selects_names(work) } {
-    cents_above(rules.filter(keep), line, work) == cents_above(rules, line, work)
-  }
-
-  filters_commute(rules, keep, rule => rule.line < line)
-  narrowing_keeps_steps(rules.filter(rule => rule.line < line), keep, work)
-}
-
-proof fn filters_commute(
-  rules: [SharedRule],
-  a: fn(SharedRule) -> Bool,
-  b: fn(SharedRule) -> Bool,
-) {
-  claim identical(rules.filter(a).filter(b), rules.filter(b).filter(a))
-
-  if rules.size > 0 { filters_commute(rules[..rules.size - 1], a, b) }
 }
 
 pub proof fn lines_above_come_first(rules: [SharedRule], at: Size) {
@@ -218,23 +180,6 @@ pub spec fn overflows(rules: [SharedRule], line: Size, work: Work) -> Bool {
       and rule.term.action is :raise(_, _)
       and not is_too_large(cents_for(above, work))
       and is_too_large(cents_for(rules, work)))
-}
-
-pub proof fn narrowing_keeps_overflow(
-  rules: [SharedRule],
-  keep: fn(SharedRule) -> Bool,
-  line: Size,
-  work: Work,
-) {
-  claim if every rule in rules { keep(rule) or not rule.selects_names(work) } {
-    overflows(rules.filter(keep), line, work) == overflows(rules, line, work)
-  }
-
-  if rules.size > 0 {
-    above = rules[..rules.size - 1]
-    narrowing_keeps_overflow(above, keep, line, work)
-    narrowing_keeps_steps(above, keep, work)
-  }
 }
 
 pub spec fn is_set_by_any(rules: [SharedRule], work: Work) -> Bool {
