@@ -1,10 +1,22 @@
-// Works out the base of each freeze, for rules that all select one matter, seniority and office.
+// Works out the base of each freeze, and the rate on any day, for rules that all select one matter,
+// seniority and office. It fails if a raise takes one past the largest rate.
 //
 // A base may depend on every freeze above it, so each is worked out once, from the top down.
 // Following the definition would take twice as long for each freeze.
-import ./rates { Rate }
-import ./rules { Rule, SharedRule, all_select, cents_for, in_line_order, overflows }
+import ./rates { Rate, is_too_large }
+import ./rules { Rule, SharedRule, all_select, cents_for, in_line_order }
 import ./work { Day, Work, latest_day }
+
+// The raise on this line takes the work's rate past the largest.
+pub spec fn overflows(rules: [SharedRule], line: Size, work: Work) -> Bool {
+  rule = rules.last() else return false
+  above = rules[..rules.size - 1]
+  overflows(above, line, work)
+    or (rule.line == line
+      and rule.term.action is :raise(_, _)
+      and not is_too_large(cents_for(above, work))
+      and is_too_large(cents_for(rules, work)))
+}
 
 // The raise on this line takes a rate past the largest.
 pub data Overflow { line: Size }

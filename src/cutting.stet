@@ -4,8 +4,9 @@
 // own short recursion, since a proof can't follow a closure that a walk passes down to itself. Nor
 // can they share one list of the smallest parts: a large client has a million, which the compiler
 // has to join as it goes, and which the check for overflow can usually skip.
+import ./bases { overflows }
 import ./rule_index { RuleIndex }
-import ./rules { Rule, SharedRule, cents_above, cents_for, in_line_order, overflows, steps_for }
+import ./rules { Rule, SharedRule, cents_above, cents_for, in_line_order, steps_for }
 import ./work { Axis, Block, Id, Work }
 
 // Some of a block's work, and the rules that select its names on the axis that was cut.

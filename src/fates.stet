@@ -9,10 +9,7 @@ import ./catalog { Catalog }
 import ./cutting { Cut, is_drawn_from, narrowed, selects_except, stand_in_for }
 import ./rates { Rate }
 import ./rule_index { RuleIndex }
-import ./rules {
-  SharedRule, alike_work_has_one_rate, all_select, cents_above, cents_for, in_line_order,
-  is_set_by_any, lines_above_come_first,
-}
+import ./rules { SharedRule, all_select, cents_above, cents_for, in_line_order, is_set_by_any }
 import ./timeline { last_steady_day }
 import ./work { Axis, Block, Day, Id, Span, Work }
 
@@ -410,4 +407,24 @@ fn Fates.add_rounding(
 
 fn has_rate_on(rules: [SharedRule], day: Day) -> Bool {
   rules.any(rule => rule.is_set() and rule.days.has(day))
+}
+
+proof fn lines_above_come_first(rules: [SharedRule], at: Size) {
+  require in_line_order(rules) and at < rules.size
+  claim identical(rules.filter(rule => rule.line < rules[at].line), rules[..at])
+}
+
+// Two pieces of work have one rate, if no rule tells them apart.
+proof fn alike_work_has_one_rate(rules: [SharedRule], a: Work, b: Work) {
+  require all_select(rules, a) and all_select(rules, b)
+  require every rule in rules { rule.days.has(a.day) == rule.days.has(b.day) }
+  claim cents_for(rules, a) == cents_for(rules, b)
+
+  if rules.last() is some(last) {
+    above = rules[..rules.size - 1]
+    alike_work_has_one_rate(above, a, b)
+    if last.term.action is :freeze(_, as_of) {
+      alike_work_has_one_rate(above, a.on(as_of), b.on(as_of))
+    }
+  }
 }

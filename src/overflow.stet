@@ -1,12 +1,12 @@
 // Finds any raise that takes a rate past the largest, so that it's refused before a row is written.
 //
 // Every day counts, so that the period never decides whether a file is accepted.
-import ./bases { Overflow, find_bases, rate_on }
+import ./bases { Overflow, find_bases, overflows, rate_on }
 import ./catalog { Catalog }
 import ./cutting { Cut, narrowed, selects_except }
 import ./rates { Rate, raised }
 import ./rule_index { RuleIndex }
-import ./rules { SharedRule, all_select, cents_for, overflows }
+import ./rules { SharedRule, all_select, cents_for }
 import ./timeline { last_steady_day }
 import ./work { Axis, Block, Day, Id, Span, Work, all_days }
 

@@ -1,10 +1,10 @@
 // Finds the rules that were probably meant to count for more than they do.
 import ./catalog { Catalog }
-import ./repeats { is_nearest_with_same_cells, nearest_with_same_cells }
+import ./deletion { deleting_keeps_steps, is_in_no_base, without }
 import ./fates { Fact, Fate, Fates, shows }
+import ./repeats { is_nearest_with_same_cells, nearest_with_same_cells }
 import ./rules {
-  Rule, SharedRule, cents_for, deleting_keeps_steps, in_line_order, is_in_no_base, is_set_by_any,
-  only_a_set_gives_a_rate, steps_for, without,
+  Rule, SharedRule, cents_for, in_line_order, is_set_by_any, only_a_set_gives_a_rate, steps_for,
 }
 import ./work { Day, Span, Work, date_text }
 
