@@ -13,14 +13,24 @@ import ./rules { SharedRule, all_select, cents_above, cents_for, in_line_order, 
 import ./timeline { last_steady_day }
 import ./work { Axis, Block, Day, Id, Span, Work }
 
+// How far down the file some of a rule's work gets before a `set` covers it.
+pub type Survival = until(set_line: Size) | to_the_end
+
+pub fn Survival.goes_past(self, line: Size) -> Bool {
+  self is not :until(set_line) or line < set_line
+}
+
+fn longer(a: Survival, b: Survival) -> Survival {
+  if a is :until(line) and b.goes_past(line) { b } else { a }
+}
+
 // What becomes of the work that a rule covers, within the period, that has a rate.
 pub data Fate {
-  is_kept: Bool = false,  // Some of it is covered by no later `set`.
-  first_set: Size? = none,  // The line of the first later `set` that covers any of it.
-  first_firm_wide_set: Size? = none,  // The same, of those that name no client.
+  survival: Survival = :until(0),       // The furthest that any of it gets. It's 0 if there's none.
+  first_set: Size? = none,              // The line of the first later `set` that covers any of it.
+  first_firm_wide_set: Size? = none,    // The same, of those that name no client.
   first_firm_wide_raise: Size? = none,  // The same, of the raises that name no client.
-  last_set: Size = 0,  // The line of the last `set` that's the first to cover any of it, or 0.
-  lacks_base: Bool = false,  // The rule is a freeze, and some of it has no base.
+  lacks_base: Bool = false,             // The rule is a freeze, and some of it has no base.
   // The line of the first later freeze that covers this one's `as_of`, for the names of any of it.
   first_missed_freeze: Size? = none,
   is_rounded_to_free: Bool = false,  // Only the rule's `round_to` makes it give some of it 0.00.
@@ -28,17 +38,13 @@ pub data Fate {
   is_read: Bool = false,  // A later freeze reads the rule, on a day that may be outside the period.
 }
 
-// Some of the work is covered by no later `set` as far down as this line.
-pub fn Fate.is_kept_past(self, line: Size) -> Bool { @is_kept or line < @last_set }
-
 // The fate of two lots of work together.
 fn Fate.combined(self, other: Fate) -> Fate {
   Fate {
-    is_kept: @is_kept or other.is_kept,
+    survival: longer(@survival, other.survival),
     first_set: earlier(@first_set, other.first_set),
     first_firm_wide_set: earlier(@first_firm_wide_set, other.first_firm_wide_set),
     first_firm_wide_raise: earlier(@first_firm_wide_raise, other.first_firm_wide_raise),
-    last_set: max(@last_set, other.last_set),
     lacks_base: @lacks_base or other.lacks_base,
     first_missed_freeze: earlier(@first_missed_freeze, other.first_missed_freeze),
     is_rounded_to_free: @is_rounded_to_free or other.is_rounded_to_free,
@@ -62,8 +68,7 @@ fn Fates.add(edit self, line: Size, fate: Fate) {
 
 // The claims take a fate apart into facts, each of which one piece of work is enough to show.
 pub type Fact =
-  | kept
-  | kept_past_line(Size)
+  | survives_past(Size)
   | set_by_line(Size)
   | firm_wide_set_by_line(Size)
   | firm_wide_raise_by_line(Size)
@@ -75,8 +80,7 @@ pub type Fact =
 
 pub spec fn Fate.has(self, fact: Fact) -> Bool {
   match fact {
-    :kept => @is_kept
-    :kept_past_line(last) => @is_kept_past(last)
+    :survives_past(last) => @survival.goes_past(last)
     :set_by_line(last) => @first_set is some(line) and line <= last
     :firm_wide_set_by_line(last) => @first_firm_wide_set is some(line) and line <= last
     :firm_wide_raise_by_line(last) => @first_firm_wide_raise is some(line) and line <= last
@@ -128,8 +132,7 @@ spec fn is_read(rules: [SharedRule], work: Work, line: Size) -> Bool {
 // The fact says what the rules below this line do to the work.
 spec fn follows(rules: [SharedRule], work: Work, line: Size, fact: Fact) -> Bool {
   match fact {
-    :kept => every set in rules { not set.replaces(line, work) }
-    :kept_past_line(last) => every set in rules { set.line > last or not set.replaces(line, work) }
+    :survives_past(last) => every set in rules { set.line > last or not set.replaces(line, work) }
     :set_by_line(last) => any set in rules { set.replaces(line, work) and set.line <= last }
     :firm_wide_set_by_line(last) => any set in rules {
       set.replaces(line, work) and set.line <= last and set.clients is :all
@@ -332,7 +335,7 @@ fn Fates.add_work(
 
   if not has_rate_on(rules, day) { return }
 
-  var fate = Fate { is_kept: true }
+  var fate = Fate { survival: :to_the_end }
   for at, rule in reverse rules {
     invariant every fact: Fact {
       at == 0 or fate.has(fact) == follows(rules, work, rules[at - 1].line, fact)
@@ -352,9 +355,8 @@ fn Fates.add_work(
     @add(rule.line, Fate { ..fate, lacks_base, first_missed_freeze: missed[at] })
     if rule.is_firm_wide_raise() { fate.first_firm_wide_raise = rule.line }
     if rule.is_set() {
-      fate.is_kept = false
+      fate.survival = :until(rule.line)
       fate.first_set = rule.line
-      fate.last_set = rule.line
       if rule.clients is :all { fate.first_firm_wide_set = rule.line }
     }
   }

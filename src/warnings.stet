@@ -184,14 +184,14 @@ pub fn find(catalog: Catalog, rules: [SharedRule], period: Span) -> List<Warning
 }
 
 // The candidate is the line of the nearest rule above with the same cells. The two have the same
-// work, so this one is a repeat if any of the candidate's is kept past it.
+// work, so this one is a repeat if any of the candidate's survives past it.
 fn repeated_line(rule: Rule, candidate: Size?, found: Fates) -> Size? {
-  if found.of_line(try candidate).is_kept_past(rule.line) { candidate } else { none }
+  if found.of_line(try candidate).survival.goes_past(rule.line) { candidate } else { none }
 }
 
 fn reason_for(rule: Rule, fate: Fate, repeated: Size?, period: Span) -> Reason? {
   if rule.days.first > period.last { return :starts_late }
-  if not fate.is_kept and not fate.is_read and fate.first_set is some(line) {
+  if fate.survival is :until(_) and not fate.is_read and fate.first_set is some(line) {
     return :wholly_replaced(line)
   }
 
@@ -244,7 +244,7 @@ proof fn same_cells_give_repeat(case: Case, at: Size, candidate: Size?, found: F
 
     prove every work: Work {
       (case.catalog.has_work(work, case.period)
-          and shows(case.rules, work, line, :kept_past_line(case.rule.line)))
+          and shows(case.rules, work, line, :survives_past(case.rule.line)))
         == (case.has_work(work) and every set in case.rules {
           set.line >= case.rule.line or not set.replaces(line, work)
         })
@@ -269,7 +269,8 @@ proof fn fate_gives_reason(case: Case, at: Size, fate: Fate, repeated: Size?) {
     (cents_for(case.rules, work) is not none) == is_set_by_any(case.rules, work)
   }
 
-  prove fate.has(:kept) == any work: Work {
+  prove (fate.survival is :to_the_end) == fate.has(:survives_past(Size.largest()))
+  prove (fate.survival is :to_the_end) == any work: Work {
     case.has_work(work) and every set in case.rules { not set.replaces(case.rule.line, work) }
   }
 
