@@ -4,8 +4,8 @@
 // A base may depend on every freeze above it, so each is worked out once, from the top down.
 // Following the definition would take twice as long for each freeze.
 import ./rates { Rate, is_too_large }
-import ./rules { Rule, SharedRule, all_select, cents_for, in_line_order }
-import ./work { Day, Work, latest_day }
+import ./rules { SharedRule, all_select, cents_for }
+import ./work { Day, Work }
 
 // The raise on this line takes the work's rate past the largest.
 pub spec fn overflows(rules: [SharedRule], line: Size, work: Work) -> Bool {
@@ -94,56 +94,4 @@ pub fn rate_on(rules: [SharedRule], bases: [Rate?], day: Day) -> Rate? {
   }
 
   rate
-}
-
-// The rule's base misses a freeze that's on this line or above it.
-pub spec fn misses_freeze(rules: [SharedRule], work: Work, rule: Rule, last_line: Size) -> Bool {
-  any freeze in rules { freeze.is_missed_by(rule, work) and freeze.line <= last_line }
-}
-
-spec fn is_first_missed(line: Size?, rules: [SharedRule], work: Work, rule: Rule) -> Bool {
-  every last: Size {
-    (line is some(first) and first <= last) == misses_freeze(rules, work, rule, last)
-  }
-}
-
-pub spec fn are_first_missed(lines: [Size?], rules: [SharedRule], work: Work) -> Bool {
-  lines.size == rules.size
-    and every at, rule in rules { is_first_missed(lines[at], rules, work, rule.value) }
-}
-
-// For each rule, the line of the first freeze below it that covers its `as_of` day.
-pub fn first_missed_freezes(rules: [SharedRule]) -> List<Size?> {
-  proved require in_line_order(rules)
-  claim every work: Work {
-    if all_select(rules, work) { are_first_missed(result, rules, work) }
-  }
-
-  var lines: List<Size?> = List.filled(rules.size, none), first_frozen_day = latest_day
-  for at, rule in reverse rules {
-    invariant every below in at..rules.size {
-      rules[below].as_of() is none or first_frozen_day <= rules[below].days.first
-    }
-
-    invariant every work: Work {
-      if all_select(rules, work) {
-        every done in at..rules.size {
-          is_first_missed(lines[done], rules, work, rules[done].value)
-        }
-      }
-    }
-
-    as_of = rule.as_of() else continue
-
-    // Freezes that come earliest first need no search.
-    if first_frozen_day <= as_of {
-      lines[at] = rules[at + 1..].first_where(
-        below => below.as_of() is not none and below.days.has(as_of)
-      )?.line
-    }
-
-    first_frozen_day = min(first_frozen_day, rule.days.first)
-  }
-
-  lines
 }

@@ -2,16 +2,19 @@
 //
 // The work is cut as it is for the table, until the same rules apply to all of a part. The table's
 // own rows can't tell, since a calculation leaves out the rules that were replaced.
-import ./bases {
-  are_bases, are_first_missed, find_bases, first_missed_freezes, misses_freeze, unchecked_overflow,
-}
+import ./bases { are_bases, find_bases, unchecked_overflow }
 import ./catalog { Catalog }
-import ./cutting { Cut, is_drawn_from, narrowed, selects_except, stand_in_for }
+import ./cutting { Cut, narrowed, selects_except }
+import ./facts {
+  BaseFact, Fact, alike_work_shows_the_same, is_read, shows, stand_ins_show_the_same,
+}
 import ./rates { Rate }
 import ./rule_index { RuleIndex }
-import ./rules { SharedRule, all_select, cents_above, cents_for, in_line_order, is_set_by_any }
+import ./rules {
+  Rule, SharedRule, all_select, cents_above, cents_for, in_line_order, is_set_by_any,
+}
 import ./timeline { last_steady_day }
-import ./work { Axis, Block, Day, Id, Span, Work }
+import ./work { Axis, Block, Day, Span, Work, latest_day }
 
 // How far down the file some of a rule's work gets before a `set` covers it.
 pub type Survival = until(set_line: Size) | to_the_end
@@ -24,32 +27,50 @@ fn longer(a: Survival, b: Survival) -> Survival {
   if a is :until(line) and b.goes_past(line) { b } else { a }
 }
 
-// What becomes of the work that a rule covers, within the period, that has a rate.
+// What becomes of the work that a rule covers, within the period, that has a rate. Each group of
+// fields is found by one pass.
 pub data Fate {
-  survival: Survival = :until(0),       // The furthest that any of it gets. It's 0 if there's none.
-  first_set: Size? = none,              // The line of the first later `set` that covers any of it.
-  first_firm_wide_set: Size? = none,    // The same, of those that name no client.
-  first_firm_wide_raise: Size? = none,  // The same, of the raises that name no client.
-  lacks_base: Bool = false,             // The rule is a freeze, and some of it has no base.
+  is_read: Bool = false,  // A later freeze reads the rule, on a day that may be outside the period.
+
+  lacks_base: Bool = false,  // The rule is a freeze, and some of its work has no base.
   // The line of the first later freeze that covers this one's `as_of`, for the names of any of it.
   first_missed_freeze: Size? = none,
-  is_rounded_to_free: Bool = false,  // Only the rule's `round_to` makes it give some of it 0.00.
+
+  survival: Survival = :until(0),  // The furthest that any of its work gets, or 0 if it has none.
+  first_set: Size? = none,  // The line of the first later `set` that covers any of it.
+  first_firm_wide_set: Size? = none,  // The same, of those that name no client.
+  first_firm_wide_raise: Size? = none,  // The same, of the raises that name no client.
+
+  is_rounded_to_free: Bool = false,  // Only its `round_to` makes it give some of its work 0.00.
   is_canceled_by_rounding: Bool = false,  // Only that makes it leave some of it as it was.
-  is_read: Bool = false,  // A later freeze reads the rule, on a day that may be outside the period.
+}
+
+pub spec fn Fate.has(self, fact: Fact) -> Bool {
+  match fact {
+    :read_by_freeze => @is_read
+    :base(:lacking) => @lacks_base
+    :base(:missed_freeze_by_line(last)) => @first_missed_freeze is some(line) and line <= last
+    :below(:survives_past(last)) => @survival.goes_past(last)
+    :below(:set_by_line(last)) => @first_set is some(line) and line <= last
+    :below(:firm_wide_set_by_line(last)) => @first_firm_wide_set is some(line) and line <= last
+    :below(:firm_wide_raise_by_line(last)) => @first_firm_wide_raise is some(line) and line <= last
+    :rounding(:frees) => @is_rounded_to_free
+    :rounding(:cancels) => @is_canceled_by_rounding
+  }
 }
 
 // The fate of two lots of work together.
 fn Fate.combined(self, other: Fate) -> Fate {
   Fate {
+    is_read: @is_read or other.is_read,
+    lacks_base: @lacks_base or other.lacks_base,
+    first_missed_freeze: earlier(@first_missed_freeze, other.first_missed_freeze),
     survival: longer(@survival, other.survival),
     first_set: earlier(@first_set, other.first_set),
     first_firm_wide_set: earlier(@first_firm_wide_set, other.first_firm_wide_set),
     first_firm_wide_raise: earlier(@first_firm_wide_raise, other.first_firm_wide_raise),
-    lacks_base: @lacks_base or other.lacks_base,
-    first_missed_freeze: earlier(@first_missed_freeze, other.first_missed_freeze),
     is_rounded_to_free: @is_rounded_to_free or other.is_rounded_to_free,
     is_canceled_by_rounding: @is_canceled_by_rounding or other.is_canceled_by_rounding,
-    is_read: @is_read or other.is_read,
   }
 }
 
@@ -64,84 +85,6 @@ pub fn Fates.of_line(self, line: Size) -> Fate { @by_line.get(line) else Fate {}
 fn Fates.add(edit self, line: Size, fate: Fate) {
   edit known = @by_line.get_or_insert(line, Fate {})
   known = known.combined(fate)
-}
-
-// The claims take a fate apart into facts, each of which one piece of work is enough to show.
-pub type Fact =
-  | survives_past(Size)
-  | set_by_line(Size)
-  | firm_wide_set_by_line(Size)
-  | firm_wide_raise_by_line(Size)
-  | no_base
-  | missed_freeze_by_line(Size)
-  | rounded_to_free
-  | canceled_by_rounding
-  | read_by_freeze
-
-pub spec fn Fate.has(self, fact: Fact) -> Bool {
-  match fact {
-    :survives_past(last) => @survival.goes_past(last)
-    :set_by_line(last) => @first_set is some(line) and line <= last
-    :firm_wide_set_by_line(last) => @first_firm_wide_set is some(line) and line <= last
-    :firm_wide_raise_by_line(last) => @first_firm_wide_raise is some(line) and line <= last
-    :no_base => @lacks_base
-    :missed_freeze_by_line(last) => @first_missed_freeze is some(line) and line <= last
-    :rounded_to_free => @is_rounded_to_free
-    :canceled_by_rounding => @is_canceled_by_rounding
-    :read_by_freeze => @is_read
-  }
-}
-
-// This work shows the fact about the rule on this line.
-pub spec fn shows(rules: [SharedRule], work: Work, line: Size, fact: Fact) -> Bool {
-  match fact {
-    :read_by_freeze => is_read(rules, work, line)
-    :no_base => is_set_by_any(rules, work) and any rule in rules {
-      rule.line == line
-        and rule.applies_to(work)
-        and rule.term.action is :freeze(_, as_of)
-        and every set in rules {
-          not (set.line < line and set.term.action is :set(_) and set.applies_to(work.on(as_of)))
-        }
-    }
-    :missed_freeze_by_line(last) => is_set_by_any(rules, work) and any rule in rules {
-      rule.line == line and rule.applies_to(work) and misses_freeze(rules, work, rule.value, last)
-    }
-    :rounded_to_free => any rule in rules {
-      rule.line == line
-        and rule.applies_to(work)
-        and rule.term.action.rounding_frees(cents_above(rules, line, work))
-    }
-    :canceled_by_rounding => any rule in rules {
-      rule.line == line
-        and rule.applies_to(work)
-        and rule.term.action.rounding_cancels(cents_above(rules, line, work))
-    }
-    else => is_set_by_any(rules, work)
-      and (any rule in rules { rule.line == line and rule.applies_to(work) })
-      and follows(rules, work, line, fact)
-  }
-}
-
-spec fn is_read(rules: [SharedRule], work: Work, line: Size) -> Bool {
-  any rule in rules {
-    rule.line == line and any freeze in rules { freeze.reads(rule.value, rules, work) }
-  }
-}
-
-// The fact says what the rules below this line do to the work.
-spec fn follows(rules: [SharedRule], work: Work, line: Size, fact: Fact) -> Bool {
-  match fact {
-    :survives_past(last) => every set in rules { set.line > last or not set.replaces(line, work) }
-    :set_by_line(last) => any set in rules { set.replaces(line, work) and set.line <= last }
-    :firm_wide_set_by_line(last) => any set in rules {
-      set.replaces(line, work) and set.line <= last and set.clients is :all
-    }
-    :firm_wide_raise_by_line(last) => any raise in rules {
-      raise.raises_after(line, work) and raise.line <= last
-    }
-    else => false
-  }
 }
 
 pub fn Fates.new(catalog: Catalog, rules: [SharedRule], period: Span) -> Fates {
@@ -186,7 +129,7 @@ fn Fates.add_block(edit self, rules: [SharedRule], block: Block, axes: [Axis]) {
         or any work: Work { block.covers(work) and shows(rules, work, line, fact) })
   }
 
-  [axis, ..] = axes else return @add_days(rules, block)
+  [axis, ..] = axes else return @add_selected(rules, block)
   cut = Cut(rules, block, axis)
   for at in 0..cut.part_count() {
     invariant every line: Size, fact: Fact {
@@ -202,28 +145,16 @@ fn Fates.add_block(edit self, rules: [SharedRule], block: Block, axes: [Axis]) {
   }
 }
 
-proof fn stand_ins_show_the_same(few: [SharedRule], rules: [SharedRule], block: Block) {
-  require is_drawn_from(few, rules)
-  require every work: Work {
-    if block.covers(work) { stand_in_for(few, rules, work) }
-  }
-
-  claim every work: Work, line: Size, fact: Fact {
-    if block.covers(work) {
-      shows(few, work, line, fact) == shows(rules, work, line, fact)
-    }
+// The block has some work, and every rule selects all its names.
+spec fn is_wholly_selected(block: Block, rules: [SharedRule]) -> Bool {
+  block.covers(block.first_work()) and every work: Work {
+    if block.covers(work) { all_select(rules, work) }
   }
 }
 
-fn Fates.add_days(edit self, rules: [SharedRule], block: Block) {
-  proved require in_line_order(rules)
-  proved require block.matters.size > 0 and block.seniorities.size > 0 and block.offices.size > 0
-  proved require every work: Work {
-    if block.covers(work) {
-      every rule in rules { rule.selects_names(work) }
-    }
-  }
-
+// Runs the four passes. The first two look at `as_of` days, so they needn't cut the block's own.
+fn Fates.add_selected(edit self, rules: [SharedRule], block: Block) {
+  proved require in_line_order(rules) and is_wholly_selected(block, rules)
   claim every line: Size, fact: Fact {
     @of_line(line).has(fact)
       == ((old self).of_line(line).has(fact)
@@ -231,13 +162,12 @@ fn Fates.add_days(edit self, rules: [SharedRule], block: Block) {
   }
 
   spec names = block.first_work()
-  prove block.covers(names)
   prove every work: Work, line: Size {
     if block.covers(work) { is_read(rules, names, line) == is_read(rules, work, line) }
   }
 
   @add_reads(rules, proof_only(names))
-  missed = first_missed_freezes(rules)
+  @add_bases(rules, block)
 
   // Rates are only needed as far down as the last `round_to`.
   rounded = if rules.find_last_where(rule => rule.term.action.has_round_to()) is some(at) {
@@ -253,7 +183,7 @@ fn Fates.add_days(edit self, rules: [SharedRule], block: Block) {
       @of_line(line).has(fact)
         == ((old self).of_line(line).has(fact) or any work: Work {
           block.covers(work)
-            and (work.day < first or fact is :read_by_freeze)
+            and (work.day < first or fact is :read_by_freeze | :base(_))
             and shows(rules, work, line, fact)
         })
     }
@@ -261,21 +191,15 @@ fn Fates.add_days(edit self, rules: [SharedRule], block: Block) {
     last = last_steady_day(rules, Span { first, last: block.days.last })
     spec sample = names.on(first)
     prove block.covers(sample)
-    prove every work: Work, line: Size {
-      if block.covers(work) and first <= work.day <= last {
-        cents_above(rules, line, sample) == cents_above(rules, line, work)
-      }
-    } by {
-      alike_work_has_one_rate(rules.filter(rule => rule.line < line), sample, work)
-    }
-
     prove every work: Work, line: Size, fact: Fact {
       if block.covers(work) and first <= work.day <= last {
         shows(rules, sample, line, fact) == shows(rules, work, line, fact)
       }
+    } by {
+      alike_work_shows_the_same(rules, sample, work, line, fact)
     }
 
-    @add_work(rules, missed, first, proof_only(sample))
+    @add_rules_below(rules, first, proof_only(sample))
     @add_rounding(rules, bases, first, proof_only(sample))
     first = last + 1
   }
@@ -316,29 +240,20 @@ fn Fates.add_reads(edit self, rules: [SharedRule], work: ProofOnly<Work>) {
   }
 }
 
-// Adds some work on this day, whose names all these rules select.
-fn Fates.add_work(
-  edit self,
-  rules: [SharedRule],
-  missed: [Size?],
-  day: Day,
-  work: ProofOnly<Work>,
-) {
-  proved require in_line_order(rules) and all_select(rules, work) and work.day == day
-  proved require are_first_missed(missed, rules, work)
+// Finds the freezes whose base is lacking, or misses a freeze further down.
+fn Fates.add_bases(edit self, rules: [SharedRule], block: Block) {
+  proved require in_line_order(rules) and is_wholly_selected(block, rules)
   claim every line: Size, fact: Fact {
     @of_line(line).has(fact)
       == ((old self).of_line(line).has(fact)
-        or (fact is not :read_by_freeze | :rounded_to_free | :canceled_by_rounding
-          and shows(rules, work, line, fact)))
+        or (fact is :base(_)
+          and any work: Work { block.covers(work) and shows(rules, work, line, fact) }))
   }
 
-  if not has_rate_on(rules, day) { return }
-
-  var fate = Fate { survival: :to_the_end }
+  var first_frozen_day = latest_day
   for at, rule in reverse rules {
-    invariant every fact: Fact {
-      at == 0 or fate.has(fact) == follows(rules, work, rules[at - 1].line, fact)
+    invariant every below in at..rules.size {
+      rules[below].as_of() is none or first_frozen_day <= rules[below].days.first
     }
 
     invariant every line: Size, fact: Fact {
@@ -346,13 +261,80 @@ fn Fates.add_work(
         == ((old self).of_line(line).has(fact)
           or (at < rules.size
             and rules[at].line <= line
-            and fact is not :read_by_freeze | :rounded_to_free | :canceled_by_rounding
+            and fact is :base(_)
+            and any work: Work { block.covers(work) and shows(rules, work, line, fact) }))
+    }
+
+    as_of = rule.as_of() else continue
+    lacks_base = not has_rate_on(rules[..at], as_of)
+
+    // Freezes that come earliest first need no search.
+    missed = if as_of < first_frozen_day { none } else { first_freeze_on(rules[at + 1..], as_of) }
+    first_frozen_day = min(first_frozen_day, rule.days.first)
+    fate = Fate { lacks_base, first_missed_freeze: missed }
+    prove every work: Work, fact: BaseFact {
+      if block.covers(work) { fate.has(:base(fact)) == fact.holds(rules, work, rule.value) }
+    }
+
+    if (lacks_base or missed is not none) and has_rate_during(rules, block, rule.days) {
+      @add(rule.line, fate)
+    }
+  }
+}
+
+// The line of the first freeze that covers this day.
+fn first_freeze_on(rules: [SharedRule], day: Day) -> Size? {
+  rules.first_where(rule => rule.as_of() is not none and rule.days.has(day))?.line
+}
+
+// Some of the block's work on these days has a rate.
+fn has_rate_during(rules: [SharedRule], block: Block, days: Span) -> Bool {
+  proved require is_wholly_selected(block, rules)
+  claim result == any work: Work {
+    block.covers(work) and days.has(work.day) and is_set_by_any(rules, work)
+  }
+
+  in_block = days.overlap(block.days) else return false
+  for set in rules {
+    if set.is_set() and set.days.overlap(in_block) is some(priced) {
+      prove block.covers(block.first_work().on(priced.first))
+      return true
+    }
+  }
+
+  false
+}
+
+// Finds the `set`s and the firm-wide raises below each rule that cover its work on this day.
+fn Fates.add_rules_below(edit self, rules: [SharedRule], day: Day, work: ProofOnly<Work>) {
+  proved require in_line_order(rules) and all_select(rules, work) and work.day == day
+  claim every line: Size, fact: Fact {
+    @of_line(line).has(fact)
+      == ((old self).of_line(line).has(fact)
+        or (fact is :below(_) and shows(rules, work, line, fact)))
+  }
+
+  if not has_rate_on(rules, day) { return }
+
+  var fate = Fate { survival: :to_the_end }
+  for at, rule in reverse rules {
+    invariant every fact: Fact {
+      at == 0
+        or fate.has(fact)
+          == (fact is :below(below) and below.holds(rules, work, rules[at - 1].line))
+    }
+
+    invariant every line: Size, fact: Fact {
+      @of_line(line).has(fact)
+        == ((old self).of_line(line).has(fact)
+          or (at < rules.size
+            and rules[at].line <= line
+            and fact is :below(_)
             and shows(rules, work, line, fact)))
     }
 
     if not rule.days.has(day) { continue }
-    lacks_base = rule.as_of() is some(as_of) and not has_rate_on(rules[..at], as_of)
-    @add(rule.line, Fate { ..fate, lacks_base, first_missed_freeze: missed[at] })
+    @add(rule.line, fate)
     if rule.is_firm_wide_raise() { fate.first_firm_wide_raise = rule.line }
     if rule.is_set() {
       fate.survival = :until(rule.line)
@@ -376,7 +358,7 @@ fn Fates.add_rounding(
   claim every line: Size, fact: Fact {
     @of_line(line).has(fact)
       == ((old self).of_line(line).has(fact)
-        or (fact is :rounded_to_free | :canceled_by_rounding and shows(rules, work, line, fact)))
+        or (fact is :rounding(_) and shows(rules, work, line, fact)))
   }
 
   var rate: Rate? = none
@@ -387,7 +369,7 @@ fn Fates.add_rounding(
         == ((old self).of_line(line).has(fact)
           or (at > 0
             and line <= rules[at - 1].line
-            and fact is :rounded_to_free | :canceled_by_rounding
+            and fact is :rounding(_)
             and shows(rules, work, line, fact)))
     }
 
@@ -414,19 +396,4 @@ fn has_rate_on(rules: [SharedRule], day: Day) -> Bool {
 proof fn lines_above_come_first(rules: [SharedRule], at: Size) {
   require in_line_order(rules) and at < rules.size
   claim identical(rules.filter(rule => rule.line < rules[at].line), rules[..at])
-}
-
-// Two pieces of work have one rate, if no rule tells them apart.
-proof fn alike_work_has_one_rate(rules: [SharedRule], a: Work, b: Work) {
-  require all_select(rules, a) and all_select(rules, b)
-  require every rule in rules { rule.days.has(a.day) == rule.days.has(b.day) }
-  claim cents_for(rules, a) == cents_for(rules, b)
-
-  if rules.last() is some(last) {
-    above = rules[..rules.size - 1]
-    alike_work_has_one_rate(above, a, b)
-    if last.term.action is :freeze(_, as_of) {
-      alike_work_has_one_rate(above, a.on(as_of), b.on(as_of))
-    }
-  }
 }

@@ -1,7 +1,8 @@
 // Finds the rules that were probably meant to count for more than they do.
 import ./catalog { Catalog }
 import ./deletion { deleting_keeps_steps, is_in_no_base, without }
-import ./fates { Fact, Fate, Fates, shows }
+import ./facts { Fact, shows }
+import ./fates { Fate, Fates }
 import ./repeats { is_nearest_with_same_cells, nearest_with_same_cells }
 import ./rules {
   Rule, SharedRule, cents_for, in_line_order, is_set_by_any, only_a_set_gives_a_rate, steps_for,
@@ -244,7 +245,7 @@ proof fn same_cells_give_repeat(case: Case, at: Size, candidate: Size?, found: F
 
     prove every work: Work {
       (case.catalog.has_work(work, case.period)
-          and shows(case.rules, work, line, :survives_past(case.rule.line)))
+          and shows(case.rules, work, line, :below(:survives_past(case.rule.line))))
         == (case.has_work(work) and every set in case.rules {
           set.line >= case.rule.line or not set.replaces(line, work)
         })
@@ -269,18 +270,18 @@ proof fn fate_gives_reason(case: Case, at: Size, fate: Fate, repeated: Size?) {
     (cents_for(case.rules, work) is not none) == is_set_by_any(case.rules, work)
   }
 
-  prove (fate.survival is :to_the_end) == fate.has(:survives_past(Size.largest()))
+  prove (fate.survival is :to_the_end) == fate.has(:below(:survives_past(Size.largest())))
   prove (fate.survival is :to_the_end) == any work: Work {
     case.has_work(work) and every set in case.rules { not set.replaces(case.rule.line, work) }
   }
 
   prove every set in case.rules {
-    if case.loses_work_to(set.value) { fate.has(:set_by_line(set.line)) }
+    if case.loses_work_to(set.value) { fate.has(:below(:set_by_line(set.line))) }
   }
 
   prove every set in case.rules {
     if set.clients is :all and case.loses_work_to(set.value) {
-      fate.has(:firm_wide_set_by_line(set.line))
+      fate.has(:below(:firm_wide_set_by_line(set.line)))
     }
   }
 
@@ -293,31 +294,33 @@ proof fn fate_gives_reason(case: Case, at: Size, fate: Fate, repeated: Size?) {
     only_a_set_gives_a_rate(case.above(), work)
   }
 
-  prove fate.has(:no_base) == case.lacks_base()
-  prove fate.has(:rounded_to_free) == case.is_rounded_to_free()
-  prove fate.has(:canceled_by_rounding) == case.is_canceled_by_rounding()
+  prove fate.has(:base(:lacking)) == case.lacks_base()
+  prove fate.has(:rounding(:frees)) == case.is_rounded_to_free()
+  prove fate.has(:rounding(:cancels)) == case.is_canceled_by_rounding()
   prove every raise in case.rules {
-    if case.is_followed_by(raise.value) { fate.has(:firm_wide_raise_by_line(raise.line)) }
+    if case.is_followed_by(raise.value) { fate.has(:below(:firm_wide_raise_by_line(raise.line))) }
   }
 
-  if fate.first_firm_wide_raise is some(line) { prove fate.has(:firm_wide_raise_by_line(line)) }
+  if fate.first_firm_wide_raise is some(line) {
+    prove fate.has(:below(:firm_wide_raise_by_line(line)))
+  }
 
   prove every freeze in case.rules {
-    if case.belongs_below(freeze.value) { fate.has(:missed_freeze_by_line(freeze.line)) }
+    if case.belongs_below(freeze.value) { fate.has(:base(:missed_freeze_by_line(freeze.line))) }
   }
 
   if fate.first_missed_freeze is some(line) {
-    prove fate.has(:missed_freeze_by_line(line))
+    prove fate.has(:base(:missed_freeze_by_line(line)))
     prove any freeze in case.rules { freeze.line == line and case.belongs_below(freeze.value) }
   }
 
   if fate.first_set is some(line) {
-    prove fate.has(:set_by_line(line))
+    prove fate.has(:below(:set_by_line(line)))
     prove any set in case.rules { set.line == line and case.loses_work_to(set.value) }
   }
 
   if fate.first_firm_wide_set is some(line) {
-    prove fate.has(:firm_wide_set_by_line(line))
+    prove fate.has(:below(:firm_wide_set_by_line(line)))
     prove any set in case.rules {
       set.line == line and set.clients is :all and case.loses_work_to(set.value)
     }

@@ -17,6 +17,12 @@ pub const all_days = Span { first: earliest_day, last: latest_day }
 
 pub fn Span.has(self, day: Day) -> Bool { @first <= day <= @last }
 
+// The days that are in both, or none if there aren't any.
+pub fn Span.overlap(self, other: Span) -> Span? {
+  (first, last) = (max(@first, other.first), min(@last, other.last))
+  if first <= last { Span { first, last } } else { none }
+}
+
 // The categories of which a row can list several names.
 pub type Axis = matter | seniority | office
 
