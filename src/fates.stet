@@ -169,14 +169,8 @@ fn Fates.add_selected(edit self, rules: [SharedRule], block: Block) {
   @add_reads(rules, proof_only(names))
   @add_bases(rules, block)
 
-  // Rates are only needed as far down as the last `round_to`.
-  rounded = if rules.find_last_where(rule => rule.term.action.has_round_to()) is some(at) {
-    at + 1
-  } else {
-    0
-  }
-
-  bases = find_bases(rules[..rounded]) catch _ { unchecked_overflow() }
+  to_price = down_to_last_rounding(rules)
+  bases = find_bases(to_price) catch _ { unchecked_overflow() }
   var first: Int = block.days.first
   while first <= block.days.last {
     invariant every line: Size, fact: Fact {
@@ -200,7 +194,7 @@ fn Fates.add_selected(edit self, rules: [SharedRule], block: Block) {
     }
 
     @add_rules_below(rules, first, proof_only(sample))
-    @add_rounding(rules, bases, first, proof_only(sample))
+    @add_rounding(to_price, bases, first, proof_only(sample))
     first = last + 1
   }
 }
@@ -344,7 +338,32 @@ fn Fates.add_rules_below(edit self, rules: [SharedRule], day: Day, work: ProofOn
   }
 }
 
-// Adds what rounding does to some work on this day. The bases go as far as the last `round_to`.
+// Rounding is judged on the rate above it, so the rules below the last `round_to` needn't be
+// priced.
+fn down_to_last_rounding(rules: [SharedRule]) -> [SharedRule] {
+  proved require in_line_order(rules)
+  claim result.size <= rules.size and identical(result, rules[..result.size])
+  claim every work: Work, line: Size, fact: Fact {
+    if fact is :rounding(_) {
+      shows(result, work, line, fact) == shows(rules, work, line, fact)
+    }
+  }
+
+  last = rules.find_last_where(rule => rule.term.action.has_round_to()) else return []
+  top = rules[..last + 1]
+  prove every at in 0..top.size {
+    every work: Work {
+      cents_above(top, rules[at].line, work) == cents_above(rules, rules[at].line, work)
+    }
+  } by {
+    lines_above_come_first(rules, at)
+    lines_above_come_first(top, at)
+  }
+
+  top
+}
+
+// Finds the rules whose rounding makes their work free on this day, or cancels them.
 fn Fates.add_rounding(
   edit self,
   rules: [SharedRule],
@@ -353,8 +372,7 @@ fn Fates.add_rounding(
   work: ProofOnly<Work>,
 ) {
   proved require in_line_order(rules) and all_select(rules, work) and work.day == day
-  proved require bases.size <= rules.size and are_bases(bases, rules[..bases.size], work)
-  proved require every at in bases.size..rules.size { not rules[at].term.action.has_round_to() }
+  proved require are_bases(bases, rules, work)
   claim every line: Size, fact: Fact {
     @of_line(line).has(fact)
       == ((old self).of_line(line).has(fact)
@@ -362,7 +380,7 @@ fn Fates.add_rounding(
   }
 
   var rate: Rate? = none
-  for at, base in bases {
+  for at, rule in rules {
     invariant rate?.units == cents_for(rules[..at], work)
     invariant every line: Size, fact: Fact {
       @of_line(line).has(fact)
@@ -373,12 +391,11 @@ fn Fates.add_rounding(
             and shows(rules, work, line, fact)))
     }
 
-    rule = rules[at]
     proof lines_above_come_first(rules, at)
     prove rate?.units == cents_above(rules, rule.line, work)
     if not rule.days.has(day) { continue }
     before = rate
-    rate = rule.term.action.apply(before, base) catch _ { unchecked_overflow() }
+    rate = rule.term.action.apply(before, bases[at]) catch _ { unchecked_overflow() }
     if rule.term.action.has_round_to()
         and before is some(was)
         and rate is some(now)

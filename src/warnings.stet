@@ -271,6 +271,13 @@ proof fn fate_gives_reason(case: Case, at: Size, fate: Fate, repeated: Size?) {
   }
 
   prove (fate.survival is :to_the_end) == fate.has(:below(:survives_past(Size.largest())))
+  prove every work: Work {
+    (case.catalog.has_work(work, case.period)
+        and shows(case.rules, work, case.rule.line, :below(:survives_past(Size.largest()))))
+      == (case.has_work(work)
+        and every set in case.rules { not set.replaces(case.rule.line, work) })
+  }
+
   prove (fate.survival is :to_the_end) == any work: Work {
     case.has_work(work) and every set in case.rules { not set.replaces(case.rule.line, work) }
   }
