@@ -1,6 +1,8 @@
 // rate-rows CATALOG RULES --from DATE --to DATE [--out FILE] [--unpriced FILE] [--flat]
 //
 // Reads the files and writes the results. It's the only module that does either.
+part clashes
+
 import cli
 import file_details
 import io
@@ -37,7 +39,7 @@ Options is cli.Cli {
 fn Options.period(self) -> Span { Span { first: @from.day_number(), last: @to.day_number() } }
 
 // No result is written until both files have been accepted, and the results are for those files.
-claim before write_results(_, firm, agreed) {
+claim before write_results(_, _, firm, agreed) {
   (any catalog.read(_) returned listed { identical(listed, firm) })
     and any rule_file.read(_, names) returned rules {
       identical(names, firm) and identical(rules[..], agreed)
@@ -45,7 +47,7 @@ claim before write_results(_, firm, agreed) {
 }
 
 // Nor is one written if a raise takes a rate past the largest.
-claim before write_results(_, firm, agreed) {
+claim before write_results(_, _, firm, agreed) {
   any overflow.check(names, rules) returned _ {
     identical(names, firm) and identical(rules, agreed)
   }
@@ -65,65 +67,6 @@ fn read_input<T: Owned>(file: cli.File, parse: fn(Str) -> T fails Mistake) -> T 
   }
 }
 
-// The file that a result goes to: the one that its option names, or else its stream's.
-fn destination(option: cli.File?, stream: Path) -> Path? {
-  if option is some(file) { file.path() } else { redirection(stream) }
-}
-
-// Any file that the shell sent this stream to. Nothing can be replaced in a pipe or a terminal, so
-// they don't count.
-fn redirection(stream: Path) -> Path? {
-  stat = io.stat(stream) catch _ { return none }  // A stream that can't be examined may still work.
-  if stat?.kind == :file { stream } else { none }
-}
-
-fn is_same_file(output: Path?, other: Path) -> Bool {
-  path = output else return false
-  io.is_same_file(path, other) catch e { fail Failure.write_failed("{e.unquoted()}") }
-}
-
-// Unlike `is_same_file`, this can tell before the file is there.
-fn lead_to_same_place(first: Path, second: Path) -> Bool {
-  {
-    (a, b) = (file_details.resolve_link(first), file_details.resolve_link(second))
-    io.is_within(a, b) and io.is_within(b, a)
-  } catch _ {
-    false  // A path that can't be followed is reported when it's saved to.
-  }
-}
-
-// An input that can't be examined is passed over, since the other may still be the one.
-fn is_stderr_an_input(options: Options) -> Bool {
-  errors = redirection("/dev/stderr") else return false
-  [options.catalog, options.rules].any(input => {
-    io.is_same_file(input.path(), errors) catch _ { false }
-  })
-}
-
-fn refuse_overwriting(options: Options) {
-  table_file = destination(options.out, "/dev/stdout")
-  gaps_file = destination(options.unpriced, "/dev/stderr")
-  is_shared = gaps_file is some(path) and is_same_file(table_file, path)
-  match (options.out, options.unpriced) {
-    (some(out), some(unpriced))
-      if is_shared
-        or out.text() == unpriced.text()
-        or lead_to_same_place(out.path(), unpriced.path()) =>
-          fail Failure.bad_input("--out and --unpriced are the same file")
-    (some(_), none) if is_shared =>
-      fail Failure.bad_input("--out and standard error are the same file")
-    (none, some(_)) if is_shared =>
-      fail Failure.bad_input("--unpriced and standard output are the same file")
-    else => {}  // The two streams may share a file, as they do after 2>&1.
-  }
-
-  for input in [options.catalog, options.rules] {
-    if is_same_file(table_file, input.path()) or is_same_file(gaps_file, input.path()) {
-      fail Failure.bad_input("{input.text()} is an input, so it can't be an output")
-    }
-  }
-}
-
 // Returns the gaps.
 fn write_table(options: Options, firm: Catalog, agreed: [SharedRule]) -> List<Block> {
   var gaps = List<Block>()
@@ -136,21 +79,20 @@ fn write_table(options: Options, firm: Catalog, agreed: [SharedRule]) -> List<Bl
   gaps
 }
 
-// Warnings that were sent to a saved result's file would be replaced with it, or end up inside it.
-fn is_stderr_saved_over(options: Options) -> Bool {
-  errors = redirection("/dev/stderr") else return false
-  is_same_file(options.out?.path(), errors) or is_same_file(options.unpriced?.path(), errors)
-}
-
-// Returns false if any of them couldn't be written.
-fn print_warnings(rules_file: cli.File, found: [Warning]) -> Bool {
+fn print_warnings(stderr: ErrorStream, rules_file: cli.File, found: [Warning]) {
   name = system.unquoted_line(rules_file.text())
   for warning in found {
     line = "rate-rows: {name}:{warning.line}: warning: {warning.reason.message()}\n"
-    if Stderr.write(line) is :failed(_) { return false }
+    if stderr is :saved_over or Stderr.write(line) is :failed(_) {
+      fail Failure.write_failed("can't write the warnings")
+    }
   }
+}
 
-  true
+fn write_gaps(options: Options, firm: Catalog, gaps: [Block]) {
+  file = options.unpriced else return print_gaps(firm, gaps)
+  refuse_replacing_table(options, file)
+  save_gaps(file, firm, gaps)
 }
 
 // The file is saved even if there are no gaps, so that an earlier run's list isn't left behind.
@@ -181,7 +123,7 @@ fn print_gaps(firm: Catalog, gaps: [Block]) {
 }
 
 // Returns true if all the work has a rate.
-fn run(options: Options) -> Bool {
+fn run(options: Options, stderr_file: Path?) -> Bool {
   firm = read_input(options.catalog, text => catalog.read(text))
   agreed = read_input(options.rules, text => rule_file.read(text, firm))
   overflow.check(firm, agreed) catch raise {
@@ -189,7 +131,7 @@ fn run(options: Options) -> Bool {
     fail Failure.bad_input("{place}: this raise takes a rate past the largest, {largest_rate}")
   }
 
-  write_results(options, firm, agreed)
+  write_results(options, stderr_file, firm, agreed)
 }
 
 spec fn is_asked_for(options: Options, firm: Catalog, work: Work) -> Bool {
@@ -197,7 +139,12 @@ spec fn is_asked_for(options: Options, firm: Catalog, work: Work) -> Bool {
 }
 
 // Returns true if all the work has a rate.
-fn write_results(options: Options, firm: Catalog, agreed: [SharedRule]) -> Bool {
+fn write_results(
+  options: Options,
+  stderr_file: Path?,
+  firm: Catalog,
+  agreed: [SharedRule],
+) -> Bool {
   proved require in_line_order(agreed)
 
   // Work that has a rate is on one line of the table, and the rest is listed once.
@@ -227,24 +174,18 @@ fn write_results(options: Options, firm: Catalog, agreed: [SharedRule]) -> Bool 
     }
   }
 
-  refuse_overwriting(options)
-  can_warn = not is_stderr_saved_over(options)  // This can't be told once the file is replaced.
+  // Nothing is refused once a result has begun to be written.
+  claim if fails Failure.bad_input(_) { io.save_or_print never called }
+
+  stderr = check_outputs(options, stderr_file)
   gaps = write_table(options, firm, agreed)
   found = warnings.find(firm, agreed, options.period())
-  is_all_told = if can_warn { print_warnings(options.rules, found) } else { found.is_empty() }
-  if options.unpriced is some(file) {
-    // On a disk that ignores case, two new names only turn out to be one file once it's there.
-    if is_same_file(options.out?.path(), file.path()) {
-      fail Failure.write_failed("can't write the unpriced work: it would replace the table")
-    }
-
-    save_gaps(file, firm, gaps)
-  } else {
-    print_gaps(firm, gaps)
+  print_warnings(stderr, options.rules, found) catch lost {
+    write_gaps(options, firm, gaps)  // A lost warning doesn't cost either result.
+    fail lost
   }
 
-  // This comes last, so that a lost warning doesn't cost either result.
-  if not is_all_told { fail Failure.write_failed("can't write the warnings") }
+  write_gaps(options, firm, gaps)
   gaps.is_empty()
 }
 
@@ -262,13 +203,14 @@ fn main() -> u8 {
   claim result != 2 or io.save_or_print never called
 
   // A run only begins once standard error has been found not to be an input.
-  claim before run(_) { is_stderr_an_input returned false }
+  claim before run(_, _) { is_stderr_an_input returned false }
   claim if is_stderr_an_input returned true { result == 2 and io.report never called }
 
   options = cli.read<Options>("rate-rows") catch e { return cli.report(e) }
-  if is_stderr_an_input(options) { return 2 }  // Even a refusal would be added to that file.
+  stderr_file = redirection("/dev/stderr")
+  if is_stderr_an_input(options, stderr_file) { return 2 }  // Even a refusal would spoil that file.
 
-  is_all_priced = run(options) catch failure {
+  is_all_priced = run(options, stderr_file) catch failure {
     return match failure {
       :bad_input(message) => report_error(2, message)
       :write_failed(message) => report_error(3, message)
