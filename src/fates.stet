@@ -260,17 +260,18 @@ fn Fates.add_bases(edit self, rules: [SharedRule], block: Block) {
     }
 
     as_of = rule.as_of() else continue
+    first_frozen_day = min(first_frozen_day, rule.days.first)
+    days = rule.days.overlap(block.days) else continue
     lacks_base = not has_rate_on(rules[..at], as_of)
 
     // Freezes that come earliest first need no search.
     missed = if as_of < first_frozen_day { none } else { first_freeze_on(rules[at + 1..], as_of) }
-    first_frozen_day = min(first_frozen_day, rule.days.first)
     fate = Fate { lacks_base, first_missed_freeze: missed }
     prove every work: Work, fact: BaseFact {
       if block.covers(work) { fate.has(:base(fact)) == fact.holds(rules, work, rule.value) }
     }
 
-    if (lacks_base or missed is not none) and has_rate_during(rules, block, rule.days) {
+    if (lacks_base or missed is not none) and has_rate_during(rules, days, proof_only(block)) {
       @add(rule.line, fate)
     }
   }
@@ -281,16 +282,16 @@ fn first_freeze_on(rules: [SharedRule], day: Day) -> Size? {
   rules.first_where(rule => rule.as_of() is not none and rule.days.has(day))?.line
 }
 
-// Some of the block's work on these days has a rate.
-fn has_rate_during(rules: [SharedRule], block: Block, days: Span) -> Bool {
+// Some of the block's work on these of its days has a rate.
+fn has_rate_during(rules: [SharedRule], days: Span, block: ProofOnly<Block>) -> Bool {
   proved require is_wholly_selected(block, rules)
+  proved require block.days.has(days.first) and block.days.has(days.last)
   claim result == any work: Work {
     block.covers(work) and days.has(work.day) and is_set_by_any(rules, work)
   }
 
-  in_block = days.overlap(block.days) else return false
-  for set in rules {
-    if set.is_set() and set.days.overlap(in_block) is some(priced) {
+  for rule in rules {
+    if rule.is_set() and rule.days.overlap(days) is some(priced) {
       prove block.covers(block.first_work().on(priced.first))
       return true
     }
