@@ -41,29 +41,28 @@ test "an empty list is refused" {
   expect refusal(small + "client,Birch,") == `0: no matter is listed for the client "Birch"`
 }
 
-test "two stray quotes don't hide a row in the name above it" {
-  hidden = "6: a quote isn't closed on this line: a cell can't hold a line break"
-  expect refusal(small + "matter,\",Birch\nmatter,\",Acme\n") == hidden
-  expect refusal(small + "office,\"Paris,\n{each("client", "Seniority", " office")},Rome\",")
-    == hidden
-  expect refusal("name,client,kind\n\"Paris,,office\nRome\",,office") == hidden.replace("6", "2")
-}
-
-test "two stray quotes don't hide a row that's misspelled, or that follows a lone CR" {
-  expect refusal(small + "office,\"Paris,{each("\nofice", "\roffice")},Rome\",").starts_with("6: ")
-}
-
-test "a name is refused if it can't be told from two rows between stray quotes" {
-  expect refusal(small + "office,\"Paris, France\nhead office, 2nd floor\",").starts_with("6: ")
-}
-
-test "a name may have commas and the name of a kind" {
+test "a quoted name may hold a comma" {
   expect read(small + "office,\"Office, Paris\",").offices.spellings == ["Zürich", "Office, Paris"]
 }
 
-test "a name can't have a line break" {
-  name =
-    each("Paris, France\nhead office", "Paris\nhead office, 2nd floor", "Paris\nOffice", "London\n")
-  expect refusal(small + "office,\"{name}\",")
-    == "6: a quote isn't closed on this line: a cell can't hold a line break"
+const unclosed_quote = "a quote isn't closed on this line: a cell can't hold a line break"
+
+test "a name can't hold a line break" {
+  name = each(
+    "London\n",
+    "Paris\nOffice",
+    "Paris\nhead office, 2nd floor",
+    "Paris, France\nhead office",
+    "Paris, France\nhead office, 2nd floor",
+    "Paris,\nclient,Rome",
+    "Paris,\nSeniority,Rome",
+    "Paris,\n office,Rome",
+    "Paris,\nofice,Rome",
+  )
+
+  expect refusal(small + "office,\"{name}\",") == "6: {unclosed_quote}"
+  expect refusal(small + "matter,\",Birch\nmatter,\",Acme\n") == "6: {unclosed_quote}"
+  expect refusal("name,client,kind\n\"Paris,,office\nRome\",,office") == "2: {unclosed_quote}"
+  expect refusal(small + "office,\"Paris,\roffice,Rome\",")
+    == "6: a CR isn't followed by an LF: a cell can't hold a line break"
 }

@@ -95,7 +95,7 @@ test "a mistake is reported with its file and line, and nothing is printed" with
   })
 }
 
-test "stray quotes don't swallow a rule that's short of cells and misspelled" with scenarios {
+test "a line break in a cell is refused, at the line where its row begins" with scenarios {
   with_example(() => {
     write_file(
       "rules.csv",

@@ -155,27 +155,29 @@ test "no other action has a round_to" {
   ) == "2: only a discount or a raise has a round_to"
 }
 
-test "ditto marks don't hide a rule in the source above it" {
-  expect refusal("discount,10%,,,,,,,\"\ncap,700,,,,,,,\"")
-    == "2: a quote isn't closed on this line: a cell can't hold a line break"
-}
-
-test "ditto marks don't hide a rule that's misspelled, or that follows a lone CR" {
-  hidden = each("\ncapp,700", "\n,700", "\rcap,700")
-  expect refused_line(header + "discount,10%,,,,,,,\"{hidden},,,,,,,\"") == 2
-}
-
-test "ditto marks don't hide a rule that's short of cells" {
-  expect refused_line(header + "discount,10%,,,,,,,\"{each("\n", "\r")}cap,700,\"") == 2
-}
-
-test "a source may have commas and the name of an action" {
+test "a quoted source is read as it's written, commas included" {
   source = each("Discount, 10%", "Letter, 3 May, 2027, cap, page 2", "Cap")
   expect rule("cap,1,,,,,,,\"{source}\"").term.source == source
 }
 
-test "a source can't have a line break" {
-  expect refused_line(header + "cap,1,,,,,,,\"Letter, 3 May, 2027\nthe cap, page 2\"") == 2
+test "a source can't hold a line break" {
+  (term, source) = each(
+    ("cap,1", "Letter, 3 May, 2027\nthe cap, page 2"),
+    ("discount,10%", "\ncap,700,,,,,,,"),
+    ("discount,10%", "\ncapp,700,,,,,,,"),
+    ("discount,10%", "\n,700,,,,,,,"),
+    ("discount,10%", "\ncap,700,"),
+    ("discount,10%", "\rcap,700,,,,,,,"),
+    ("discount,10%", "\rcap,700,"),
+  )
+
+  fault = if source.has('\r') {
+    "a CR isn't followed by an LF"
+  } else {
+    "a quote isn't closed on this line"
+  }
+
+  expect refusal("{term},,,,,,,\"{source}\"") == "2: {fault}: a cell can't hold a line break"
 }
 
 // The tests below draw rules, type each one out as a person might, and read the file back.
