@@ -9,20 +9,22 @@ pub const example_gaps: Str = embed "../example/unpriced.csv"
 
 pub const whole_year = "catalog.csv rules.csv --from 2027-01-01 --to 2027-12-31"
 
-pub fn with_example(scene: fn()) {
-  files = [("catalog.csv", example_catalog), ("rules.csv", example_rules)]
+fn with_files(names: Str, rules: Str, scene: fn()) {
+  files = [("catalog.csv", names), ("rules.csv", rules)]
   scenarios.run(main, autostart: false, files: files.map(x => (x.0, x.1.bytes)), scene)
 }
 
+pub fn with_example(scene: fn()) { with_files(example_catalog, example_rules, scene) }
+
+// The example's firm, with just Acme.
+pub fn with_two_offices(rules: Str, scene: fn()) { with_files(acme_catalog(), rules, scene) }
+
 // The example's firm, with just Acme and London.
 pub fn with_acme(rules: Str, scene: fn()) {
-  with_example(() => {
-    just_acme = example_catalog.cut_text("client,\"Birch").0
-    write_file("catalog.csv", just_acme.replace("office,Paris,\n", ""))
-    write_file("rules.csv", rules)
-    scene()
-  })
+  with_files(acme_catalog().replace("office,Paris,\n", ""), rules, scene)
 }
+
+fn acme_catalog() -> Text { example_catalog.cut_text("client,\"Birch").0 }
 
 pub fn table_of(rows: Str) -> Text {
   "client,matter,seniority,office,from,to,rate,calculation\n{rows}\n"
@@ -30,6 +32,12 @@ pub fn table_of(rows: Str) -> Text {
 
 pub fn refused(message: Str) -> CommandResult {
   CommandResult { exit_code: 2, stderr: "rate-rows: {message}\n" }
+}
+
+// A run that leaves one line of work without a rate.
+fn partly_priced(rows: Str, gap: Str) -> CommandResult {
+  stderr = "rate-rows: this work has no rate:\nclient,matter,seniority,office,from,to\n{gap}\n"
+  CommandResult { exit_code: 1, stdout: table_of(rows), stderr }
 }
 
 test "prints the table, and lists the work that has no rate" with scenarios {
@@ -50,6 +58,53 @@ test "exits with 0 if all the work has a rate" with scenarios {
       """
     result = run_command(whole_year)
     expect result.exit_code == 0 and result.stderr == ""
+  })
+}
+
+test "joining never covers a category that has no rate" with scenarios {
+  rules = """
+    action,amount,seniority,office
+    set,500,Partner,
+    set,500,Associate,London
+    """
+  rows = """
+    Acme,Merger|Patents,Partner,London|Paris,2027-01-01,2027-12-31,500.00,set 500.00
+    Acme,Merger|Patents,Associate,London,2027-01-01,2027-12-31,500.00,set 500.00
+    """
+  gap = "Acme,Merger|Patents,Associate,Paris,2027-01-01,2027-12-31"
+  with_two_offices(rules, () => { expect run_command(whole_year) == partly_priced(rows, gap) })
+}
+
+test "joining never covers a leap day that has no rate" with scenarios {
+  rules = """
+    action,amount,from,to
+    set,500,,2028-02-28
+    set,500,2028-03-01,2028-03-15
+    set,500.00,2028-03-16,
+    """
+  rows = """
+    Acme,Merger|Patents,Partner|Associate,London|Paris,2028-02-01,2028-02-28,500.00,set 500.00
+    Acme,Merger|Patents,Partner|Associate,London|Paris,2028-03-01,2028-03-31,500.00,set 500.00
+    """
+  gap = "Acme,Merger|Patents,Partner|Associate,London|Paris,2028-02-29,2028-02-29"
+  with_two_offices(rules, () => {
+    expect run_command("catalog.csv rules.csv --from 2028-02-01 --to 2028-03-31")
+      == partly_priced(rows, gap)
+  })
+}
+
+test "a rule finds its own client's matter, however the names are typed" with scenarios {
+  rules = """
+    action,amount,client,matter,source
+    set,800,,,
+    cap,700," birch, inc. ",MERGER,"Letter, ""B"""
+    """
+  rows = """
+    Acme,Merger|Patents,Partner|Associate,London|Paris,2027-01-01,2027-12-31,800.00,set 800.00
+    "Birch, Inc.",Merger,Partner|Associate,London|Paris,2027-01-01,2027-12-31,700.00,"set 800.00; capped at 700.00 (Letter, ""B"")"
+    """
+  with_files(example_catalog.replace("Lease", "Merger"), rules, () => {
+    expect run_command(whole_year) == CommandResult { stdout: table_of(rows) }
   })
 }
 

@@ -1,6 +1,23 @@
-// Runs whose tables show raises, freezes and rounding.
+// Runs whose tables show the order of the rules, and raises, freezes and rounding.
 import server/scenarios { CommandResult, run_command }
-import ./main { table_of, whole_year, with_acme }
+import ./main { table_of, whole_year, with_acme, with_two_offices }
+
+test "discounts and caps apply in their declared order" with scenarios {
+  rules = """
+    action,amount,office
+    set,500,
+    discount,10%,London
+    cap,400,
+    discount,10%,Paris
+    """
+  rows = """
+    Acme,Merger|Patents,Partner|Associate,London,2027-01-01,2027-12-31,400.00,set 500.00; less 10% = 450.00; capped at 400.00
+    Acme,Merger|Patents,Partner|Associate,Paris,2027-01-01,2027-12-31,360.00,set 500.00; capped at 400.00; less 10% = 360.00
+    """
+  with_two_offices(rules, () => {
+    expect run_command(whole_year) == CommandResult { stdout: table_of(rows) }
+  })
+}
 
 test "a firm-wide raise goes on top of a client's cap" with scenarios {
   rules = """
@@ -156,6 +173,22 @@ test "a step says what it's rounded to whenever the cell is filled" with scenari
     Acme,Patents,Associate,London,2027-01-01,2027-12-31,405.50,set 450.55; less 10% = 405.50
     """
   with_acme(rules, () => {
+    expect run_command(whole_year) == CommandResult { stdout: table_of(rows) }
+  })
+}
+
+test "a raise of 0% only rounds up" with scenarios {
+  rules = """
+    action,amount,office,round_to
+    set,782,London,
+    set,784,Paris,
+    raise,0%,,5
+    """
+  rows = """
+    Acme,Merger|Patents,Partner|Associate,London,2027-01-01,2027-12-31,782.00,set 782.00
+    Acme,Merger|Patents,Partner|Associate,Paris,2027-01-01,2027-12-31,785.00,set 784.00; plus 0% to the nearest 5.00 = 785.00
+    """
+  with_two_offices(rules, () => {
     expect run_command(whole_year) == CommandResult { stdout: table_of(rows) }
   })
 }

@@ -1,7 +1,9 @@
 // Runs that give warnings: how they're printed, and the tables that come with them. warnings.tests
 // tries which rule gets which.
 import server/scenarios { CommandResult, read_file, run_command, write_file }
-import ./main { example_rules, refused, table_of, whole_year, with_acme, with_example }
+import ./main {
+  example_rules, refused, table_of, whole_year, with_acme, with_example, with_two_offices,
+}
 
 const late_rule = "discount,10%,Acme,,,,2072-01-01,,\n"
 const late_warning = "rate-rows: rules.csv:7: warning: starts after the period\n"
@@ -194,6 +196,23 @@ test "rounding that cancels a raise is warned of, whatever follows it" with scen
   })
 }
 
+test "rounding that cancels a discount only while the rate is frozen is warned of" with scenarios {
+  rules = """
+    action,amount,from,to,as_of,round_to
+    set,124,,,,
+    set,800,2026-07-01,,,
+    freeze,0%,,2027-01-31,2026-06-30,
+    discount,1%,,,,5
+    """
+  rows = """
+    Acme,Merger|Patents,Partner|Associate,London|Paris,2027-01-01,2027-01-31,124.00,set 800.00; frozen at 124.00 as of 2026-06-30
+    Acme,Merger|Patents,Partner|Associate,London|Paris,2027-02-01,2027-12-31,790.00,set 800.00; less 1% to the nearest 5.00 = 790.00
+    """
+  with_two_offices(rules, () => {
+    expect run_command(whole_year) == warned(5, "rounding cancels it for some work", rows)
+  })
+}
+
 test "a raise that rounds back to the rate cuts no row" with scenarios {
   rules = """
     action,amount,seniority,from,round_to
@@ -233,6 +252,22 @@ test "a raise that counts twice for only some of its work is warned of" with sce
     Acme,Merger|Patents,Associate,London,2027-01-01,2027-12-31,420.00,set 400.00; plus 5% = 420.00
     """
   with_acme("action,amount,seniority\nset,800,\nraise,5%,\nset,400,Associate\nraise,5%,\n", () => {
+    expect run_command(whole_year) == warned(5, "repeats line 3", rows)
+  })
+}
+
+test "a blank date repeats only a blank one" with scenarios {
+  rules = """
+    action,amount,to
+    set,800,
+    discount,10%,
+    discount,10%,9999-12-31
+    discount,10%,
+    """
+  rows = """
+    Acme,Merger|Patents,Partner|Associate,London|Paris,2027-01-01,2027-12-31,583.20,set 800.00; less 10% = 720.00; less 10% = 648.00; less 10% = 583.20
+    """
+  with_two_offices(rules, () => {
     expect run_command(whole_year) == warned(5, "repeats line 3", rows)
   })
 }
