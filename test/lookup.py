@@ -119,13 +119,18 @@ def money(cents):
     return f"{cents // 100}.{cents % 100:02}"
 
 
-def raised(cents, percent, increment=1):
+def plus_percent(cents, percent, increment=1):
+    """To the nearest multiple of the increment, with a half going up."""
     return math.floor(cents * (100 + percent) / 100 / increment + Fraction(1, 2)) * increment
+
+
+def on_day(work, day):
+    return (*work[:-1], day)
 
 
 def expected_base(rules, at, work):
     """The cents that the rules above this freeze give the same names on its as_of day, or None."""
-    return expected_cents(rules[:at], (*work[:-1], rules[at]["as_of"]))
+    return expected_cents(rules[:at], on_day(work, rules[at]["as_of"]))
 
 
 def expected_cents(rules, work):
@@ -139,47 +144,42 @@ def expected_price(rules, work):
     for at, rule in enumerate(rules):
         if not matches(rule, work):
             continue
-        amount = Fraction(rule["amount"].rstrip("%"))
         source = f" ({rule['source']})" if rule.get("source") else ""
-        increment = int(Fraction(rule.get("round_to") or "0.01") * 100)
-        nearest = f" to the nearest {money(increment)}" if rule.get("round_to") else ""
         if rule["action"] == "set":
-            cents = int(amount * 100)
+            cents = int(Fraction(rule["amount"]) * 100)
             steps = [f"set {money(cents)}{source}"]
-        elif cents is not None and rule["action"] == "cap":
-            if amount * 100 < cents:
-                cents = int(amount * 100)
-                steps.append(f"capped at {money(cents)}{source}")
-        elif cents is not None and rule["action"] == "raise":
-            if raised(cents, amount, increment) > cents:
-                cents = raised(cents, amount, increment)
-                steps.append(f"plus {float(amount):g}%{nearest} = {money(cents)}{source}")
-        elif cents is not None and rule["action"] == "freeze":
-            base = expected_base(rules, at, work)
-            if base is not None and raised(base, amount) < cents:
-                cents = raised(base, amount)
-                increase = f" plus {float(amount):g}% = {money(cents)}" if amount else ""
-                steps.append(f"frozen at {money(base)} as of {rule['as_of']}{increase}{source}")
         elif cents is not None:
-            lowered = raised(cents, -amount, increment)
-            if lowered < cents:
-                cents = lowered
-                steps.append(f"less {float(amount):g}%{nearest} = {money(cents)}{source}")
+            after, wording = expected_step(rules, at, work, cents)
+            if after != cents:
+                cents = after
+                steps.append(wording + source)
     return None if cents is None else (money(cents), "; ".join(steps))
 
 
-def is_read(rules, at, works):
-    """Whether a freeze further down reads the rule at this position."""
-    for below, freeze in enumerate(rules[at + 1 :], at + 1):
-        if freeze["action"] != "freeze":
-            continue
-        sets = [rule for rule in rules[at + 1 : below] if rule["action"] == "set"]
-        for names in {work[:-1] for work in works}:
-            then = (*names, freeze["as_of"])
-            if matches(freeze, (*names, first_day(freeze))) and matches(rules[at], then):
-                if not any(matches(between, then) for between in sets):
-                    return True
-    return False
+def expected_step(rules, at, work, cents):
+    """What the rule at this position makes of these cents, and how it reads if that's a change."""
+    rule = rules[at]
+    amount = Fraction(rule["amount"].rstrip("%"))
+    percent = f"{float(amount):g}%"
+    increment = int(Fraction(rule.get("round_to") or "0.01") * 100)
+    nearest = f" to the nearest {money(increment)}" if rule.get("round_to") else ""
+    if rule["action"] == "cap":
+        after = min(cents, int(amount * 100))
+        return after, f"capped at {money(after)}"
+    if rule["action"] == "discount":
+        after = min(cents, plus_percent(cents, -amount, increment))
+        return after, f"less {percent}{nearest} = {money(after)}"
+    if rule["action"] == "raise":
+        after = max(cents, plus_percent(cents, amount, increment))
+        return after, f"plus {percent}{nearest} = {money(after)}"
+    if rule["action"] == "freeze":
+        base = expected_base(rules, at, work)
+        if base is None:
+            return cents, None
+        after = min(cents, plus_percent(base, amount))
+        increase = f" plus {percent} = {money(after)}" if amount else ""
+        return after, f"frozen at {money(base)} as of {rule['as_of']}{increase}"
+    raise ValueError(rule["action"])
 
 
 def as_read(rule):
@@ -193,49 +193,127 @@ def as_read(rule):
     return {column: value(column, cell) for column, cell in rule.items() if cell}
 
 
-def expected_warning(rules, at, works, priced, last_day):
-    """The warning for the rule at this position, or None. The first rule is on line 2."""
-    rule = rules[at]
-    if first_day(rule) > last_day:
+def line_of(at):
+    """The line of the rule at this position. The header is line 1."""
+    return at + 2
+
+
+class Case:
+    """The rule at a position, and all that its warning depends on."""
+
+    def __init__(self, rules, at, works, priced, last_day):
+        self.rules, self.at, self.all_work, self.last_day = rules, at, works, last_day
+        self.rule, self.line = rules[at], line_of(at)
+        self.its_work = [work for work in priced if matches(self.rule, work)]
+
+    def by_line(self, action):
+        return {line_of(at): rule for at, rule in enumerate(self.rules) if rule["action"] == action}
+
+    def below(self, action):
+        return {line: rule for line, rule in self.by_line(action).items() if line > self.line}
+
+    def sets_between(self, top, bottom):
+        return [rule for line, rule in self.by_line("set").items() if top < line < bottom]
+
+    def shares_work_with(self, other):
+        return any(matches(other, work) for work in self.its_work)
+
+    def is_all_covered_by(self, others):
+        return all(any(matches(other, work) for other in others) for work in self.its_work)
+
+    def is_read(self):
+        """Whether a freeze further down reads the rule."""
+        for line, freeze in self.below("freeze").items():
+            sets = self.sets_between(self.line, line)
+            for then in {on_day(work, freeze["as_of"]) for work in self.all_work}:
+                if matches(freeze, on_day(then, first_day(freeze))) and matches(self.rule, then):
+                    if not any(matches(between, then) for between in sets):
+                        return True
+        return False
+
+    def roundings(self):
+        """Its work's cents before it, after it, and after it if its round_to were blank."""
+        if self.rule.get("round_to"):
+            above = self.rules[: self.at]
+            versions = [above, [*above, self.rule], [*above, {**self.rule, "round_to": ""}]]
+            for work in self.its_work:
+                yield [expected_cents(rules, work) for rules in versions]
+
+
+def starts_late(case):
+    if first_day(case.rule) > case.last_day:
         return "starts after the period"
-    its_work = [work for work in priced if matches(rule, work)]
-    sets = {
-        line: later
-        for line, later in enumerate(rules[at + 1 :], at + 3)
-        if later["action"] == "set" and any(matches(later, work) for work in its_work)
-    }
-    if its_work and all(any(matches(later, work) for later in sets.values()) for work in its_work):
-        if not is_read(rules, at, works):
-            return f"wholly replaced, first by the set on line {min(sets)}"
-    firm_wide = [line for line, later in sets.items() if not later["client"]]
-    if rule["client"] and firm_wide:
-        return f"partly replaced by the firm-wide set on line {min(firm_wide)}"
-    if rule["client"] and rule["action"] in ("set", "cap", "freeze"):
-        for line, later in enumerate(rules[at + 1 :], at + 3):
-            if later["action"] == "raise" and not later["client"]:
-                if any(matches(later, work) for work in its_work):
-                    return f"followed by the firm-wide raise on line {line}"
-    if rule["action"] == "freeze" and None in [expected_base(rules, at, work) for work in its_work]:
-        return f"no rate to freeze on {rule['as_of']}"
-    if rule["action"] == "freeze":
-        for line, later in enumerate(rules[at + 1 :], at + 3):
-            if later["action"] == "freeze":
-                if any(matches(later, (*work[:-1], rule["as_of"])) for work in its_work):
-                    return f"belongs below the freeze on line {line}"
-    if rule.get("round_to"):
-        endings = [[], [rule], [{**rule, "round_to": ""}]]
-        rates = [[expected_cents(rules[:at] + last, work) for last in endings] for work in its_work]
-        if any(rounded == 0 != blank for _, rounded, blank in rates):
-            return "rounding makes some work free"
-        if any(rounded == before != blank for before, rounded, blank in rates):
-            return "rounding cancels it for some work"
-    if rule["action"] in ("discount", "raise"):
-        for above in reversed(range(at)):
-            if as_read(rules[above]) == as_read(rule):
-                between = [other for other in rules[above:at] if other["action"] == "set"]
-                if not all(any(matches(other, work) for other in between) for work in its_work):
-                    return f"repeats line {above + 2}"
-    return None
+
+
+def wholly_replaced(case):
+    sets = case.below("set")
+    if case.its_work and case.is_all_covered_by(sets.values()) and not case.is_read():
+        line = min(line for line, later in sets.items() if case.shares_work_with(later))
+        return f"wholly replaced, first by the set on line {line}"
+
+
+def partly_replaced(case):
+    if case.rule["client"]:
+        for line, later in case.below("set").items():
+            if not later["client"] and case.shares_work_with(later):
+                return f"partly replaced by the firm-wide set on line {line}"
+
+
+def followed_by_raise(case):
+    if case.rule["client"] and case.rule["action"] in ("set", "cap", "freeze"):
+        for line, later in case.below("raise").items():
+            if not later["client"] and case.shares_work_with(later):
+                return f"followed by the firm-wide raise on line {line}"
+
+
+def no_base(case):
+    if case.rule["action"] == "freeze":
+        if any(expected_base(case.rules, case.at, work) is None for work in case.its_work):
+            return f"no rate to freeze on {case.rule['as_of']}"
+
+
+def belongs_below(case):
+    if case.rule["action"] == "freeze":
+        for line, later in case.below("freeze").items():
+            if any(matches(later, on_day(work, case.rule["as_of"])) for work in case.its_work):
+                return f"belongs below the freeze on line {line}"
+
+
+def rounded_to_free(case):
+    if any(rounded == 0 and blank != 0 for _, rounded, blank in case.roundings()):
+        return "rounding makes some work free"
+
+
+def canceled_by_rounding(case):
+    if any(rounded == before and blank != before for before, rounded, blank in case.roundings()):
+        return "rounding cancels it for some work"
+
+
+def repeats_a_line(case):
+    if case.rule["action"] in ("discount", "raise"):
+        for line, other in reversed(case.by_line(case.rule["action"]).items()):
+            if line < case.line and as_read(other) == as_read(case.rule):
+                if not case.is_all_covered_by(case.sets_between(line, case.line)):
+                    return f"repeats line {line}"
+
+
+# Each returns its message, or None if it doesn't fit. A rule gets the first that does.
+WARNINGS = [
+    starts_late,
+    wholly_replaced,
+    partly_replaced,
+    followed_by_raise,
+    no_base,
+    belongs_below,
+    rounded_to_free,
+    canceled_by_rounding,
+    repeats_a_line,
+]
+
+
+def expected_warning(case):
+    messages = (warning(case) for warning in WARNINGS)
+    return next(filter(None, messages), None)
 
 
 def check_warnings(firm, rules, works, errors):
@@ -243,7 +321,7 @@ def check_warnings(firm, rules, works, errors):
     priced = list(itertools.compress(works, prices))
     lines = []
     for at in range(len(rules)):
-        warning = expected_warning(rules, at, works, priced, firm.days[-1])
+        warning = expected_warning(Case(rules, at, works, priced, firm.days[-1]))
         if warning:
             lines.append(f"rate-rows: rules.csv:{at + 2}: warning: {warning}")
         if warning and warning.startswith(("starts", "wholly")):
