@@ -1,11 +1,16 @@
 # rate-rows
 
-Turns a law firm's layered billing agreements into rows that never overlap, for a billing system to import. It writes each row's rate and calculation, and lists any work that's left without a rate.
+rate-rows is a command for a law firm's billing staff. Their agreements are full of exceptions by client, matter, seniority, office and date, but their billing system only accepts rows that never overlap. It turns the agreements into a table of such rows, each with its hourly rate and its calculation, and lists any work that's left without a rate.
+
+It's proved that work which has a rate gets exactly one row, with the rate that the rules give it, to the cent. Reading the files as CSV, and spelling out and saving the results, are only tested. [The last section](#whats-proved-and-whats-tested) says just what's covered.
+
+## Running it
+Give it a catalog of the firm's names, a file of rules, and the period to price. These commands, run in this folder, build the program and price the example for 2027:
 
     stet build -o tmp/rate-rows
     tmp/rate-rows example/catalog.csv example/rules.csv --from 2027-01-01 --to 2027-12-31
 
-That prints [the table](example/table.csv), and lists [the unpriced work](example/unpriced.csv) on standard error: nobody gave Paris associates a rate for January. The table begins:
+That prints [the table](example/table.csv), and lists [the unpriced work](example/unpriced.csv) on standard error. It exits with 1, because nobody gave Paris associates a rate for January. The table begins:
 
     client,matter,seniority,office,from,to,rate,calculation
     Acme,Merger,Partner,London|Paris,2027-01-01,2027-06-30,720.00,set 800.00 (Standard); less 10% = 720.00 (Acme letter)
@@ -17,16 +22,18 @@ That prints [the table](example/table.csv), and lists [the unpriced work](exampl
 | `--unpriced FILE` | Saves the work that has no rate, in place of listing it. |
 | `--flat` | Puts just one name in each cell of the table, for a system that can't take `London\|Paris`. |
 
-It exits with 0 if all the work has a rate, 1 if some has none (the table is still written), 2 for a mistake in the input, and 3 if a result or a warning couldn't be written.
-
-A run that exits with 2 has saved nothing. That includes one whose `--out` and `--unpriced` are the same file, however they're spelled or linked. Three such clashes can't be told while the file isn't there yet: names that the disk takes for one, such as `n.csv` and `N.csv` where it ignores case; a folder that's mounted in two places; and a link that's made during the run. Then the table is saved, the unpriced work isn't, and the run exits with 3.
-
-**If standard error is redirected to the catalog or the rules, by any name, the run is refused silently,** since any message would spoil that file. So after `2>> rules.csv`, it exits with 2, and prints and saves nothing, even if an input has a mistake. Pipes and terminals don't count. A mistake in the command line itself is still reported there, and the shell's `2>` empties its file before the tool starts.
+It exits with 0 if all the work has a rate, 1 if some has none (the table is still written), 2 for a mistake in the input, and 3 if a result or a warning couldn't be written. A run that exits with 2 has saved nothing.
 
 ## The input
 Both files are CSV in UTF-8, with a header, and their columns may be in any order. A quoted cell may hold commas and doubled quotes, but **no cell may hold a line break** (LF or CR), since two stray quotes could then swallow the rows between them. Such a row is refused, at the line where it begins.
 
 **[The catalog](example/catalog.csv)** lists the names, in the columns `kind`, `name` and `client`. The kind is `client`, `matter`, `seniority` or `office`, and only a matter fills in `client`. The work to price is every matter, at every seniority and office, on every day of the period.
+
+    kind,name,client
+    seniority,Partner,
+    office,London,
+    client,Acme,
+    matter,Merger,Acme
 
 **[The rules](example/rules.csv)** apply from top to bottom, so put the standard rates first.
 
@@ -48,7 +55,7 @@ Both files are CSV in UTF-8, with a header, and their columns may be in any orde
 Only the first two columns are required. [NOTES.md](NOTES.md) has the finer points.
 
 ## Round rates
-With `round_to`, a discount or a raise gives the multiple of that amount that's nearest to the exact figure. It's rounded just once, and not to the cent first. Later rules, and a freeze's base, start from the rounded rate.
+With `round_to`, a discount or a raise gives the multiple of that amount that's nearest to the exact figure, which may be 0.00. It's rounded just once, and not to the cent first. Later rules, and a freeze's base, start from the rounded rate.
 
     action,amount,round_to,source
     set,785,,Standard
@@ -95,7 +102,7 @@ Each needs its `to`, or the first would hold 2028 at 824.00 too. The two years r
 A raise whose rounded rate is past 92233720368547758.07, the largest that `set` accepts, is refused, even on a day outside the period.
 
 ## Warnings
-A rule that looks lost gets one line on standard error, before anything about unpriced work. **Read these before you import the table,** since they change neither it nor the exit code.
+A rule that looks lost gets one line on standard error, in the order of the file and before anything about unpriced work. **Read these before you import the table,** since they change neither it nor the exit code.
 
     rate-rows: rules.csv:2: warning: wholly replaced, first by the set on line 3
 
@@ -115,16 +122,27 @@ A rule's work is what it covers, within the period, that has a rate. It gets the
 
 A freeze further down, whatever its days, reads a rule if, for some matter, seniority and office that both select, the rule covers the `as_of` day and no `set` between them does. So last year's rates aren't called wholly replaced while a freeze needs them.
 
-A repeat's cells are compared as they're read, so `10%` is `10.0%`, and `A|B` is `b|a`. A blank equals only a blank, and sources have to match exactly, apart from the spaces around them.
+A repeat's cells are compared as they're read, so `10%` is `10.0%`, and `A|B` is `b|a`. A blank equals only a blank, and not 0.01, 0000-01-01, 9999-12-31 or a list of every name. Sources have to match exactly, apart from the spaces around them.
 
 Nothing else is warned of, such as a rule that ended before `--from`, a cap that the rate never reaches, or a client's discount that gives way on one of several matters to that client's own `set`.
+
+## When files clash
+**An output can't be one of the inputs, or the other output,** however they're spelled or linked, and even by the shell's redirection. Such a run exits with 2. The shell empties a file that follows `>` or `2>` before the tool starts, so the refusal can't save what was in it.
+
+The two streams may share a file, as they do after `2>&1`. With `> f 2> f` they overwrite each other, which the tool can't tell from that.
+
+Three clashes of `--out` and `--unpriced` can't be told while the file isn't there yet: names that the disk takes for one, such as `n.csv` and `N.csv` where it ignores case; a folder that's mounted in two places; and a link that's made during the run. Then the table is saved, the unpriced work isn't, and the run exits with 3.
+
+**If standard error is redirected to the catalog or the rules, by any name, the run is refused silently,** since any message would spoil that file. So after `2>> rules.csv`, it exits with 2, and prints and saves nothing, even if an input has a mistake. Pipes and terminals don't count. A mistake in the command line itself is still reported there.
 
 Warnings never go into the files of `--out` and `--unpriced`. If standard error was redirected to one of those, a run that has a warning exits with 3.
 
 ## Limits
 - **A mistyped year, amount or `round_to` that's still valid may pass with no warning,** such as a cap for 2017 that was meant for 2027, or one of 70 for 700.
 - **Names that look alike may differ by an invisible character,** such as a zero-width space. If the catalog lists both, a rule for one misses the other.
-- **Many dated rules on the same work are slow, even those that have ended.** The time grows with their square. With 2,000 clients, a year of weekly `set`s for one office takes seconds, and a year of daily ones a minute or so.
+- **The time grows in step with the number of clients, matters, seniorities or offices,** even if each matter has its own `as_of`, or is under sixty freezes. A firm with 2,000 clients, 22,000 matters, 8 seniorities, 12 offices and 8,300 rules takes about two seconds, and gives 415,000 rows.
+- **Many dated rules on the same work are slow, even those that have ended.** The time grows with their square. With 2,000 clients, a year of weekly `set`s for one office takes seconds, and a year of daily ones a minute or so. It also grows with the square of the freezes on the same work: 48 that each cover all of that large firm take it to about seven seconds.
+- **Memory goes by the size of the inputs, the unpriced work and the largest client's rows.** One client whose 10,000 matters each have their own cap, among twenty amounts, takes about 35 MB at 8 seniorities and 12 offices. Caps that each have their own source can't be joined, so they give far more rows, and can still take gigabytes.
 
 ## What's proved, and what's tested
 The proofs begin once the two files have been split into cells, and stop before the results are spelled out as text. They're about runs that finish, so they don't rule out a crash.
@@ -166,7 +184,4 @@ The proofs begin once the two files have been split into cells, and stop before 
 - Saving the files, and the other exit codes. test/places.py checks that a result doesn't replace an input or the other result, and that two spellings of one new file are refused.
 - That no input is changed, and that a run whose standard error is an input is refused silently. test/places.py tries that through links, and with mistaken and missing files.
 - The order of the rows, and that no two are left that could be joined.
-
-A firm with 2,000 clients, 22,000 matters, 8 seniorities, 12 offices and 8,300 rules takes about a second and a half, and gives 415,000 rows. test/scale.py checks that the time grows in step with the number of clients, matters, seniorities or offices, even if each matter has its own `as_of`, or is under sixty freezes. It grows with the square of the freezes on the same work: 48 that each cover all of that large firm take it to about seven seconds.
-
-Memory goes by the size of the inputs, the unpriced work and the largest client's rows. One client whose 10,000 matters each have their own cap, among twenty amounts, takes about 35 MB at 8 seniorities and 12 offices. test/memory.py checks that it stays under 200 MB. Caps that each have their own source can't be joined, so they give far more rows, and can still take gigabytes.
+- That the time grows in step with the names, which test/scale.py checks, and that the client with 10,000 caps takes under 200 MB, which test/memory.py checks.
