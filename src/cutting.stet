@@ -154,7 +154,6 @@ proof fn narrowing_keeps_all(rules: [SharedRule], keep: fn(SharedRule) -> Bool, 
       overflows(rules.filter(keep), line, work) == overflows(rules, line, work)
         and cents_above(rules.filter(keep), line, work) == cents_above(rules, line, work)
     } by {
-      narrowing_keeps_overflow(rules, keep, line, work)
       narrowing_keeps_cents_above(rules, keep, line, work)
     }
   }
@@ -171,23 +170,6 @@ proof fn narrowing_keeps_steps(rules: [SharedRule], keep: fn(SharedRule) -> Bool
     above = rules[..rules.size - 1]
     narrowing_keeps_steps(above, keep, work)
     if last.term.action is :freeze(_, as_of) { narrowing_keeps_steps(above, keep, work.on(as_of)) }
-  }
-}
-
-proof fn narrowing_keeps_overflow(
-  rules: [SharedRule],
-  keep: fn(SharedRule) -> Bool,
-  line: Size,
-  work: Work,
-) {
-  claim if every rule in rules { keep(rule) or not rule.selects_names(work) } {
-    overflows(rules.filter(keep), line, work) == overflows(rules, line, work)
-  }
-
-  if rules.size > 0 {
-    above = rules[..rules.size - 1]
-    narrowing_keeps_overflow(above, keep, line, work)
-    narrowing_keeps_steps(above, keep, work)
   }
 }
 

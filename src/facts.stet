@@ -102,7 +102,7 @@ pub proof fn alike_work_shows_the_same(
 ) {
   require all_select(rules, a) and all_select(rules, b)
   require every rule in rules { rule.days.has(a.day) == rule.days.has(b.day) }
-  claim shows(rules, a, line, fact) == shows(rules, b, line, fact) by { cases fact }
+  claim shows(rules, a, line, fact) == shows(rules, b, line, fact)
 
   alike_work_has_one_rate(rules.filter(rule => rule.line < line), a, b)
 }
