@@ -1,6 +1,6 @@
 // Compares the compiler with a model that prices one combination at a time, in a small firm.
 import random
-import ./rates { Action, Money, Percentage, Term }
+import ./rates { Action, Term }
 import ./rules { Rule, Selection }
 import ./work { Id, Span, Work }
 

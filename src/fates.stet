@@ -1,4 +1,4 @@
-// Finds out what becomes of each rule's work, by its own rounding and by the rules further down.
+// Finds out what becomes of each rule's work, by its base, its rounding and the rules further down.
 //
 // The work is cut as it is for the table, until the same rules apply to all of a part. The table's
 // own rows can't tell, since a calculation leaves out the rules that were replaced.
@@ -10,9 +10,7 @@ import ./facts {
 }
 import ./rates { Rate }
 import ./rule_index { RuleIndex }
-import ./rules {
-  Rule, SharedRule, all_select, cents_above, cents_for, in_line_order, is_set_by_any,
-}
+import ./rules { SharedRule, all_select, cents_above, cents_for, in_line_order, is_set_by_any }
 import ./timeline { last_steady_day }
 import ./work { Axis, Block, Day, Span, Work, latest_day }
 

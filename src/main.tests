@@ -97,7 +97,7 @@ test "a rule finds its own client's matter, however the names are typed" with sc
   rules = """
     action,amount,client,matter,source
     set,800,,,
-    cap,700," birch, inc. ",MERGER,"Letter, ""B"""
+    cap,700," birch, inc. ",MERGER,"Letter, \"\"B\"\""
     """
   rows = """
     Acme,Merger|Patents,Partner|Associate,London|Paris,2027-01-01,2027-12-31,800.00,set 800.00

@@ -8,7 +8,7 @@ import ./rates { Rate, raised }
 import ./rule_index { RuleIndex }
 import ./rules { SharedRule, all_select, cents_for }
 import ./timeline { last_steady_day }
-import ./work { Axis, Block, Day, Id, Span, Work, all_days }
+import ./work { Axis, Block, Span, Work, all_days }
 
 pub fn check(catalog: Catalog, rules: [SharedRule]) {
   // It refuses just the rules that have such a raise, and gives that raise's line.
