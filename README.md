@@ -140,8 +140,8 @@ Warnings never go into the files of `--out` and `--unpriced`. If standard error 
 ## Limits
 - **A mistyped year, amount or `round_to` that's still valid may pass with no warning,** such as a cap for 2017 that was meant for 2027, or one of 70 for 700.
 - **Names that look alike may differ by an invisible character,** such as a zero-width space. If the catalog lists both, a rule for one misses the other.
-- **The time grows in step with the number of clients, matters, seniorities or offices,** even if each matter has its own `as_of`, or is under sixty freezes. A firm with 2,000 clients, 22,000 matters, 8 seniorities, 12 offices and 8,300 rules takes about two seconds, and gives 415,000 rows.
-- **Many dated rules on the same work are slow, even those that have ended.** The time grows with their square. With 2,000 clients, a year of weekly `set`s for one office takes seconds, and a year of daily ones a minute or so. It also grows with the square of the freezes on the same work: 48 that each cover all of that large firm take it to about seven seconds.
+- **The time grows in step with the number of clients, matters, seniorities or offices,** even if each matter has its own `as_of`, or is under sixty freezes. A firm with 2,000 clients, 22,000 matters, 8 seniorities, 12 offices and 8,300 rules takes from one and a half to three seconds, depending on the machine, and gives 415,000 rows.
+- **Many dated rules on the same work are slow, even those that have ended.** The time grows with their square. With 2,000 clients, a year of weekly `set`s for one office takes seconds, and a year of daily ones a minute or so. It also grows with the square of the freezes on the same work: 48 that each cover all of that large firm make it take about five times as long.
 - **Memory goes by the size of the inputs, the unpriced work and the largest client's rows.** One client whose 10,000 matters each have their own cap, among twenty amounts, takes about 35 MB at 8 seniorities and 12 offices. Caps that each have their own source can't be joined, so they give far more rows, and can still take gigabytes.
 
 ## What's proved, and what's tested
